@@ -1,0 +1,33 @@
+// Reads a text by byte offset, and says what each character means to a link.
+import unicode
+
+// Returns the character that starts at `offset`. The end of the text reads as a space.
+pub fn at(text: Str, offset: Size) -> Char {
+  var rest = text[offset..]
+  rest.next_char() else ' '
+}
+
+// Returns the character that ends at `offset`. The start of the text reads as a space.
+pub fn before(text: Str, offset: Size) -> Char {
+  var head = text[..offset]
+  head.next_back() else ' '
+}
+
+// Whether `c` is a letter, a digit or an accent, in any script.
+pub fn is_word(c: Char) -> Bool {
+  if Int(c) < 128 { return c is 'a'..='z' | 'A'..='Z' | '0'..='9' }
+  match unicode.category(c) {
+    :uppercase_letter | :lowercase_letter | :titlecase_letter | :modifier_letter => true
+    :decimal_number | :letter_number | :spacing_mark => true
+    // These two also have invisible characters, such as the one that turns a sign into an emoji.
+    :other_letter | :nonspacing_mark => not unicode.is_default_ignorable(c)
+    else => false
+  }
+}
+
+// Whether `c` is one of the signs outside ASCII that some language writes inside a word: the middle
+// dots of Catalan and Japanese, Hebrew's geresh and gershayim, Tibetan's tsheg, and the invisible
+// joiners of Persian and the Indic scripts.
+pub fn is_word_joiner(c: Char) -> Bool {
+  c is '·' | '・' | '\u{5f3}' | '\u{5f4}' | '\u{f0b}' | '\u{200c}' | '\u{200d}'
+}

@@ -1,0 +1,75 @@
+// Decides where a link ends, amid brackets, quotes and sentence punctuation.
+import ./chars
+
+// `end` is where the link ends. `reach` is where the search stopped, which is after any punctuation
+// and unclosed brackets that were left out. Going on from there keeps a scan's time linear.
+pub data Extent { end: Size, reach: Size }
+
+type Bracket = round | square | curly
+
+// A link can end with a `body` character. It has `punctuation` only if more of the link follows,
+// and it never has a `stop`.
+type Role = body | punctuation | opens(Bracket) | closes(Bracket) | stop
+
+fn role(c: Char) -> Role {
+  match c {
+    '(' => :opens(:round)
+    ')' => :closes(:round)
+    '[' => :opens(:square)
+    ']' => :closes(:square)
+    '{' => :opens(:curly)
+    '}' => :closes(:curly)
+    '.' | ',' | ':' | ';' | '!' | '?' | '\'' | '*' | '~' | '|' | '^' => :punctuation
+    // Titles on a wiki have these apostrophes, hyphens and dashes.
+    '’' | '\u{2010}' | '–' => :punctuation
+    '"' | '<' | '>' | '`' | '\\' => :stop
+    '!'..='~' => :body
+    // Brackets and quotes outside ASCII belong to the prose, so they all stop a link.
+    else => if chars.is_word(c) {
+      :body
+    } else if chars.is_word_joiner(c) {
+      :punctuation
+    } else {
+      :stop
+    }
+  }
+}
+
+// Finds the end of a link that begins at `start` and can't go past `limit`.
+pub fn find(text: Str, start: Size, limit: Size) -> Extent {
+  extent = balance(text, start, limit)
+  Extent { ..extent, end: trim(text, start, extent.end) }
+}
+
+// Reads up to a stop, or to a closing bracket that didn't open since `start`. The link ends at the
+// last place on the way where no bracket was open.
+fn balance(text: Str, start: Size, limit: Size) -> Extent {
+  var open = [0; 3], at = start, end = start
+  while at < limit {
+    c = chars.at(text, at)
+    match role(c) {
+      :stop => break
+      :opens(bracket) => open[Int(bracket)] += 1
+      :closes(bracket) if open[Int(bracket)] == 0 => break
+      :closes(bracket) => open[Int(bracket)] -= 1
+      :body | :punctuation => {}
+    }
+
+    at += c.utf8_size()
+    if open == [0; 3] { end = at }
+  }
+
+  Extent { end, reach: at }
+}
+
+// Returns `end`, moved back over any punctuation.
+fn trim(text: Str, start: Size, end: Size) -> Size {
+  var at = end
+  while at > start {
+    c = chars.before(text, at)
+    if role(c) is not :punctuation { break }
+    at -= c.utf8_size()
+  }
+
+  at
+}
