@@ -31,3 +31,35 @@ pub fn is_word(c: Char) -> Bool {
 pub fn is_word_joiner(c: Char) -> Bool {
   c is '·' | '・' | '\u{5f3}' | '\u{5f4}' | '\u{f0b}' | '\u{200c}' | '\u{200d}'
 }
+
+// Whether two characters that touch are in different words. Chinese, Japanese and Thai have no
+// spaces, and Korean attaches its particles, so there the only sign of an address is that ASCII
+// begins or ends.
+pub fn is_word_break(left: Char, right: Char) -> Bool {
+  (Int(left) < 128) != (Int(right) < 128)
+    and is_word(left)
+    and is_word(right)
+    and (is_unspaced(left) or is_unspaced(right))
+}
+
+// Whether `c` is in a script whose words can touch an address or a marker.
+pub fn is_unspaced(c: Char) -> Bool {
+  c == 'ー'
+    or unicode.script(c) is :han | :hiragana | :katakana | :hangul | :thai | :lao | :khmer
+      | :myanmar
+}
+
+// Returns the end of the word at `start`, which may have `signs` in it. Two periods end it, since
+// they're an ellipsis.
+pub fn word_end(text: Str, start: Size, signs: AsciiSet) -> Size {
+  var end = start, previous = ' '
+  while end < text.size {
+    c = at(text, end)
+    if not (is_word(c) or signs.has(text[end])) { break }
+    if is_word_break(previous, c) or (c == '.' and text.get(end + 1) == '.') { break }
+    end += c.utf8_size()
+    previous = c
+  }
+
+  end
+}

@@ -35,6 +35,9 @@ fn role(c: Char) -> Role {
   }
 }
 
+// Whether `c` shows that the question mark or colon before it is part of an address.
+pub fn continues_link(c: Char) -> Bool { role(c) is :body | :opens(_) }
+
 // Finds the end of a link that begins at `start` and can't go past `limit`.
 pub fn find(text: Str, start: Size, limit: Size) -> Extent {
   extent = balance(text, start, limit)

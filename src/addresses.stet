@@ -1,0 +1,90 @@
+// Finds web and email addresses, from left to right, so that the first to begin takes in any
+// others.
+import ./chars
+import ./ends
+import ./hosts
+import ./pieces { Kind, Piece }
+import ./settings { Settings }
+
+// A stretch of text that has the shape of an address. It has a `link` if the caller accepts it.
+// Either way, nothing else is reported between `start` and `reach`.
+pub data Address { start: Size, reach: Size, link: Piece? }
+
+// An address whose end isn't settled yet. It can't go past `limit`, and it's only a link if it goes
+// past `body`, where its scheme ends.
+type Candidate { kind: Kind, start: Size, body: Size, limit: Size, is_accepted: Bool }
+
+// The signs that a scheme can have in it.
+const word_signs = ascii_set("_.+-")
+
+// Without a host these lead nowhere, and `file:` is a common label in prose.
+const schemes_with_hosts: List<Text> = ["http", "https", "ws", "wss", "ftp"]
+const schemes_with_slashes: List<Text> = schemes_with_hosts + ["file"]
+
+// Returns the addresses in order.
+pub fn find(text: Str, settings: Settings) -> List<Address> {
+  from text
+
+  var addresses = List<Address>(), at = 0
+  while at < text.size {
+    c = chars.at(text, at)
+    if not chars.is_word(c) {
+      at += c.utf8_size()
+      continue
+    }
+
+    word_end = chars.word_end(text, at, word_signs)
+    if with_scheme(text, at, word_end, settings) is some(candidate) {
+      address = candidate.settle(text)
+      addresses.push(address)
+      at = address.reach
+    } else {
+      at = word_end
+    }
+  }
+
+  addresses
+}
+
+fn Candidate.settle(self, text: Str) -> Address {
+  from text
+
+  extent = ends.find(text, @start, @limit)
+  is_link = @is_accepted and extent.end > @body
+  link = if is_link { Piece.of(@kind, text, @start, extent.end) } else { none }
+  Address { start: @start, reach: extent.reach, link }
+}
+
+// Reads `https://example.com/a` or `tel:+15550100`, given the word before the colon.
+fn with_scheme(text: Str, word_start: Size, colon: Size, settings: Settings) -> Candidate? {
+  if text.get(colon) != ':' { return none }
+  accepted_size = settings.scheme_size(text[word_start..colon])
+  start = if accepted_size is some(size) { colon - size } else { word_start }
+  scheme = text[start..colon].lower_ascii()
+  kind: Kind = if scheme == "mailto" { :email } else { :web }
+
+  if text.bytes[colon..].starts_with("://") {
+    body = colon + 3
+    host_end = hosts.authority_end(text, body)
+    has_host = host_end > body
+    limit = if has_host and not has_path(text, host_end) { host_end } else { text.size }
+    is_accepted = accepted_size is not none and (has_host or not schemes_with_hosts.has(scheme))
+    return Candidate { kind, start, body, limit, is_accepted }
+  }
+
+  // Prose is full of colons, so without slashes only a whole, accepted scheme shows an address.
+  if accepted_size != colon - word_start or schemes_with_slashes.has(scheme) { return none }
+  if not ends.continues_link(chars.at(text, colon + 1)) { return none }
+  Candidate { kind, start, body: colon + 1, limit: text.size, is_accepted: true }
+}
+
+// Whether a path, a query or a fragment follows a host.
+fn has_path(text: Str, host_end: Size) -> Bool {
+  match chars.at(text, host_end) {
+    '/' | '#' => true
+    '?' => ends.continues_link(chars.at(text, host_end + 1))
+    // A host's name may end with a period, and its port may be empty.
+    '.' | ':' => text.get(host_end + 1) == '/'
+    else => false
+  }
+}

@@ -1,0 +1,66 @@
+// Reads the part of an address that names a machine. Each function returns where its part ends,
+// which is `start` if the part isn't there.
+import ./chars
+
+const label_signs = ascii_set("-_")
+const digits = ascii_set("0123456789")
+const ipv6_chars = ascii_set("0123456789abcdefABCDEF:.")
+
+// A URL's user name may also have commas and brackets, but in prose those come after an address.
+const user_chars = ascii_set_where(c => c.is_letter() or c.is_digit() or "-._~%!$&'*+;=:@".has(c))
+
+// Reads what follows `://` in `ann:secret@example.com:8080`, or in `[::1]`.
+pub fn authority_end(text: Str, start: Size) -> Size {
+  user = text.bytes[start..text.skip(start, user_chars)]
+  if user.find_last('@') is some(sign) {
+    host = start + sign + 1
+    end = machine_end(text, host)
+    if end > host { return port_end(text, end) }
+  }
+
+  end = machine_end(text, start)
+  if end > start { port_end(text, end) } else { start }
+}
+
+// Reads labels with single periods between them, such as `www.example.com` or `10.0.0.1`.
+pub fn name_end(text: Str, start: Size) -> Size {
+  var end = label_end(text, start)
+  while end > start and text.get(end) == '.' {
+    next = label_end(text, end + 1)
+    if next == end + 1 { break }
+    end = next
+  }
+
+  end
+}
+
+// Reads `:8080`, but not the `:10` of `example.com:10am`.
+pub fn port_end(text: Str, start: Size) -> Size {
+  if text.get(start) != ':' { return start }
+  end = text.skip(start + 1, digits)
+  if end > start + 1 and label_end(text, start + 1) == end { end } else { start }
+}
+
+// Reads a name or an IPv6 address, where a scheme has shown that one begins.
+fn machine_end(text: Str, start: Size) -> Size {
+  if text.get(start) == '[' {
+    end = text.skip(start + 1, ipv6_chars)
+    return if end > start + 1 and text.get(end) == ']' { end + 1 } else { start }
+  }
+
+  // Here the first label may mix scripts, as in 日本語abc.jp, so long as another label follows it.
+  var last_word = start, end = label_end(text, start)
+  while end > last_word and chars.is_word(chars.at(text, end)) {
+    last_word = end
+    end = label_end(text, end)
+  }
+
+  mixed_end = name_end(text, last_word)
+  if mixed_end > end { mixed_end } else { name_end(text, start) }
+}
+
+// A label begins and ends with a letter or a digit.
+fn label_end(text: Str, start: Size) -> Size {
+  if not chars.is_word(chars.at(text, start)) { return start }
+  start + text[start..chars.word_end(text, start, label_signs)].trim_end_chars(label_signs).size
+}

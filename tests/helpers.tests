@@ -1,0 +1,14 @@
+import linkify { Scanner }
+
+pub fn usual_scanner() -> Scanner {
+  Scanner.new(schemes: ["http", "https", "mailto", "tel", "file", "git+ssh", "ssh"])
+}
+
+// Returns `text` with each link written as ⟦kind link⟧.
+pub fn show(text: Str, scanner: Scanner = usual_scanner()) -> Text {
+  scanner.scan(text)
+    .map(piece => {
+      if piece.kind == :plain { "{piece.text}" } else { "⟦{piece.kind} {piece.text}⟧" }
+    })
+    .join("")
+}

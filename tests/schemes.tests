@@ -1,0 +1,68 @@
+import linkify { Scanner }
+import ./helpers { show }
+
+expect show("Read https://example.com/a.") == "Read ⟦web https://example.com/a⟧."
+expect show("(https://example.com/a_(b)), too") == "(⟦web https://example.com/a_(b)⟧), too"
+expect show("[http://a.b/c](http://d.e/f)") == "[⟦web http://a.b/c⟧](⟦web http://d.e/f⟧)"
+
+test "every part of an address is kept" {
+  address = each(
+    "HTTPS://EXAMPLE.COM",
+    "http://localhost:3000",
+    "http://10.0.0.1:80/a",
+    "http://[::1]",
+    "http://[2001:db8::1]:80/a",
+    "https://ann:p%40ss!@example.com:8080/a?b=c&d[]=e#f",
+    "https://ann@example.com:secret@example.org",
+    "https://example.com?a=b",
+    "https://example.com#!/a",
+    "https://example.com./a",
+    "https://my_host-1.example/",
+    "https://münchen.de/straße",
+    "https://日本語abc.jp/東京",
+    "https://example.org/web/https://example.com",
+    "git+ssh://git@example.com/a.git",
+    "file:///tmp/a.txt",
+    "tel:+1-555-0100",
+  )
+  expect show("At {address}, then") == "At ⟦web {address}⟧, then"
+}
+
+test "an address without a path ends with its host" {
+  rest =
+    each(",and", "'s", "...so", "?", "?!", ":", ":10am", "-", "_", "@", "(a)", "を見て", "\\@a.b")
+  expect show("https://example.com{rest}") == "⟦web https://example.com⟧{rest}"
+}
+
+expect show("http://localhostを見て") == "⟦web http://localhost⟧を見て"
+expect show("mailto:ann@example.com?subject=Hi!") == "⟦email mailto:ann@example.com?subject=Hi⟧!"
+
+test "a scheme can follow punctuation, or a script without spaces" {
+  before = each("see:", "1.", "see-", "so...", "_", "请访问", "git+")
+  expect show("{before}https://example.com") == "{before}⟦web https://example.com⟧"
+}
+
+test "a scheme that isn't accepted is plain, and so is an address inside its address" {
+  text = each("ftp://example.com", "xhttp://a.b", "javascript:alert(1)", "ftp://a.b/http://c.d")
+  expect show(text) == text
+}
+
+test "a scheme with nothing to lead to is plain" {
+  text = each("https://", "https://.", "http:///a", "http://[]", "http:a", "file:a", "file://")
+  expect show(text) == text
+}
+
+test "a scheme's name used as a label is plain" {
+  text = each("Tel: 555", "tel:(", "tel:...", "hotel:5", "ho-tel:5")
+  expect show(text) == text
+}
+
+test "a scheme may be given in either case, and with its colon or slashes" {
+  scanner = Scanner.new(schemes: [each("FTP", "ftp:", "ftp://")])
+  expect show("ftp://a.b http://a.b", scanner) == "⟦web ftp://a.b⟧ http://a.b"
+}
+
+test "a scheme that could never match is refused" {
+  scheme: Text = each("", "://", "1a", "a b", "é")
+  expect Scanner.new(schemes: [scheme]) fails :bad_scheme(_)
+}
