@@ -14,9 +14,10 @@ pub type SettingError = settings.SettingError
 // Holds what counts as a link. Make one, and use it for any number of texts.
 pub type Scanner { settings: Settings }
 
-// `schemes` are names such as "https" and "mailto", in either case.
-pub fn Scanner.new(schemes: [Text]) -> Scanner fails SettingError {
-  Scanner { settings: Settings.new(schemes) }
+// `schemes` are names such as "https" and "mailto". `endings` are domain endings such as "com" and
+// "co.uk", and an address without a scheme needs one of them. Case is ignored in both.
+pub fn Scanner.new(schemes: [Text], endings: [Text]) -> Scanner fails SettingError {
+  Scanner { settings: Settings.new(schemes, endings) }
 }
 
 // Cuts `text` into plain pieces and links, in order. The pieces borrow from it.

@@ -25,7 +25,7 @@ const schemes_with_slashes: List<Text> = schemes_with_hosts + ["file"]
 pub fn find(text: Str, settings: Settings) -> List<Address> {
   from text
 
-  var addresses = List<Address>(), at = 0
+  var addresses = List<Address>(), at = 0, word_end = 0
   while at < text.size {
     c = chars.at(text, at)
     if not chars.is_word(c) {
@@ -33,13 +33,20 @@ pub fn find(text: Str, settings: Settings) -> List<Address> {
       continue
     }
 
-    word_end = chars.word_end(text, at, word_signs)
-    if with_scheme(text, at, word_end, settings) is some(candidate) {
+    // A word may hold several hosts, as `a.com+b.com` does, and is read only for the first.
+    var found: Candidate? = none
+    if at >= word_end {
+      word_end = chars.word_end(text, at, word_signs)
+      found = with_scheme(text, at, word_end, settings)
+    }
+
+    name_end = hosts.name_end(text, at)
+    if (found else without_scheme(text, at, name_end, settings)) is some(candidate) {
       address = candidate.settle(text)
       addresses.push(address)
       at = address.reach
     } else {
-      at = word_end
+      at = name_end
     }
   }
 
@@ -58,8 +65,8 @@ fn Candidate.settle(self, text: Str) -> Address {
 // Reads `https://example.com/a` or `tel:+15550100`, given the word before the colon.
 fn with_scheme(text: Str, word_start: Size, colon: Size, settings: Settings) -> Candidate? {
   if text.get(colon) != ':' { return none }
-  accepted_size = settings.scheme_size(text[word_start..colon])
-  start = if accepted_size is some(size) { colon - size } else { word_start }
+  scheme_size = settings.scheme_size(text[word_start..colon])
+  start = if scheme_size is some(size) { colon - size } else { word_start }
   scheme = text[start..colon].lower_ascii()
   kind: Kind = if scheme == "mailto" { :email } else { :web }
 
@@ -68,14 +75,43 @@ fn with_scheme(text: Str, word_start: Size, colon: Size, settings: Settings) -> 
     host_end = hosts.authority_end(text, body)
     has_host = host_end > body
     limit = if has_host and not has_path(text, host_end) { host_end } else { text.size }
-    is_accepted = accepted_size is not none and (has_host or not schemes_with_hosts.has(scheme))
+    is_accepted = scheme_size is not none and (has_host or not schemes_with_hosts.has(scheme))
     return Candidate { kind, start, body, limit, is_accepted }
   }
 
   // Prose is full of colons, so without slashes only a whole, accepted scheme shows an address.
-  if accepted_size != colon - word_start or schemes_with_slashes.has(scheme) { return none }
+  if scheme_size != colon - word_start or schemes_with_slashes.has(scheme) { return none }
   if not ends.continues_link(chars.at(text, colon + 1)) { return none }
   Candidate { kind, start, body: colon + 1, limit: text.size, is_accepted: true }
+}
+
+// Reads `example.com:8080/a`, given its host's name.
+fn without_scheme(text: Str, start: Size, name_end: Size, settings: Settings) -> Candidate? {
+  name = text[start..name_end]
+  host_end = hosts.port_end(text, name_end)
+  if not name.has('.') and host_end == name_end { return none }
+
+  // After a slash it's the name of a file, such as `src/main.rs`.
+  is_file = chars.before(text, start) is '/' | '\\'
+  if has_path(text, host_end) {
+    is_accepted = not is_file and settings.accepts_host(name)
+    return Candidate { kind: :web, start, body: start, limit: text.size, is_accepted }
+  }
+
+  if is_file { return none }
+  size = try accepted_size(name, settings)
+  limit = if size == name.size { host_end } else { start + size }
+  Candidate { kind: :web, start, body: start, limit, is_accepted: true }
+}
+
+// Returns how much of `name` is a host with an accepted ending: all of it, or else the part before
+// a hyphen in its last label, as in `example.com-style`. Whole labels are never dropped, since
+// `example.com.au` isn't `example.com`.
+fn accepted_size(name: Str, settings: Settings) -> Size? {
+  if settings.accepts_host(name) { return name.size }
+  period = try name.find_last('.')
+  hyphen = period + try name[period..].find('-')
+  if settings.accepts_host(name[..hyphen]) { hyphen } else { none }
 }
 
 // Whether a path, a query or a fragment follows a host.

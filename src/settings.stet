@@ -1,22 +1,30 @@
 // Holds what a caller accepts, in the form that the scanner compares.
+import unicode
+import ./hosts
 
 // Each case holds the setting as it was given.
-pub type SettingError = bad_scheme(Text)
+pub type SettingError = bad_scheme(Text) | bad_ending(Text)
 
 SettingError is Shown {
   fn text(self) -> Text {
     match self {
       :bad_scheme(given) => "\"{given}\" isn't a scheme, such as \"https\""
+      :bad_ending(given) => "\"{given}\" isn't a domain ending, such as \"com\" or \"co.uk\""
     }
   }
 }
 
-pub type Settings { schemes: List<Text> }
+// `most_labels` is how many labels the longest ending has, such as 2 for `co.uk`.
+pub type Settings { schemes: List<Text>, endings: Set<Text>, most_labels: Int }
 
 const scheme_chars = ascii_set_where(c => c.is_letter() or c.is_digit() or "+-.".has(c))
 
-pub fn Settings.new(schemes: [Text]) -> Settings {
-  Settings { schemes: schemes.map(given => read_scheme(given)) }
+pub fn Settings.new(schemes: [Text], endings: [Text]) -> Settings {
+  Settings {
+    schemes: schemes.map(given => read_scheme(given)),
+    endings: Set.of(endings.map(given => read_ending(given))),
+    most_labels: endings.map(given => given.trim_prefix(".").count(".") + 1).max() else 0,
+  }
 }
 
 fn read_scheme(given: Str) -> Text {
@@ -26,6 +34,12 @@ fn read_scheme(given: Str) -> Text {
   }
 
   name.lower_ascii()
+}
+
+fn read_ending(given: Str) -> Text {
+  name = given.trim_prefix(".")
+  if name.is_empty() or hosts.name_end(name, 0) < name.size { fail SettingError.bad_ending(given) }
+  unicode.name_key(name)
 }
 
 // Returns the size of the longest accepted scheme that `word` ends with, as `see-https` ends with
@@ -42,4 +56,16 @@ pub fn Settings.scheme_size(self, word: Str) -> Size? {
       }
     })
     .max()
+}
+
+// Whether `host` is one or more labels and then an accepted ending.
+pub fn Settings.accepts_host(self, host: Str) -> Bool {
+  var head = host
+  for _ in 0..@most_labels {
+    period = head.find_last('.') else return false
+    if @endings.has(unicode.name_key(host[period + 1..])) { return true }
+    head = host[..period]
+  }
+
+  false
 }

@@ -1,7 +1,9 @@
 import linkify { Scanner }
 
 pub fn usual_scanner() -> Scanner {
-  Scanner.new(schemes: ["http", "https", "mailto", "tel", "file", "git+ssh", "ssh"])
+  Scanner.new(schemes: ["http", "https", "mailto", "tel", "file", "git+ssh", "ssh"], endings: [
+    "com", "org", "de", "jp", "rs", "co.uk", "рф", "xn--p1ai",
+  ])
 }
 
 // Returns `text` with each link written as ⟦kind link⟧.

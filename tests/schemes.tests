@@ -58,11 +58,11 @@ test "a scheme's name used as a label is plain" {
 }
 
 test "a scheme may be given in either case, and with its colon or slashes" {
-  scanner = Scanner.new(schemes: [each("FTP", "ftp:", "ftp://")])
+  scanner = Scanner.new(schemes: [each("FTP", "ftp:", "ftp://")], endings: [])
   expect show("ftp://a.b http://a.b", scanner) == "⟦web ftp://a.b⟧ http://a.b"
 }
 
 test "a scheme that could never match is refused" {
   scheme: Text = each("", "://", "1a", "a b", "é")
-  expect Scanner.new(schemes: [scheme]) fails :bad_scheme(_)
+  expect Scanner.new(schemes: [scheme], endings: []) fails :bad_scheme(_)
 }

@@ -1,0 +1,57 @@
+import linkify { Scanner }
+import ./helpers { show }
+
+test "a host with an accepted ending is a link without a scheme" {
+  address = each(
+    "example.com",
+    "WWW.Example.COM",
+    "my_host-1.example.co.uk:8080",
+    "example.org/a_(b)?c=d#e",
+    "example.org/?next=https://example.com",
+    "163.com",
+    "mu\u{308}nchen.de",
+    "ПРИМЕР.РФ",
+    "example.xn--p1ai",
+    "例え.jp",
+  )
+  expect show("(At {address}.)") == "(At ⟦web {address}⟧.)"
+}
+
+test "a host with another ending is plain" {
+  text =
+    each("example.net", "example.community", "example.uk", "co.uk", "com", ".com", "3.14", "e.g.")
+  expect show(text) == text
+}
+
+test "no part of a longer host is a link, since it would lead somewhere else" {
+  text = each("example.com.au", "example.com.evil.net/a", "example.com-evil.net", "example.com-a/b")
+  expect show(text) == text
+}
+
+test "nothing is a link inside an address that isn't accepted" {
+  text = each("ftp://example.com", "example.net/?to=example.com", "localhost:80/?to=example.com")
+  expect show(text) == text
+}
+
+test "a file in a folder isn't a host" {
+  text = each("src/main.rs", "C:\\bin\\command.com", "/srv/example.com/index")
+  expect show(text) == text
+}
+
+expect show("an example.com-style name") == "an ⟦web example.com⟧-style name"
+expect show("a.com,b.org&c.de+d.jp") == "⟦web a.com⟧,⟦web b.org⟧&⟦web c.de⟧+⟦web d.jp⟧"
+expect show("so...example.com...or") == "so...⟦web example.com⟧...or"
+expect show("d'example.com's _a.org_") == "d'⟦web example.com⟧'s _⟦web a.org⟧_"
+expect show("Is it example.com? Or a.org:10am?") == "Is it ⟦web example.com⟧? Or ⟦web a.org⟧:10am?"
+expect show("请访问example.com和a.org。") == "请访问⟦web example.com⟧和⟦web a.org⟧。"
+expect show("example.com에서") == "⟦web example.com⟧에서"
+
+test "an ending may be given in either case, and with its period" {
+  scanner = Scanner.new(schemes: [], endings: [each("NET", ".net")])
+  expect show("a.net a.com", scanner) == "⟦web a.net⟧ a.com"
+}
+
+test "an ending that could never match is refused" {
+  ending: Text = each("", ".", "com.", "co..uk", "*.com", "com ")
+  expect Scanner.new(schemes: [], endings: [ending]) fails :bad_ending(_)
+}
