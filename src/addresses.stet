@@ -14,8 +14,9 @@ pub data Address { start: Size, reach: Size, link: Piece? }
 // past `body`, where its scheme ends.
 type Candidate { kind: Kind, start: Size, body: Size, limit: Size, is_accepted: Bool }
 
-// The signs that a scheme can have in it.
-const word_signs = ascii_set("_.+-")
+// The signs that a scheme or a mailbox's name can have in it. The standard for mail allows more,
+// such as `=` and `/`, but in prose those come before an address.
+const word_signs = ascii_set("_.+-'%&")
 
 // Without a host these lead nowhere, and `file:` is a common label in prose.
 const schemes_with_hosts: List<Text> = ["http", "https", "ws", "wss", "ftp"]
@@ -28,7 +29,7 @@ pub fn find(text: Str, settings: Settings) -> List<Address> {
   var addresses = List<Address>(), at = 0, word_end = 0
   while at < text.size {
     c = chars.at(text, at)
-    if not chars.is_word(c) {
+    if not chars.is_word(c) and c != '_' {
       at += c.utf8_size()
       continue
     }
@@ -37,7 +38,7 @@ pub fn find(text: Str, settings: Settings) -> List<Address> {
     var found: Candidate? = none
     if at >= word_end {
       word_end = chars.word_end(text, at, word_signs)
-      found = with_scheme(text, at, word_end, settings)
+      found = with_scheme(text, at, word_end, settings) else email(text, at, word_end, settings)
     }
 
     name_end = hosts.name_end(text, at)
@@ -46,7 +47,7 @@ pub fn find(text: Str, settings: Settings) -> List<Address> {
       addresses.push(address)
       at = address.reach
     } else {
-      at = name_end
+      at = if c == '_' { at + 1 } else { name_end }
     }
   }
 
@@ -85,8 +86,19 @@ fn with_scheme(text: Str, word_start: Size, colon: Size, settings: Settings) -> 
   Candidate { kind, start, body: colon + 1, limit: text.size, is_accepted: true }
 }
 
+// Reads `ann@example.com`, given the word before the at sign.
+fn email(text: Str, start: Size, sign: Size, settings: Settings) -> Candidate? {
+  if text.get(sign) != '@' or chars.before(text, sign) is '.' | '\'' | '&' { return none }
+  name = text[sign + 1..hosts.name_end(text, sign + 1)]
+  if not name.has('.') { return none }
+  size = accepted_size(name, settings)
+  limit = sign + 1 + (size else name.size)
+  Candidate { kind: :email, start, body: start, limit, is_accepted: size is not none }
+}
+
 // Reads `example.com:8080/a`, given its host's name.
 fn without_scheme(text: Str, start: Size, name_end: Size, settings: Settings) -> Candidate? {
+  if name_end == start { return none }
   name = text[start..name_end]
   host_end = hosts.port_end(text, name_end)
   if not name.has('.') and host_end == name_end { return none }

@@ -34,16 +34,18 @@ pub fn is_word_joiner(c: Char) -> Bool {
 
 // Whether two characters that touch are in different words. Chinese, Japanese and Thai have no
 // spaces, and Korean attaches its particles, so there the only sign of an address is that ASCII
-// begins or ends.
-pub fn is_word_break(left: Char, right: Char) -> Bool {
-  (Int(left) < 128) != (Int(right) < 128)
-    and is_word(left)
-    and is_word(right)
-    and (is_unspaced(left) or is_unspaced(right))
+// begins or ends. A period still joins them, as in 例え.jp.
+fn is_word_break(left: Char, right: Char) -> Bool {
+  if Int(right) < 128 {
+    is_unspaced(left) and right != '.'
+  } else {
+    Int(left) < 128 and is_word(left) and is_unspaced(right)
+  }
 }
 
 // Whether `c` is in a script whose words can touch an address or a marker.
 pub fn is_unspaced(c: Char) -> Bool {
+  if Int(c) < 128 { return false }
   c == 'ー'
     or unicode.script(c) is :han | :hiragana | :katakana | :hangul | :thai | :lao | :khmer
       | :myanmar

@@ -49,14 +49,18 @@ fn machine_end(text: Str, start: Size) -> Size {
   }
 
   // Here the first label may mix scripts, as in 日本語abc.jp, so long as another label follows it.
-  var last_word = start, end = label_end(text, start)
-  while end > last_word and chars.is_word(chars.at(text, end)) {
-    last_word = end
-    end = label_end(text, end)
+  var first_end = start
+  for c in text[start..].chars {
+    if not (chars.is_word(c) or c is '-' | '_') { break }
+    first_end += c.utf8_size()
   }
 
-  mixed_end = name_end(text, last_word)
-  if mixed_end > end { mixed_end } else { name_end(text, start) }
+  if first_end > start and text.get(first_end) == '.' {
+    end = name_end(text, first_end + 1)
+    if end > first_end + 1 { return end }
+  }
+
+  name_end(text, start)
 }
 
 // A label begins and ends with a letter or a digit.

@@ -44,6 +44,7 @@ expect show("so...example.com...or") == "so...⟦web example.com⟧...or"
 expect show("d'example.com's _a.org_") == "d'⟦web example.com⟧'s _⟦web a.org⟧_"
 expect show("Is it example.com? Or a.org:10am?") == "Is it ⟦web example.com⟧? Or ⟦web a.org⟧:10am?"
 expect show("请访问example.com和a.org。") == "请访问⟦web example.com⟧和⟦web a.org⟧。"
+expect show("官网-example.com") == "官网-⟦web example.com⟧"
 expect show("example.com에서") == "⟦web example.com⟧에서"
 
 test "an ending may be given in either case, and with its period" {

@@ -18,6 +18,7 @@ test "every part of an address is kept" {
     "https://example.com#!/a",
     "https://example.com./a",
     "https://my_host-1.example/",
+    "https://ann-.example.com",
     "https://münchen.de/straße",
     "https://日本語abc.jp/東京",
     "https://example.org/web/https://example.com",
