@@ -4,6 +4,7 @@
 pub module
 
 import ./src/addresses
+import ./src/marks
 import ./src/pieces
 import ./src/settings { Settings }
 
@@ -24,5 +25,20 @@ pub fn Scanner.new(schemes: [Text], endings: [Text]) -> Scanner fails SettingErr
 pub fn Scanner.scan(self, text: Str) -> List<Piece> {
   from text
 
-  pieces.fill_gaps(text, addresses.find(text, @settings).filter_map(address => address.link))
+  pieces.fill_gaps(text, find_links(text, @settings))
+}
+
+// Addresses win every overlap, because marks are only looked for in the gaps between them.
+fn find_links(text: Str, settings: Settings) -> List<Piece> {
+  from text
+
+  var links = List<Piece>(), done = 0
+  for address in addresses.find(text, settings) {
+    links.append(marks.find(text, done, address.start))
+    if address.link is some(link) { links.push(link) }
+    done = address.reach
+  }
+
+  links.append(marks.find(text, done, text.size))
+  links
 }

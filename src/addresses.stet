@@ -104,9 +104,11 @@ fn without_scheme(text: Str, start: Size, name_end: Size, settings: Settings) ->
   if not name.has('.') and host_end == name_end { return none }
 
   // After a slash it's the name of a file, such as `src/main.rs`.
-  is_file = chars.before(text, start) is '/' | '\\'
+  previous = chars.before(text, start)
+  is_file = previous is '/' | '\\'
   if has_path(text, host_end) {
     is_accepted = not is_file and settings.accepts_host(name)
+    if previous == '@' and not is_accepted { return none }  // It's a name, as in `@a.lee/@b.lee`.
     return Candidate { kind: :web, start, body: start, limit: text.size, is_accepted }
   }
 

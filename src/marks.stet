@@ -1,0 +1,71 @@
+// Finds mentions and hashtags.
+import unicode
+import ./chars
+import ./pieces { Kind, Piece }
+
+// Returns the marks that lie wholly between `start` and `limit`, in order.
+pub fn find(text: Str, start: Size, limit: Size) -> List<Piece> {
+  from text
+
+  var marks = List<Piece>(), at = start
+  while at < limit {
+    marker = chars.at(text, at)
+    name = at + marker.utf8_size()
+    if kind_of(marker) is some(kind) and can_follow(marker, chars.before(text, at)) {
+      end = name_end(text, name, limit, kind)
+      if has_letter(text[name..end]) { marks.push(Piece.of(kind, text, at, end)) }
+      at = end
+    } else {
+      at = name
+    }
+  }
+
+  marks
+}
+
+fn kind_of(marker: Char) -> Kind? {
+  match marker {
+    '@' => :mention
+    '#' => :hashtag
+    else => none
+  }
+}
+
+// A marker has to begin a word. It doesn't in `C#m`, `##heading`, `&#x27;`, `color=#fff` or `\@a`.
+fn can_follow(marker: Char, previous: Char) -> Bool {
+  if is_in_name(previous) { return chars.is_unspaced(previous) }
+  previous != marker and previous is not '&' | '=' | '\\'
+}
+
+// A name is words with single joiners between them.
+fn name_end(text: Str, start: Size, limit: Size, kind: Kind) -> Size {
+  var at = start, end = start
+  while at < limit {
+    c = chars.at(text, at)
+    if is_in_name(c) {
+      end = at + c.utf8_size()
+    } else if at == start or at > end or not is_joiner(c, kind) {
+      break
+    }
+
+    at += c.utf8_size()
+  }
+
+  end
+}
+
+fn is_in_name(c: Char) -> Bool { chars.is_word(c) or c == '_' }
+
+// People are named `ann.lee` and `ann-lee`, but a hashtag is one word.
+fn is_joiner(c: Char, kind: Kind) -> Bool {
+  chars.is_word_joiner(c) or (kind != :hashtag and c is '.' | '-')
+}
+
+// `#1` and `$5.99` are numbers, and not names.
+fn has_letter(name: Str) -> Bool {
+  for c in name.chars {
+    if unicode.is_letter(c) { return true }
+  }
+
+  false
+}

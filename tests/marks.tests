@@ -1,0 +1,57 @@
+import ./helpers { show }
+
+expect show("@ann, see #news.") == "⟦mention @ann⟧, see ⟦hashtag #news⟧."
+expect show("(@ann's \"#a\")") == "(⟦mention @ann⟧'s \"⟦hashtag #a⟧\")"
+expect show("@a.lee/@b.lee") == "⟦mention @a.lee⟧/⟦mention @b.lee⟧"
+expect show("你好@张三，#日本#東京") == "你好⟦mention @张三⟧，⟦hashtag #日本⟧⟦hashtag #東京⟧"
+
+test "a name can be in any script" {
+  name =
+    each("a", "_a_1_", "2027goals", "cafe\u{301}", "हिन्दी", "می\u{200c}روم", "iPhone写真", "ア・イ")
+  expect show("#{name}! @{name}・") == "⟦hashtag #{name}⟧! ⟦mention @{name}⟧・"
+}
+
+test "a mention can have a period or a hyphen inside it, and a hashtag can't" {
+  sign = each(".", "-")
+  expect show("@ann{sign}lee{sign}") == "⟦mention @ann{sign}lee⟧{sign}"
+  expect show("@ann{sign}{sign}lee") == "⟦mention @ann⟧{sign}{sign}lee"
+  expect show("#ann{sign}lee") == "⟦hashtag #ann⟧{sign}lee"
+}
+
+test "a name needs a letter" {
+  text = each("#", "@ ann", "#1", "@10.30", "#_", "@.ann", "#\u{fe0f}\u{20e3}a")
+  expect show(text) == text
+}
+
+test "a marker has to begin a word" {
+  text = each("C#m", "é#a", "a_@b", "##a", "@@a", "&#x27;", "color=#fff", "\\@a")
+  expect show(text) == text
+}
+
+test "there's no mention or hashtag inside an address" {
+  address = each("https://example.com/@ann", "example.com/#top", "example.com/(@ann)/#top")
+  expect show("@a {address} #b") == "⟦mention @a⟧ ⟦web {address}⟧ ⟦hashtag #b⟧"
+  expect show("ann-@example.com") == "⟦email ann-@example.com⟧"
+}
+
+test "nor inside an address that isn't accepted" {
+  text = each(
+    "ftp://example.com/#top",
+    "https://\{host}/@ann",
+    "example.net/@ann",
+    "10.0.0.1/#top",
+    "localhost:3000/#top",
+    "ann-@example.net",
+  )
+  expect show(text) == text
+}
+
+expect show("a.com/b(c/#top d") == "⟦web a.com/b⟧(c/#top d"
+expect show("(a.com/b)#top") == "(⟦web a.com/b⟧)⟦hashtag #top⟧"
+
+test "an address wins over a name that would overlap it" {
+  expect show("@ann@example.com") == "@⟦email ann@example.com⟧"
+  expect show("#example.com/#top") == "#⟦web example.com/#top⟧"
+  expect show("@https://example.com") == "@⟦web https://example.com⟧"
+  expect show("#日本example.com") == "⟦hashtag #日本⟧⟦web example.com⟧"
+}
