@@ -17,8 +17,10 @@ pub type Scanner { settings: Settings }
 
 // `schemes` are names such as "https" and "mailto". `endings` are domain endings such as "com" and
 // "co.uk", and an address without a scheme needs one of them. Case is ignored in both.
-pub fn Scanner.new(schemes: [Text], endings: [Text]) -> Scanner fails SettingError {
-  Scanner { settings: Settings.new(schemes, endings) }
+// `markers` are signs such as '$' that mark a name, in addition to '@' and '#'.
+pub fn Scanner.new(schemes: [Text], endings: [Text], markers: [Char] = []) -> Scanner
+    fails SettingError {
+  Scanner { settings: Settings.new(schemes, endings, markers) }
 }
 
 // Cuts `text` into plain pieces and links, in order. The pieces borrow from it.
@@ -34,11 +36,11 @@ fn find_links(text: Str, settings: Settings) -> List<Piece> {
 
   var links = List<Piece>(), done = 0
   for address in addresses.find(text, settings) {
-    links.append(marks.find(text, done, address.start))
+    links.append(marks.find(text, done, address.start, settings))
     if address.link is some(link) { links.push(link) }
     done = address.reach
   }
 
-  links.append(marks.find(text, done, text.size))
+  links.append(marks.find(text, done, text.size, settings))
   links
 }

@@ -1,17 +1,18 @@
-// Finds mentions and hashtags.
+// Finds mentions, hashtags and the names after a caller's own markers.
 import unicode
 import ./chars
 import ./pieces { Kind, Piece }
+import ./settings { Settings }
 
 // Returns the marks that lie wholly between `start` and `limit`, in order.
-pub fn find(text: Str, start: Size, limit: Size) -> List<Piece> {
+pub fn find(text: Str, start: Size, limit: Size, settings: Settings) -> List<Piece> {
   from text
 
   var marks = List<Piece>(), at = start
   while at < limit {
     marker = chars.at(text, at)
     name = at + marker.utf8_size()
-    if kind_of(marker) is some(kind) and can_follow(marker, chars.before(text, at)) {
+    if kind_of(marker, settings) is some(kind) and can_follow(marker, chars.before(text, at)) {
       end = name_end(text, name, limit, kind)
       if has_letter(text[name..end]) { marks.push(Piece.of(kind, text, at, end)) }
       at = end
@@ -23,11 +24,11 @@ pub fn find(text: Str, start: Size, limit: Size) -> List<Piece> {
   marks
 }
 
-fn kind_of(marker: Char) -> Kind? {
+fn kind_of(marker: Char, settings: Settings) -> Kind? {
   match marker {
     '@' => :mention
     '#' => :hashtag
-    else => none
+    else => if settings.has_marker(marker) { :marked(marker) } else { none }
   }
 }
 

@@ -3,27 +3,33 @@ import unicode
 import ./hosts
 
 // Each case holds the setting as it was given.
-pub type SettingError = bad_scheme(Text) | bad_ending(Text)
+pub type SettingError = bad_scheme(Text) | bad_ending(Text) | bad_marker(Char)
 
 SettingError is Shown {
   fn text(self) -> Text {
     match self {
       :bad_scheme(given) => "\"{given}\" isn't a scheme, such as \"https\""
       :bad_ending(given) => "\"{given}\" isn't a domain ending, such as \"com\" or \"co.uk\""
+      :bad_marker(given) => "'{given}' can't be a marker: use a sign that isn't a bracket or '_'"
     }
   }
 }
 
 // `most_labels` is how many labels the longest ending has, such as 2 for `co.uk`.
-pub type Settings { schemes: List<Text>, endings: Set<Text>, most_labels: Int }
+pub type Settings { schemes: List<Text>, endings: Set<Text>, most_labels: Int, markers: List<Char> }
 
 const scheme_chars = ascii_set_where(c => c.is_letter() or c.is_digit() or "+-.".has(c))
 
-pub fn Settings.new(schemes: [Text], endings: [Text]) -> Settings {
+pub fn Settings.new(schemes: [Text], endings: [Text], markers: [Char]) -> Settings {
+  for marker in markers {
+    if not can_be_marker(marker) { fail SettingError.bad_marker(marker) }
+  }
+
   Settings {
     schemes: schemes.map(given => read_scheme(given)),
     endings: Set.of(endings.map(given => read_ending(given))),
     most_labels: endings.map(given => given.trim_prefix(".").count(".") + 1).max() else 0,
+    markers,
   }
 }
 
@@ -41,6 +47,15 @@ fn read_ending(given: Str) -> Text {
   if name.is_empty() or hosts.name_end(name, 0) < name.size { fail SettingError.bad_ending(given) }
   unicode.name_key(name)
 }
+
+// A bracket would be left unbalanced in its link, and an underscore is part of a name.
+fn can_be_marker(c: Char) -> Bool {
+  is_bracket = c is '(' | ')' | '[' | ']' | '{' | '}' | '<' | '>' | '«' | '»' | '‹' | '›'
+    or unicode.category(c) is :open_punctuation | :close_punctuation
+  unicode.is_punctuation_or_symbol(c) and not is_bracket and c != '_'
+}
+
+pub fn Settings.has_marker(self, c: Char) -> Bool { @markers.has(c) }
 
 // Returns the size of the longest accepted scheme that `word` ends with, as `see-https` ends with
 // `https`. A scheme can't begin right after an ASCII letter or digit, so `sftp` isn't `ftp`.

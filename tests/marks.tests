@@ -1,3 +1,4 @@
+import linkify { Kind, Scanner }
 import ./helpers { show }
 
 expect show("@ann, see #news.") == "⟦mention @ann⟧, see ⟦hashtag #news⟧."
@@ -54,4 +55,17 @@ test "an address wins over a name that would overlap it" {
   expect show("#example.com/#top") == "#⟦web example.com/#top⟧"
   expect show("@https://example.com") == "@⟦web https://example.com⟧"
   expect show("#日本example.com") == "⟦hashtag #日本⟧⟦web example.com⟧"
+}
+
+test "a caller's own marker works as an at sign does" {
+  scanner = Scanner.new(schemes: [], endings: ["com"], markers: ['$', '＃', '@'])
+  kinds = scanner.scan("$BRK.B＃a ＃東京 @ann").map(piece => piece.kind)
+  expect kinds == [:marked('$'), :plain, :marked('＃'), :plain, :mention]
+  expect show("($BRK.B), $5.99, ~a", scanner) == "(⟦{Kind.marked('$')} $BRK.B⟧), $5.99, ~a"
+  expect show("a.com/$b", scanner) == "⟦web a.com/$b⟧"
+}
+
+test "a marker has to be a sign, and not a bracket" {
+  marker: Char = each('a', '7', '_', ' ', '\n', '(', ')', '>', '」', '»', '\u{301}')
+  expect Scanner.new(schemes: [], endings: [], markers: [marker]) fails :bad_marker(_)
 }
