@@ -59,7 +59,12 @@ fn Candidate.settle(self, text: Str) -> Address {
 
   extent = ends.find(text, @start, @limit)
   is_link = @is_accepted and extent.end > @body
-  link = if is_link { Piece.of(@kind, text, @start, extent.end) } else { none }
+  link = if is_link {
+    Piece { ..Piece.of(@kind, text, @start, extent.end), has_scheme: @body > @start }
+  } else {
+    none
+  }
+
   Address { start: @start, reach: extent.reach, link }
 }
 

@@ -4,7 +4,32 @@
 pub type Kind = plain | web | email | mention | hashtag | marked(Char)
 
 // `start` and `end` are byte offsets in the scanned text, and `text` borrows the part between them.
-pub data Piece { kind: Kind, start: Size, end: Size, text: Str }
+// `has_scheme` is true of `https://example.com`, and not of `example.com`.
+pub data Piece { kind: Kind, start: Size, end: Size, text: Str, has_scheme: Bool = false }
+
+// A mailbox's name may also have `%` and `&`, which mean something else in a URL.
+const mailto_chars = ascii_set_where(c => c.is_letter() or c.is_digit() or "@._+-'".has(c))
+
+// Returns where a web or email link leads. If it has no scheme, it's given `https://` or `mailto:`.
+// This isn't escaped for HTML.
+pub fn Piece.url(self) -> Text? {
+  match @kind {
+    :web | :email if @has_scheme => "{@text}"
+    :web => "https://{@text}"
+    :email => "mailto:{@text.percent_encode(mailto_chars)}"
+    :plain | :mention | :hashtag | :marked(_) => none
+  }
+}
+
+// Returns what follows the marker of a mention, a hashtag or a marked name.
+pub fn Piece.name(self) -> Str? {
+  match @kind {
+    :mention => @text.strip_prefix("@")
+    :hashtag => @text.strip_prefix("#")
+    :marked(marker) => @text.slice(marker.utf8_size(), @text.size)
+    :plain | :web | :email => none
+  }
+}
 
 // Returns the links, with a plain piece for each gap around them. The links have to be in order.
 pub fn fill_gaps(text: Str, links: [Piece]) -> List<Piece> {
