@@ -40,6 +40,8 @@ pub fn continues_link(c: Char) -> Bool { role(c) is :body | :opens(_) }
 
 // Finds the end of a link that begins at `start` and can't go past `limit`.
 pub fn find(text: Str, start: Size, limit: Size) -> Extent {
+  require start <= limit, text.is_boundary(start), text.is_boundary(limit)
+
   extent = balance(text, start, limit)
   Extent { ..extent, end: trim(text, start, extent.end) }
 }

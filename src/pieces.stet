@@ -31,8 +31,14 @@ pub fn Piece.name(self) -> Str? {
   }
 }
 
-// Returns the links, with a plain piece for each gap around them. The links have to be in order.
+// Returns the links, with a plain piece for each gap around them.
 pub fn fill_gaps(text: Str, links: [Piece]) -> List<Piece> {
+  require every link in links {
+    link.start < link.end and text.slice(link.start, link.end) == link.text
+  }
+
+  require every i in 1..links.size { links[i - 1].end <= links[i].start }
+
   var pieces = List<Piece>(), done = 0
   for link in links {
     if done < link.start { pieces.push(Piece.of(:plain, text, done, link.start)) }
@@ -45,5 +51,7 @@ pub fn fill_gaps(text: Str, links: [Piece]) -> List<Piece> {
 }
 
 internal fn Piece.of(kind: Kind, text: Str, start: Size, end: Size) -> Piece {
+  require start <= end, text.is_boundary(start), text.is_boundary(end)
+
   Piece { kind, start, end, text: text[start..end] }
 }
