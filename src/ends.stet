@@ -46,12 +46,14 @@ pub fn find(text: Str, start: Size, limit: Size) -> Extent {
   Extent { ..extent, end: trim(text, start, extent.end) }
 }
 
-// Reads up to a stop, or to a closing bracket that didn't open since `start`. The link ends at the
-// last place on the way where no bracket was open.
+// Reads up to a stop, a closing bracket that didn't open since `start`, or the end of a quotation
+// that the link began. The link ends at the last place on the way where no bracket was open.
 fn balance(text: Str, start: Size, limit: Size) -> Extent {
+  is_quoted = chars.before(text, start) is '\'' | '‘'
   var open = [0; 3], at = start, end = start
   while at < limit {
     c = chars.at(text, at)
+    if is_quoted and open == [0; 3] and is_closing_quote(text, at) { break }
     match role(c) {
       :stop => break
       :opens(bracket) => open[Int(bracket)] += 1
@@ -65,6 +67,14 @@ fn balance(text: Str, start: Size, limit: Size) -> Extent {
   }
 
   Extent { end, reach: at }
+}
+
+// Tells a closing quote from an apostrophe, such as those in `Moore's_law` and `Teachers'_Day`.
+fn is_closing_quote(text: Str, at: Size) -> Bool {
+  c = chars.at(text, at)
+  if c is not '\'' | '’' { return false }
+  next = chars.at(text, at + c.utf8_size())
+  not chars.is_word(next) and next != '_'
 }
 
 // Returns `end`, moved back over any punctuation.

@@ -57,10 +57,19 @@ fn machine_end(text: Str, start: Size) -> Size {
 
   if first_end > start and text.get(first_end) == '.' {
     end = name_end(text, first_end + 1)
-    if end > first_end + 1 { return end }
+    if end > first_end + 1 { return without_dash(text, first_end, end) }
   }
 
   name_end(text, start)
+}
+
+// Two hyphens in a name's last label are a dash, unless the label is an encoded one, as xn--p1ai
+// is.
+fn without_dash(text: Str, start: Size, end: Size) -> Size {
+  period = text[start..end].find_last('.') else return end
+  label = text[start + period + 1..end]
+  if label.first_bytes(4).equals_no_case_ascii("xn--") { return end }
+  if label.find_bytes("--") is some(dash) { start + period + 1 + dash } else { end }
 }
 
 // A label begins and ends with a letter or a digit.

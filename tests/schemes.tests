@@ -19,6 +19,7 @@ test "every part of an address is kept" {
     "https://example.com./a",
     "https://my_host-1.example/",
     "https://ann-.example.com",
+    "https://a--b.xn--p1ai",
     "https://münchen.de/straße",
     "https://日本語abc.jp/東京",
     "https://example.org/web/https://example.com",
@@ -30,13 +31,41 @@ test "every part of an address is kept" {
 }
 
 test "an address without a path ends with its host" {
-  rest =
-    each(",and", "'s", "...so", "?", "?!", ":", ":10am", "-", "_", "@", "(a)", "を見て", "\\@a.b")
+  rest = each(
+    ",and",
+    "'s",
+    "...so",
+    "?",
+    "?!",
+    ":",
+    ":10am",
+    "-",
+    "_",
+    "@",
+    "(a)",
+    "を見て",
+    "\\@a.b",
+    "--she said",
+  )
   expect show("https://example.com{rest}") == "⟦web https://example.com⟧{rest}"
 }
 
 expect show("http://localhostを見て") == "⟦web http://localhost⟧を見て"
 expect show("mailto:ann@example.com?subject=Hi!") == "⟦email mailto:ann@example.com?subject=Hi⟧!"
+
+test "a link in single quotes ends at the closing one" {
+  (open, close) = each(("'", "'"), ("‘", "’"))
+  address = each(
+    "https://a.b/c",
+    "https://a.b/Moore's_law",
+    "https://a.b/Teachers’_Day",
+    "https://a.b/c('d')",
+  )
+  rest = each("", ",she", "--she", "/")
+  expect show(open + address + close + rest) == "{open}⟦web {address}⟧{close}{rest}"
+}
+
+expect show("https://a.b?c='d'&e") == "⟦web https://a.b?c='d'&e⟧"
 
 test "a scheme can follow punctuation, or a script without spaces" {
   before = each("see:", "1.", "see-", "so...", "_", "请访问", "git+")
