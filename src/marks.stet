@@ -4,15 +4,18 @@ import ./chars
 import ./pieces { Kind, Piece }
 import ./settings { Settings }
 
-// Returns the marks that lie wholly between `start` and `limit`, in order.
+// Returns the marks that lie wholly between `start` and `limit`, in order. `start` is 0, or the end
+// of an address.
 pub fn find(text: Str, start: Size, limit: Size, settings: Settings) -> List<Piece> {
   from text
 
-  var marks = List<Piece>(), at = start
+  var marks = List<Piece>(), at = start, touches_address = start > 0
   while at < limit {
     marker = chars.at(text, at)
     name = at + marker.utf8_size()
-    if kind_of(marker, settings) is some(kind) and can_follow(marker, chars.before(text, at)) {
+    if marker.is_space() { touches_address = false }
+    if kind_of(marker, settings) is some(kind)
+        and can_follow(marker, chars.before(text, at), touches_address) {
       end = name_end(text, name, limit, kind)
       if has_letter(text[name..end]) { marks.push(Piece.of(kind, text, at, end)) }
       at = end
@@ -33,7 +36,9 @@ fn kind_of(marker: Char, settings: Settings) -> Kind? {
 }
 
 // A marker has to begin a word. It doesn't in `C#m`, `##heading`, `&#x27;`, `color=#fff` or `\@a`.
-fn can_follow(marker: Char, previous: Char) -> Bool {
+fn can_follow(marker: Char, previous: Char, touches_address: Bool) -> Bool {
+  // An odd address, such as `https://i❤.ws/#top`, may go on after the place where its link ended.
+  if touches_address and previous == '/' { return false }
   if is_in_name(previous) { return chars.is_unspaced(previous) }
   previous != marker and previous is not '&' | '=' | '\\'
 }

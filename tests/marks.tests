@@ -50,6 +50,11 @@ test "nor inside an address that isn't accepted" {
 expect show("a.com/b(c/#top d") == "⟦web a.com/b⟧(c/#top d"
 expect show("(a.com/b)#top") == "(⟦web a.com/b⟧)⟦hashtag #top⟧"
 
+test "nor in the path of an odd address, past the end of its link" {
+  expect show("https://i❤.ws/#top") == "⟦web https://i⟧❤.ws/#top"
+  expect show("ann@a.com/@b w/@c") == "⟦email ann@a.com⟧/@b w/⟦mention @c⟧"
+}
+
 test "an address wins over a name that would overlap it" {
   expect show("@ann@example.com") == "@⟦email ann@example.com⟧"
   expect show("#example.com/#top") == "#⟦web example.com/#top⟧"
