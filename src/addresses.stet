@@ -11,8 +11,15 @@ import ./settings { Settings }
 pub data Address { start: Size, reach: Size, link: Piece? }
 
 // An address whose end isn't settled yet. It can't go past `limit`, and it's only a link if it goes
-// past `body`, where its scheme ends.
-type Candidate { kind: Kind, start: Size, body: Size, limit: Size, is_accepted: Bool }
+// past `body`, where its scheme or its mailbox's name ends.
+type Candidate {
+  kind: Kind,
+  start: Size,
+  body: Size,
+  limit: Size,
+  has_scheme: Bool,
+  is_accepted: Bool,
+}
 
 // The signs that a scheme or a mailbox's name can have in it. The standard for mail allows more,
 // such as `=` and `/`, but in prose those come before an address.
@@ -60,7 +67,7 @@ fn Candidate.settle(self, text: Str) -> Address {
   extent = ends.find(text, @start, @limit)
   is_link = @is_accepted and extent.end > @body
   link = if is_link {
-    Piece { ..Piece.of(@kind, text, @start, extent.end), has_scheme: @body > @start }
+    Piece { ..Piece.of(@kind, text, @start, extent.end), has_scheme: @has_scheme }
   } else {
     none
   }
@@ -82,13 +89,13 @@ fn with_scheme(text: Str, word_start: Size, colon: Size, settings: Settings) -> 
     has_host = host_end > body
     limit = if has_host and not has_path(text, host_end) { host_end } else { text.size }
     is_accepted = scheme_size is not none and (has_host or not schemes_with_hosts.has(scheme))
-    return Candidate { kind, start, body, limit, is_accepted }
+    return Candidate { kind, start, body, limit, has_scheme: true, is_accepted }
   }
 
   // Prose is full of colons, so without slashes only a whole, accepted scheme shows an address.
   if scheme_size != colon - word_start or schemes_with_slashes.has(scheme) { return none }
   if not ends.continues_link(chars.at(text, colon + 1)) { return none }
-  Candidate { kind, start, body: colon + 1, limit: text.size, is_accepted: true }
+  Candidate { kind, start, body: colon + 1, limit: text.size, has_scheme: true, is_accepted: true }
 }
 
 // Reads `ann@example.com`, given the word before the at sign.
@@ -98,7 +105,14 @@ fn email(text: Str, start: Size, sign: Size, settings: Settings) -> Candidate? {
   if not name.has('.') { return none }
   size = accepted_size(name, settings)
   limit = sign + 1 + (size else name.size)
-  Candidate { kind: :email, start, body: start, limit, is_accepted: size is not none }
+  Candidate {
+    kind: :email,
+    start,
+    body: sign,
+    limit,
+    has_scheme: false,
+    is_accepted: size is not none,
+  }
 }
 
 // Reads `example.com:8080/a`, given its host's name.
@@ -114,13 +128,20 @@ fn without_scheme(text: Str, start: Size, name_end: Size, settings: Settings) ->
   if has_path(text, host_end) {
     is_accepted = not is_file and settings.accepts_host(name)
     if previous == '@' and not is_accepted { return none }  // It's a name, as in `@a.lee/@b.lee`.
-    return Candidate { kind: :web, start, body: start, limit: text.size, is_accepted }
+    return Candidate {
+      kind: :web,
+      start,
+      body: start,
+      limit: text.size,
+      has_scheme: false,
+      is_accepted,
+    }
   }
 
   if is_file { return none }
   size = try accepted_size(name, settings)
   limit = if size == name.size { host_end } else { start + size }
-  Candidate { kind: :web, start, body: start, limit, is_accepted: true }
+  Candidate { kind: :web, start, body: start, limit, has_scheme: false, is_accepted: true }
 }
 
 // Returns how much of `name` is a host with an accepted ending: all of it, or else the part before
