@@ -3,6 +3,9 @@
 
 pub module
 
+// A viewer scans whatever strangers send it.
+must not panic
+
 import ./src/addresses
 import ./src/marks
 import ./src/pieces
@@ -26,6 +29,7 @@ pub fn Scanner.new(schemes: [Text], endings: [Text], markers: [Char] = []) -> Sc
 // Cuts `text` into plain pieces and links, in order. The pieces borrow from it.
 pub fn Scanner.scan(self, text: Str) -> List<Piece> {
   from text
+  claim terminates
 
   pieces.fill_gaps(text, find_links(text, @settings))
 }
@@ -33,9 +37,14 @@ pub fn Scanner.scan(self, text: Str) -> List<Piece> {
 // Addresses win every overlap, because marks are only looked for in the gaps between them.
 fn find_links(text: Str, settings: Settings) -> List<Piece> {
   from text
+  claim pieces.are_in_order(result, text, 0, text.size)
 
+  found = addresses.find(text, settings)
   var links = List<Piece>(), done = 0
-  for address in addresses.find(text, settings) {
+  for index, address in found {
+    invariant done == if index == 0 { 0 } else { found[index - 1].reach }
+    invariant pieces.are_in_order(links, text, 0, done)
+
     links.append(marks.find(text, done, address.start, settings))
     if address.link is some(link) { links.push(link) }
     done = address.reach

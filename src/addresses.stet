@@ -32,11 +32,15 @@ const schemes_with_slashes: List<Text> = schemes_with_hosts + ["file"]
 // Returns the addresses in order.
 pub fn find(text: Str, settings: Settings) -> List<Address> {
   from text
+  claim are_in_order(result, text, text.size)
 
   var addresses = List<Address>(), at = 0, word_end = 0
   while at < text.size {
+    invariant text.is_boundary(at) and are_in_order(addresses, text, at)
+    decreases text.size - at
+
     c = chars.at(text, at)
-    if not chars.is_word(c) and c != '_' {
+    if not starts_word(c) {
       at += c.utf8_size()
       continue
     }
@@ -61,8 +65,13 @@ pub fn find(text: Str, settings: Settings) -> List<Address> {
   addresses
 }
 
+fn starts_word(c: Char) -> Bool { chars.is_word(c) or c == '_' }
+
 fn Candidate.settle(self, text: Str) -> Address {
   from text
+  require @start <= @limit, text.is_boundary(@start), text.is_boundary(@limit), @start <= @body
+  claim result.start == @start and result.is_part_of(text)
+  claim if @start < @limit and starts_word(chars.at(text, @start)) { result.reach > @start }
 
   extent = ends.find(text, @start, @limit)
   is_link = @is_accepted and extent.end > @body
@@ -77,6 +86,9 @@ fn Candidate.settle(self, text: Str) -> Address {
 
 // Reads `https://example.com/a` or `tel:+15550100`, given the word before the colon.
 fn with_scheme(text: Str, word_start: Size, colon: Size, settings: Settings) -> Candidate? {
+  require word_start <= colon, text.is_boundary(word_start), text.is_boundary(colon)
+  claim if result is some(candidate) { candidate.fits(text, word_start) }
+
   if text.get(colon) != ':' { return none }
   scheme_size = settings.scheme_size(text[word_start..colon])
   start = if scheme_size is some(size) { colon - size } else { word_start }
@@ -100,6 +112,9 @@ fn with_scheme(text: Str, word_start: Size, colon: Size, settings: Settings) -> 
 
 // Reads `ann@example.com`, given the word before the at sign.
 fn email(text: Str, start: Size, sign: Size, settings: Settings) -> Candidate? {
+  require start <= sign, text.is_boundary(start), text.is_boundary(sign)
+  claim if result is some(candidate) { candidate.fits(text, start) }
+
   if text.get(sign) != '@' or chars.before(text, sign) is '.' | '\'' | '&' { return none }
   name = text[sign + 1..hosts.name_end(text, sign + 1)]
   if not name.has('.') { return none }
@@ -117,6 +132,9 @@ fn email(text: Str, start: Size, sign: Size, settings: Settings) -> Candidate? {
 
 // Reads `example.com:8080/a`, given its host's name.
 fn without_scheme(text: Str, start: Size, name_end: Size, settings: Settings) -> Candidate? {
+  require start <= name_end, text.is_boundary(start), text.is_boundary(name_end)
+  claim if result is some(candidate) { candidate.fits(text, start) }
+
   if name_end == start { return none }
   name = text[start..name_end]
   host_end = hosts.port_end(text, name_end)
@@ -148,6 +166,8 @@ fn without_scheme(text: Str, start: Size, name_end: Size, settings: Settings) ->
 // a hyphen in its last label, as in `example.com-style`. Whole labels are never dropped, since
 // `example.com.au` isn't `example.com`.
 fn accepted_size(name: Str, settings: Settings) -> Size? {
+  claim if result is some(size) { size > 0 and name.is_boundary(size) }
+
   if settings.accepts_host(name) { return name.size }
   period = try name.find_last('.')
   hyphen = period + try name[period..].find('-')
@@ -156,6 +176,8 @@ fn accepted_size(name: Str, settings: Settings) -> Size? {
 
 // Whether a path, a query or a fragment follows a host.
 fn has_path(text: Str, host_end: Size) -> Bool {
+  require text.is_boundary(host_end)
+
   match chars.at(text, host_end) {
     '/' | '#' => true
     '?' => ends.continues_link(chars.at(text, host_end + 1))
@@ -163,4 +185,30 @@ fn has_path(text: Str, host_end: Size) -> Bool {
     '.' | ':' => text.get(host_end + 1) == '/'
     else => false
   }
+}
+
+// The candidate is a stretch of `text` that isn't empty, and doesn't begin before `at`.
+spec fn Candidate.fits(self, text: Str, at: Int) -> Bool {
+  at <= @start < @limit
+    and @start <= @body
+    and text.is_boundary(@start)
+    and text.is_boundary(@limit)
+}
+
+// The address is a stretch of `text`, and its link is the first part of that.
+spec fn Address.is_part_of(self, text: Str) -> Bool {
+  @start <= @reach
+    and text.is_boundary(@start)
+    and text.is_boundary(@reach)
+    and if @link is some(link) {
+      link.is_part_of(text) and link.start == @start and link.end <= @reach
+    }
+}
+
+// The addresses are stretches of `text` before `limit`, and each ends before the next begins.
+pub spec fn are_in_order(addresses: [Address], text: Str, limit: Int) -> Bool {
+  (every address in addresses { address.is_part_of(text) and address.reach <= limit })
+    and every i in 0..addresses.size {
+      every j in 0..i { addresses[j].reach <= addresses[i].start }
+    }
 }

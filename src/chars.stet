@@ -3,12 +3,31 @@ import unicode
 
 // Returns the character that starts at `offset`. The end of the text reads as a space.
 pub fn at(text: Str, offset: Size) -> Char {
+  require text.is_boundary(offset)
+  claim if offset < text.size {
+    utf8_whole(text, offset) and Int(result) == utf8_point(text, offset)
+  } else {
+    result == ' '
+  }
+
+  claim if offset < text.size {
+    result.utf8_size() == utf8_width(text[offset]) and text.is_boundary(offset + result.utf8_size())
+  }
+
   var rest = text[offset..]
   rest.next_char() else ' '
 }
 
 // Returns the character that ends at `offset`. The start of the text reads as a space.
 pub fn before(text: Str, offset: Size) -> Char {
+  require text.is_boundary(offset)
+  claim if offset > 0 {
+    text.is_boundary(offset - result.utf8_size())
+      and result == at(text, offset - result.utf8_size())
+  } else {
+    result == ' '
+  }
+
   var head = text[..offset]
   head.next_back() else ' '
 }
@@ -54,6 +73,10 @@ pub fn is_unspaced(c: Char) -> Bool {
 // Returns the end of the word at `start`, which may have `signs` in it. Two periods end it, since
 // they're an ellipsis.
 pub fn word_end(text: Str, start: Size, signs: AsciiSet) -> Size {
+  require text.is_boundary(start)
+  claim start <= result and text.is_boundary(result)
+  claim if start < text.size and is_word(at(text, start)) { result > start }
+
   var end = start, previous = ' '
   while end < text.size {
     c = at(text, end)

@@ -41,6 +41,9 @@ pub fn continues_link(c: Char) -> Bool { role(c) is :body | :opens(_) }
 // Finds the end of a link that begins at `start` and can't go past `limit`.
 pub fn find(text: Str, start: Size, limit: Size) -> Extent {
   require start <= limit, text.is_boundary(start), text.is_boundary(limit)
+  claim start <= result.end <= result.reach <= limit
+  claim text.is_boundary(result.end) and text.is_boundary(result.reach)
+  claim if start < limit and role(chars.at(text, start)) == :body { result.reach > start }
 
   extent = balance(text, start, limit)
   Extent { ..extent, end: trim(text, start, extent.end) }
@@ -49,6 +52,11 @@ pub fn find(text: Str, start: Size, limit: Size) -> Extent {
 // Reads up to a stop, a closing bracket that didn't open since `start`, or the end of a quotation
 // that the link began. The link ends at the last place on the way where no bracket was open.
 fn balance(text: Str, start: Size, limit: Size) -> Extent {
+  require start <= limit, text.is_boundary(start), text.is_boundary(limit)
+  claim start <= result.end <= result.reach <= limit
+  claim text.is_boundary(result.end) and text.is_boundary(result.reach)
+  claim if start < limit and role(chars.at(text, start)) == :body { result.reach > start }
+
   is_quoted = chars.before(text, start) is '\'' | '‘'
   var open = [0; 3], at = start, end = start
   while at < limit {
@@ -71,6 +79,8 @@ fn balance(text: Str, start: Size, limit: Size) -> Extent {
 
 // Tells a closing quote from an apostrophe, such as those in `Moore's_law` and `Teachers'_Day`.
 fn is_closing_quote(text: Str, at: Size) -> Bool {
+  require text.is_boundary(at)
+
   c = chars.at(text, at)
   if c is not '\'' | '’' { return false }
   next = chars.at(text, at + c.utf8_size())
@@ -79,6 +89,9 @@ fn is_closing_quote(text: Str, at: Size) -> Bool {
 
 // Returns `end`, moved back over any punctuation.
 fn trim(text: Str, start: Size, end: Size) -> Size {
+  require start <= end, text.is_boundary(start), text.is_boundary(end)
+  claim start <= result <= end and text.is_boundary(result)
+
   var at = end
   while at > start {
     c = chars.before(text, at)

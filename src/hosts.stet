@@ -11,6 +11,9 @@ const user_chars = ascii_set_where(c => c.is_letter() or c.is_digit() or "-._~%!
 
 // Reads what follows `://` in `ann:secret@example.com:8080`, or in `[::1]`.
 pub fn authority_end(text: Str, start: Size) -> Size {
+  require text.is_boundary(start)
+  claim start <= result and text.is_boundary(result)
+
   user = text.bytes[start..text.skip(start, user_chars)]
   if user.find_last('@') is some(sign) {
     host = start + sign + 1
@@ -24,6 +27,10 @@ pub fn authority_end(text: Str, start: Size) -> Size {
 
 // Reads labels with single periods between them, such as `www.example.com` or `10.0.0.1`.
 pub fn name_end(text: Str, start: Size) -> Size {
+  require text.is_boundary(start)
+  claim start <= result and text.is_boundary(result)
+  claim if chars.is_word(chars.at(text, start)) { result > start }
+
   var end = label_end(text, start)
   while end > start and text.get(end) == '.' {
     next = label_end(text, end + 1)
@@ -36,6 +43,9 @@ pub fn name_end(text: Str, start: Size) -> Size {
 
 // Reads `:8080`, but not the `:10` of `example.com:10am`.
 pub fn port_end(text: Str, start: Size) -> Size {
+  require text.is_boundary(start)
+  claim start <= result and text.is_boundary(result)
+
   if text.get(start) != ':' { return start }
   end = text.skip(start + 1, digits)
   if end > start + 1 and label_end(text, start + 1) == end { end } else { start }
@@ -43,6 +53,9 @@ pub fn port_end(text: Str, start: Size) -> Size {
 
 // Reads a name or an IPv6 address, where a scheme has shown that one begins.
 fn machine_end(text: Str, start: Size) -> Size {
+  require text.is_boundary(start)
+  claim start <= result and text.is_boundary(result)
+
   if text.get(start) == '[' {
     end = text.skip(start + 1, ipv6_chars)
     return if end > start + 1 and text.get(end) == ']' { end + 1 } else { start }
@@ -66,6 +79,9 @@ fn machine_end(text: Str, start: Size) -> Size {
 // Two hyphens in a name's last label are a dash, unless the label is an encoded one, as xn--p1ai
 // is.
 fn without_dash(text: Str, start: Size, end: Size) -> Size {
+  require start <= end, text.is_boundary(start), text.is_boundary(end)
+  claim start <= result and text.is_boundary(result)
+
   period = text[start..end].find_last('.') else return end
   label = text[start + period + 1..end]
   if label.first_bytes(4).equals_no_case_ascii("xn--") { return end }
@@ -74,6 +90,10 @@ fn without_dash(text: Str, start: Size, end: Size) -> Size {
 
 // A label begins and ends with a letter or a digit.
 fn label_end(text: Str, start: Size) -> Size {
+  require text.is_boundary(start)
+  claim start <= result and text.is_boundary(result)
+  claim if chars.is_word(chars.at(text, start)) { result > start }
+
   if not chars.is_word(chars.at(text, start)) { return start }
   start + text[start..chars.word_end(text, start, label_signs)].trim_end_chars(label_signs).size
 }

@@ -8,9 +8,14 @@ import ./settings { Settings }
 // of an address.
 pub fn find(text: Str, start: Size, limit: Size, settings: Settings) -> List<Piece> {
   from text
+  require start <= limit, text.is_boundary(start), text.is_boundary(limit)
+  claim pieces.are_in_order(result, text, start, limit)
 
   var marks = List<Piece>(), at = start, touches_address = start > 0
   while at < limit {
+    invariant start <= at <= limit and text.is_boundary(at)
+    invariant pieces.are_in_order(marks, text, start, at)
+
     marker = chars.at(text, at)
     name = at + marker.utf8_size()
     if marker.is_space() { touches_address = false }
@@ -45,6 +50,9 @@ fn can_follow(marker: Char, previous: Char, touches_address: Bool) -> Bool {
 
 // A name is words with single joiners between them.
 fn name_end(text: Str, start: Size, limit: Size, kind: Kind) -> Size {
+  require start <= limit, text.is_boundary(start), text.is_boundary(limit)
+  claim start <= result <= limit and text.is_boundary(result)
+
   var at = start, end = start
   while at < limit {
     c = chars.at(text, at)

@@ -33,14 +33,12 @@ pub fn Piece.name(self) -> Str? {
 
 // Returns the links, with a plain piece for each gap around them.
 pub fn fill_gaps(text: Str, links: [Piece]) -> List<Piece> {
-  require every link in links {
-    link.start < link.end and text.slice(link.start, link.end) == link.text
-  }
-
-  require every i in 1..links.size { links[i - 1].end <= links[i].start }
+  proved require are_in_order(links, text, 0, text.size)
 
   var pieces = List<Piece>(), done = 0
-  for link in links {
+  for index, link in links {
+    invariant done == if index == 0 { 0 } else { links[index - 1].end }
+
     if done < link.start { pieces.push(Piece.of(:plain, text, done, link.start)) }
     pieces.push(link)
     done = link.end
@@ -54,4 +52,19 @@ internal fn Piece.of(kind: Kind, text: Str, start: Size, end: Size) -> Piece {
   require start <= end, text.is_boundary(start), text.is_boundary(end)
 
   Piece { kind, start, end, text: text[start..end] }
+}
+
+// The piece isn't empty, and its text is what lies between its offsets.
+internal spec fn Piece.is_part_of(self, text: Str) -> Bool {
+  @start < @end
+    and text.is_boundary(@start)
+    and text.is_boundary(@end)
+    and @text.bytes == text.bytes[@start..@end]
+}
+
+// The pieces are parts of `text` between `start` and `limit`, and each ends before the next begins.
+pub spec fn are_in_order(pieces: [Piece], text: Str, start: Int, limit: Int) -> Bool {
+  (every piece in pieces {
+    piece.is_part_of(text) and start <= piece.start and piece.end <= limit
+  }) and every i in 1..pieces.size { pieces[i - 1].end <= pieces[i].start }
 }

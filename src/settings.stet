@@ -60,6 +60,8 @@ pub fn Settings.has_marker(self, c: Char) -> Bool { @markers.has(c) }
 // Returns the size of the longest accepted scheme that `word` ends with, as `see-https` ends with
 // `https`. A scheme can't begin right after an ASCII letter or digit, so `sftp` isn't `ftp`.
 pub fn Settings.scheme_size(self, word: Str) -> Size? {
+  claim if result is some(size) { size <= word.size and word.is_boundary(word.size - size) }
+
   @schemes
     .filter_map(scheme => {
       start = try Size.of(word.size - scheme.size)

@@ -1,7 +1,8 @@
+import linkify { Piece }
+import ./helpers { usual_scanner }
+
 test "the text around links is plain" {
-  text = "é #a, #b!"
-  pieces = fill_gaps(text, [Piece.of(:hashtag, text, 3, 5), Piece.of(:hashtag, text, 7, 9)])
-  expect pieces == [
+  expect usual_scanner().scan("é #a, #b!") == [
     Piece { kind: :plain, start: 0, end: 3, text: "é " },
     Piece { kind: :hashtag, start: 3, end: 5, text: "#a" },
     Piece { kind: :plain, start: 5, end: 7, text: ", " },
@@ -11,8 +12,9 @@ test "the text around links is plain" {
 }
 
 test "no piece is empty" {
-  expect fill_gaps("", []).is_empty()
-
-  links = [Piece.of(:hashtag, "#a@b", 0, 2), Piece.of(:mention, "#a@b", 2, 4)]
-  expect fill_gaps("#a@b", links) == links
+  expect usual_scanner().scan("").is_empty()
+  expect usual_scanner().scan("#京@b") == [
+    Piece { kind: :hashtag, start: 0, end: 4, text: "#京" },
+    Piece { kind: :mention, start: 4, end: 6, text: "@b" },
+  ]
 }
