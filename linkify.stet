@@ -31,6 +31,9 @@ pub fn Scanner.scan(self, text: Str) -> List<Piece> {
   from text
   claim terminates
 
+  // The pieces join up to exactly the text, and their offsets leave no gap and no overlap.
+  claim pieces.covers(result, text, text.size)
+
   pieces.fill_gaps(text, find_links(text, @settings))
 }
 

@@ -34,10 +34,12 @@ pub fn Piece.name(self) -> Str? {
 // Returns the links, with a plain piece for each gap around them.
 pub fn fill_gaps(text: Str, links: [Piece]) -> List<Piece> {
   proved require are_in_order(links, text, 0, text.size)
+  claim covers(result, text, text.size)
 
   var pieces = List<Piece>(), done = 0
   for index, link in links {
     invariant done == if index == 0 { 0 } else { links[index - 1].end }
+    invariant covers(pieces, text, done)
 
     if done < link.start { pieces.push(Piece.of(:plain, text, done, link.start)) }
     pieces.push(link)
@@ -67,4 +69,17 @@ pub spec fn are_in_order(pieces: [Piece], text: Str, start: Int, limit: Int) -> 
   (every piece in pieces {
     piece.is_part_of(text) and start <= piece.start and piece.end <= limit
   }) and every i in 1..pieces.size { pieces[i - 1].end <= pieces[i].start }
+}
+
+// Joined in order, the pieces are `text` up to `end`, and each begins where the one before it ends.
+pub spec fn covers(pieces: [Piece], text: Str, end: Int) -> Bool {
+  0 <= end <= text.size
+    and pieces.flat_map(piece => piece.text.bytes) == text.bytes[..end]
+    and (every piece in pieces { piece.is_part_of(text) })
+    and (every i in 1..pieces.size { pieces[i - 1].end == pieces[i].start })
+    and if pieces.size == 0 {
+      end == 0
+    } else {
+      pieces[0].start == 0 and pieces[pieces.size - 1].end == end
+    }
 }
