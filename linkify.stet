@@ -6,7 +6,7 @@ pub module
 // A viewer scans whatever strangers send it.
 must not panic
 
-import ./src/addresses
+import ./src/addresses { Address }
 import ./src/marks
 import ./src/pieces
 import ./src/settings { Settings }
@@ -34,6 +34,10 @@ pub fn Scanner.scan(self, text: Str) -> List<Piece> {
   // The pieces join up to exactly the text, and their offsets leave no gap and no overlap.
   claim pieces.covers(result, text, text.size)
 
+  // No mark overlaps an address, even one that isn't accepted, and no accepted one is dropped.
+  claim marks_avoid(result, addresses.find(text, @settings))
+  claim has_links_of(result, addresses.find(text, @settings))
+
   pieces.fill_gaps(text, find_links(text, @settings))
 }
 
@@ -41,12 +45,16 @@ pub fn Scanner.scan(self, text: Str) -> List<Piece> {
 fn find_links(text: Str, settings: Settings) -> List<Piece> {
   from text
   claim pieces.are_in_order(result, text, 0, text.size)
+  claim marks_avoid(result, addresses.find(text, settings))
+  claim has_links_of(result, addresses.find(text, settings))
 
   found = addresses.find(text, settings)
   var links = List<Piece>(), done = 0
   for index, address in found {
     invariant done == if index == 0 { 0 } else { found[index - 1].reach }
     invariant pieces.are_in_order(links, text, 0, done)
+    invariant marks_avoid(links, found)
+    invariant has_links_of(links, found[..index])
 
     links.append(marks.find(text, done, address.start, settings))
     if address.link is some(link) { links.push(link) }
@@ -55,4 +63,18 @@ fn find_links(text: Str, settings: Settings) -> List<Piece> {
 
   links.append(marks.find(text, done, text.size, settings))
   links
+}
+
+spec fn marks_avoid(reported: [Piece], found: [Address]) -> Bool {
+  every piece in reported {
+    if piece.kind is :mention | :hashtag | :marked(_) {
+      every address in found { piece.end <= address.start or address.reach <= piece.start }
+    }
+  }
+}
+
+spec fn has_links_of(reported: [Piece], found: [Address]) -> Bool {
+  every address in found {
+    if address.link is some(link) { reported.has(link) }
+  }
 }

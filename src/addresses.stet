@@ -33,10 +33,17 @@ const schemes_with_slashes: List<Text> = schemes_with_hosts + ["file"]
 pub fn find(text: Str, settings: Settings) -> List<Address> {
   from text
   claim are_in_order(result, text, text.size)
+  claim every address in result {
+    if address.link is some(link) { link.kind is :web | :email }
+  }
 
   var addresses = List<Address>(), at = 0, word_end = 0
   while at < text.size {
     invariant text.is_boundary(at) and are_in_order(addresses, text, at)
+    invariant every address in addresses {
+      if address.link is some(link) { link.kind is :web | :email }
+    }
+
     decreases text.size - at
 
     c = chars.at(text, at)
@@ -71,6 +78,7 @@ fn Candidate.settle(self, text: Str) -> Address {
   from text
   require @start <= @limit, text.is_boundary(@start), text.is_boundary(@limit), @start <= @body
   claim result.start == @start and result.is_part_of(text)
+  claim if result.link is some(link) { link.kind == @kind }
   claim if @start < @limit and starts_word(chars.at(text, @start)) { result.reach > @start }
 
   extent = ends.find(text, @start, @limit)
@@ -191,6 +199,7 @@ fn has_path(text: Str, host_end: Size) -> Bool {
 spec fn Candidate.fits(self, text: Str, at: Int) -> Bool {
   at <= @start < @limit
     and @start <= @body
+    and @kind is :web | :email
     and text.is_boundary(@start)
     and text.is_boundary(@limit)
 }

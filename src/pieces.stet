@@ -35,11 +35,15 @@ pub fn Piece.name(self) -> Str? {
 pub fn fill_gaps(text: Str, links: [Piece]) -> List<Piece> {
   proved require are_in_order(links, text, 0, text.size)
   claim covers(result, text, text.size)
+  claim every piece in result { piece.kind == :plain or links.has(piece) }
+  claim every link in links { result.has(link) }
 
   var pieces = List<Piece>(), done = 0
   for index, link in links {
     invariant done == if index == 0 { 0 } else { links[index - 1].end }
     invariant covers(pieces, text, done)
+    invariant every piece in pieces { piece.kind == :plain or links.has(piece) }
+    invariant every i in 0..index { pieces.has(links[i]) }
 
     if done < link.start { pieces.push(Piece.of(:plain, text, done, link.start)) }
     pieces.push(link)
