@@ -4,6 +4,7 @@ import ./chars
 import ./ends
 import ./hosts
 import ./pieces { Kind, Piece }
+import ./rules
 import ./settings { Settings }
 
 // A stretch of text that has the shape of an address. It has a `link` if the caller accepts it.
@@ -204,13 +205,16 @@ spec fn Candidate.fits(self, text: Str, at: Int) -> Bool {
     and text.is_boundary(@limit)
 }
 
-// The address is a stretch of `text`, and its link is the first part of that.
+// The address is a stretch of `text`, and its link is a balanced first part of that.
 spec fn Address.is_part_of(self, text: Str) -> Bool {
   @start <= @reach
     and text.is_boundary(@start)
     and text.is_boundary(@reach)
     and if @link is some(link) {
-      link.is_part_of(text) and link.start == @start and link.end <= @reach
+      link.is_part_of(text)
+        and link.start == @start
+        and link.end <= @reach
+        and rules.is_balanced(text, link.start, link.end)
     }
 }
 

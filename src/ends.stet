@@ -1,5 +1,6 @@
 // Decides where a link ends, amid brackets, quotes and sentence punctuation.
 import ./chars
+import ./rules
 
 // `end` is where the link ends. `reach` is where the search stopped, which is after any punctuation
 // and unclosed brackets that were left out. Going on from there keeps a scan's time linear.
@@ -12,6 +13,8 @@ type Bracket = round | square | curly
 type Role = body | punctuation | opens(Bracket) | closes(Bracket) | stop
 
 fn role(c: Char) -> Role {
+  claim if result is :body | :punctuation { not rules.is_bracket(c) }
+
   match c {
     '(' => :opens(:round)
     ')' => :closes(:round)
@@ -44,6 +47,7 @@ pub fn find(text: Str, start: Size, limit: Size) -> Extent {
   claim start <= result.end <= result.reach <= limit
   claim text.is_boundary(result.end) and text.is_boundary(result.reach)
   claim if start < limit and role(chars.at(text, start)) == :body { result.reach > start }
+  claim rules.is_balanced(text, start, result.end)
 
   extent = balance(text, start, limit)
   Extent { ..extent, end: trim(text, start, extent.end) }
@@ -56,10 +60,16 @@ fn balance(text: Str, start: Size, limit: Size) -> Extent {
   claim start <= result.end <= result.reach <= limit
   claim text.is_boundary(result.end) and text.is_boundary(result.reach)
   claim if start < limit and role(chars.at(text, start)) == :body { result.reach > start }
+  claim rules.is_balanced(text, start, result.end)
 
   is_quoted = chars.before(text, start) is '\'' | '‘'
   var open = [0; 3], at = start, end = start
   while at < limit {
+    invariant start <= end <= at <= limit and text.is_boundary(at)
+    invariant rules.closes_only_its_own(text, start, at)
+    invariant rules.depths(text, start, at) == (open[0], open[1], open[2])
+    invariant rules.depths(text, start, end) == (0, 0, 0)
+
     c = chars.at(text, at)
     if is_quoted and open == [0; 3] and is_closing_quote(text, at) { break }
     match role(c) {
@@ -67,7 +77,9 @@ fn balance(text: Str, start: Size, limit: Size) -> Extent {
       :opens(bracket) => open[Int(bracket)] += 1
       :closes(bracket) if open[Int(bracket)] == 0 => break
       :closes(bracket) => open[Int(bracket)] -= 1
-      :body | :punctuation => {}
+      :body | :punctuation => {
+        proof rules.pass_char(text, start, at)
+      }
     }
 
     at += c.utf8_size()
@@ -90,13 +102,18 @@ fn is_closing_quote(text: Str, at: Size) -> Bool {
 // Returns `end`, moved back over any punctuation.
 fn trim(text: Str, start: Size, end: Size) -> Size {
   require start <= end, text.is_boundary(start), text.is_boundary(end)
+  proved require rules.closes_only_its_own(text, start, end)
   claim start <= result <= end and text.is_boundary(result)
+  claim rules.depths(text, start, result) == rules.depths(text, start, end)
 
   var at = end
   while at > start {
+    invariant rules.depths(text, start, at) == rules.depths(text, start, end)
+
     c = chars.before(text, at)
     if role(c) is not :punctuation { break }
     at -= c.utf8_size()
+    proof rules.pass_char(text, start, at)
   }
 
   at

@@ -2,6 +2,7 @@
 import unicode
 import ./chars
 import ./pieces { Kind, Piece }
+import ./rules
 import ./settings { Settings }
 
 // Returns the marks that lie wholly between `start` and `limit`, in order. `start` is 0, or the end
@@ -10,18 +11,22 @@ pub fn find(text: Str, start: Size, limit: Size, settings: Settings) -> List<Pie
   from text
   require start <= limit, text.is_boundary(start), text.is_boundary(limit)
   claim pieces.are_in_order(result, text, start, limit)
+  claim every mark in result { rules.is_balanced(text, mark.start, mark.end) }
 
   var marks = List<Piece>(), at = start, touches_address = start > 0
   while at < limit {
     invariant start <= at <= limit and text.is_boundary(at)
     invariant pieces.are_in_order(marks, text, start, at)
+    invariant every mark in marks { rules.is_balanced(text, mark.start, mark.end) }
 
     marker = chars.at(text, at)
     name = at + marker.utf8_size()
     if marker.is_space() { touches_address = false }
     if kind_of(marker, settings) is some(kind)
         and can_follow(marker, chars.before(text, at), touches_address) {
+      proof rules.pass_char(text, at, at)
       end = name_end(text, name, limit, kind)
+      proof rules.join(text, at, name, end)
       if has_letter(text[name..end]) { marks.push(Piece.of(kind, text, at, end)) }
       at = end
     } else {
@@ -52,9 +57,13 @@ fn can_follow(marker: Char, previous: Char, touches_address: Bool) -> Bool {
 fn name_end(text: Str, start: Size, limit: Size, kind: Kind) -> Size {
   require start <= limit, text.is_boundary(start), text.is_boundary(limit)
   claim start <= result <= limit and text.is_boundary(result)
+  claim rules.is_balanced(text, start, result)
 
   var at = start, end = start
   while at < limit {
+    invariant start <= end <= at <= limit and text.is_boundary(at) and text.is_boundary(end)
+    invariant rules.is_balanced(text, start, at) and rules.is_balanced(text, start, end)
+
     c = chars.at(text, at)
     if is_in_name(c) {
       end = at + c.utf8_size()
@@ -62,6 +71,7 @@ fn name_end(text: Str, start: Size, limit: Size, kind: Kind) -> Size {
       break
     }
 
+    proof rules.pass_char(text, start, at)
     at += c.utf8_size()
   }
 

@@ -1,6 +1,7 @@
 // Holds what a caller accepts, in the form that the scanner compares.
 import unicode
 import ./hosts
+import ./rules
 
 // Each case holds the setting as it was given.
 pub type SettingError = bad_scheme(Text) | bad_ending(Text) | bad_marker(Char)
@@ -17,6 +18,7 @@ SettingError is Shown {
 
 // `most_labels` is how many labels the longest ending has, such as 2 for `co.uk`.
 pub type Settings { schemes: List<Text>, endings: Set<Text>, most_labels: Int, markers: List<Char> }
+  claim every marker in @markers { not rules.is_bracket(marker) }
 
 const scheme_chars = ascii_set_where(c => c.is_letter() or c.is_digit() or "+-.".has(c))
 
@@ -55,7 +57,11 @@ fn can_be_marker(c: Char) -> Bool {
   unicode.is_punctuation_or_symbol(c) and not is_bracket and c != '_'
 }
 
-pub fn Settings.has_marker(self, c: Char) -> Bool { @markers.has(c) }
+pub fn Settings.has_marker(self, c: Char) -> Bool {
+  claim if result { not rules.is_bracket(c) }
+
+  @markers.has(c)
+}
 
 // Returns the size of the longest accepted scheme that `word` ends with, as `see-https` ends with
 // `https`. A scheme can't begin right after an ASCII letter or digit, so `sftp` isn't `ftp`.

@@ -1,0 +1,75 @@
+// The terms in which the claims about a link's brackets and punctuation are written. They come from
+// the spec, and use none of the scanner's own tables.
+import unicode
+import ./chars
+
+// Each closing bracket between `start` and `end` has an opening one of its own there, before it,
+// and none is left open.
+pub spec fn is_balanced(text: Str, start: Int, end: Int) -> Bool {
+  closes_only_its_own(text, start, end) and depths(text, start, end) == (0, 0, 0)
+}
+
+pub spec fn closes_only_its_own(text: Str, start: Int, end: Int) -> Bool {
+  (every at in start..=end {
+    (round, square, curly) = depths(text, start, at)
+    round >= 0 and square >= 0 and curly >= 0
+  })
+    and every at in start..end {
+      if text.is_boundary(at) { not is_other_closer(chars.at(text, at)) }
+    }
+}
+
+// How many more round, square and curly brackets open than close between `start` and `end`.
+pub spec fn depths(text: [u8], start: Int, end: Int) -> (Int, Int, Int) {
+  decreases max(end - start, 0)
+
+  if end <= start { return (0, 0, 0) }
+  (round, square, curly) = depths(text, start, end - 1)
+  last = text.get(end - 1) else ' '
+  (round + step(last, '(', ')'), square + step(last, '[', ']'), curly + step(last, '{', '}'))
+}
+
+spec fn step(byte: u8, opener: u8, closer: u8) -> Int {
+  if byte == opener { 1 } else if byte == closer { -1 } else { 0 }
+}
+
+// The closing brackets that no link has at all.
+pub spec fn is_other_closer(c: Char) -> Bool {
+  c is '>' | '»' | '›' or (Int(c) >= 128 and unicode.category(c) == :close_punctuation)
+}
+
+pub spec fn is_bracket(c: Char) -> Bool {
+  c is '(' | ')' | '[' | ']' | '{' | '}' or is_other_closer(c)
+}
+
+// A character that isn't a bracket changes no depth, however many bytes it has.
+pub proof fn pass_char(text: Str, start: Size, at: Size) {
+  require start <= at < text.size, text.is_boundary(at)
+  require closes_only_its_own(text, start, at), not is_bracket(chars.at(text, at))
+  claim closes_only_its_own(text, start, at + chars.at(text, at).utf8_size())
+  claim depths(text, start, at + chars.at(text, at).utf8_size()) == depths(text, start, at)
+
+  size = chars.at(text, at).utf8_size()
+  prove depths(text, start, at + 1) == depths(text, start, at)
+  prove if size >= 2 { depths(text, start, at + 2) == depths(text, start, at) }
+  prove if size >= 3 { depths(text, start, at + 3) == depths(text, start, at) }
+  prove if size >= 4 { depths(text, start, at + 4) == depths(text, start, at) }
+}
+
+// Two balanced stretches that touch are balanced together.
+pub proof fn join(text: Str, start: Size, middle: Size, end: Size) {
+  require start <= middle <= end <= text.size
+  require is_balanced(text, start, middle), is_balanced(text, middle, end)
+  claim is_balanced(text, start, end)
+
+  prove every at in middle..=end { depths(text, start, at) == depths(text, middle, at) } by {
+    skip_balanced(text, start, middle, at)
+  }
+}
+
+proof fn skip_balanced(text: Str, start: Size, middle: Size, end: Int) {
+  require start <= middle <= end, depths(text, start, middle) == (0, 0, 0)
+  claim depths(text, start, end) == depths(text, middle, end)
+
+  if end > middle { skip_balanced(text, start, middle, end - 1) }
+}
