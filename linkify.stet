@@ -35,9 +35,10 @@ pub fn Scanner.scan(self, text: Str) -> List<Piece> {
   // The pieces join up to exactly the text, and their offsets leave no gap and no overlap.
   claim pieces.covers(result, text, text.size)
 
-  // A closing bracket is in a link only if it opened inside that link.
+  // A closing bracket is in a link only if it opened inside that link, and no link ends with a sign
+  // of the sentence.
   claim every piece in result {
-    piece.kind == :plain or rules.is_balanced(text, piece.start, piece.end)
+    piece.kind == :plain or rules.is_clean(text, piece.start, piece.end)
   }
 
   // No mark overlaps an address, even one that isn't accepted, and no accepted one is dropped.
@@ -51,7 +52,7 @@ pub fn Scanner.scan(self, text: Str) -> List<Piece> {
 fn find_links(text: Str, settings: Settings) -> List<Piece> {
   from text
   claim pieces.are_in_order(result, text, 0, text.size)
-  claim every link in result { rules.is_balanced(text, link.start, link.end) }
+  claim every link in result { rules.is_clean(text, link.start, link.end) }
   claim marks_avoid(result, addresses.find(text, settings))
   claim has_links_of(result, addresses.find(text, settings))
 
@@ -60,7 +61,7 @@ fn find_links(text: Str, settings: Settings) -> List<Piece> {
   for index, address in found {
     invariant done == if index == 0 { 0 } else { found[index - 1].reach }
     invariant pieces.are_in_order(links, text, 0, done)
-    invariant every link in links { rules.is_balanced(text, link.start, link.end) }
+    invariant every link in links { rules.is_clean(text, link.start, link.end) }
     invariant marks_avoid(links, found)
     invariant has_links_of(links, found[..index])
 

@@ -205,7 +205,7 @@ spec fn Candidate.fits(self, text: Str, at: Int) -> Bool {
     and text.is_boundary(@limit)
 }
 
-// The address is a stretch of `text`, and its link is a balanced first part of that.
+// The address is a stretch of `text`, and its link is a clean first part of that.
 spec fn Address.is_part_of(self, text: Str) -> Bool {
   @start <= @reach
     and text.is_boundary(@start)
@@ -214,7 +214,7 @@ spec fn Address.is_part_of(self, text: Str) -> Bool {
       link.is_part_of(text)
         and link.start == @start
         and link.end <= @reach
-        and rules.is_balanced(text, link.start, link.end)
+        and rules.is_clean(text, link.start, link.end)
     }
 }
 

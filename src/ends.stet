@@ -14,6 +14,7 @@ type Role = body | punctuation | opens(Bracket) | closes(Bracket) | stop
 
 fn role(c: Char) -> Role {
   claim if result is :body | :punctuation { not rules.is_bracket(c) }
+  claim if rules.is_sentence_sign(c) { result is :punctuation | :stop }
 
   match c {
     '(' => :opens(:round)
@@ -47,7 +48,7 @@ pub fn find(text: Str, start: Size, limit: Size) -> Extent {
   claim start <= result.end <= result.reach <= limit
   claim text.is_boundary(result.end) and text.is_boundary(result.reach)
   claim if start < limit and role(chars.at(text, start)) == :body { result.reach > start }
-  claim rules.is_balanced(text, start, result.end)
+  claim result.end == start or rules.is_clean(text, start, result.end)
 
   extent = balance(text, start, limit)
   Extent { ..extent, end: trim(text, start, extent.end) }
@@ -61,6 +62,7 @@ fn balance(text: Str, start: Size, limit: Size) -> Extent {
   claim text.is_boundary(result.end) and text.is_boundary(result.reach)
   claim if start < limit and role(chars.at(text, start)) == :body { result.reach > start }
   claim rules.is_balanced(text, start, result.end)
+  claim has_no_stop(text, start, result.end)
 
   is_quoted = chars.before(text, start) is '\'' | '‘'
   var open = [0; 3], at = start, end = start
@@ -69,6 +71,7 @@ fn balance(text: Str, start: Size, limit: Size) -> Extent {
     invariant rules.closes_only_its_own(text, start, at)
     invariant rules.depths(text, start, at) == (open[0], open[1], open[2])
     invariant rules.depths(text, start, end) == (0, 0, 0)
+    invariant has_no_stop(text, start, at)
 
     c = chars.at(text, at)
     if is_quoted and open == [0; 3] and is_closing_quote(text, at) { break }
@@ -104,6 +107,7 @@ fn trim(text: Str, start: Size, end: Size) -> Size {
   require start <= end, text.is_boundary(start), text.is_boundary(end)
   proved require rules.closes_only_its_own(text, start, end)
   claim start <= result <= end and text.is_boundary(result)
+  claim result == start or role(chars.before(text, result)) != :punctuation
   claim rules.depths(text, start, result) == rules.depths(text, start, end)
 
   var at = end
@@ -117,4 +121,10 @@ fn trim(text: Str, start: Size, end: Size) -> Size {
   }
 
   at
+}
+
+spec fn has_no_stop(text: Str, start: Int, end: Int) -> Bool {
+  every at in start..end {
+    if text.is_boundary(at) { role(chars.at(text, at)) != :stop }
+  }
 }

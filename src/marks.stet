@@ -11,13 +11,13 @@ pub fn find(text: Str, start: Size, limit: Size, settings: Settings) -> List<Pie
   from text
   require start <= limit, text.is_boundary(start), text.is_boundary(limit)
   claim pieces.are_in_order(result, text, start, limit)
-  claim every mark in result { rules.is_balanced(text, mark.start, mark.end) }
+  claim every mark in result { rules.is_clean(text, mark.start, mark.end) }
 
   var marks = List<Piece>(), at = start, touches_address = start > 0
   while at < limit {
     invariant start <= at <= limit and text.is_boundary(at)
     invariant pieces.are_in_order(marks, text, start, at)
-    invariant every mark in marks { rules.is_balanced(text, mark.start, mark.end) }
+    invariant every mark in marks { rules.is_clean(text, mark.start, mark.end) }
 
     marker = chars.at(text, at)
     name = at + marker.utf8_size()
@@ -27,6 +27,7 @@ pub fn find(text: Str, start: Size, limit: Size, settings: Settings) -> List<Pie
       proof rules.pass_char(text, at, at)
       end = name_end(text, name, limit, kind)
       proof rules.join(text, at, name, end)
+      prove end == name or rules.is_clean(text, at, end)
       if has_letter(text[name..end]) { marks.push(Piece.of(kind, text, at, end)) }
       at = end
     } else {
@@ -58,11 +59,13 @@ fn name_end(text: Str, start: Size, limit: Size, kind: Kind) -> Size {
   require start <= limit, text.is_boundary(start), text.is_boundary(limit)
   claim start <= result <= limit and text.is_boundary(result)
   claim rules.is_balanced(text, start, result)
+  claim result == start or not rules.is_sentence_sign(chars.before(text, result))
 
   var at = start, end = start
   while at < limit {
     invariant start <= end <= at <= limit and text.is_boundary(at) and text.is_boundary(end)
     invariant rules.is_balanced(text, start, at) and rules.is_balanced(text, start, end)
+    invariant end == start or not rules.is_sentence_sign(chars.before(text, end))
 
     c = chars.at(text, at)
     if is_in_name(c) {
@@ -87,6 +90,8 @@ fn is_joiner(c: Char, kind: Kind) -> Bool {
 
 // `#1` and `$5.99` are numbers, and not names.
 fn has_letter(name: Str) -> Bool {
+  claim if result { name.size > 0 }
+
   for c in name.chars {
     if unicode.is_letter(c) { return true }
   }

@@ -3,6 +3,23 @@
 import unicode
 import ./chars
 
+// What every link is, of any kind.
+pub spec fn is_clean(text: Str, start: Int, end: Int) -> Bool {
+  is_balanced(text, start, end)
+    and text.is_boundary(end)
+    and not is_sentence_sign(chars.before(text, end))
+}
+
+// Spaces, and the periods, commas and quotes of any script.
+pub spec fn is_sentence_sign(c: Char) -> Bool {
+  if Int(c) < 128 {
+    return c <= ' ' or c is '.' | ',' | ':' | ';' | '!' | '?' | '\'' | '"'
+  }
+
+  unicode.category(c) is :other_punctuation | :initial_punctuation | :final_punctuation
+    | :space_separator
+}
+
 // Each closing bracket between `start` and `end` has an opening one of its own there, before it,
 // and none is left open.
 pub spec fn is_balanced(text: Str, start: Int, end: Int) -> Bool {
