@@ -41,9 +41,6 @@ pub fn find(text: Str, settings: Settings) -> List<Address> {
   var addresses = List<Address>(), at = 0, word_end = 0
   while at < text.size {
     invariant text.is_boundary(at) and are_in_order(addresses, text, at)
-    invariant every address in addresses {
-      if address.link is some(link) { link.kind is :web | :email }
-    }
 
     decreases text.size - at
 

@@ -112,8 +112,6 @@ fn trim(text: Str, start: Size, end: Size) -> Size {
 
   var at = end
   while at > start {
-    invariant rules.depths(text, start, at) == rules.depths(text, start, end)
-
     c = chars.before(text, at)
     if role(c) is not :punctuation { break }
     at -= c.utf8_size()

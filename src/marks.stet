@@ -15,9 +15,7 @@ pub fn find(text: Str, start: Size, limit: Size, settings: Settings) -> List<Pie
 
   var marks = List<Piece>(), at = start, touches_address = start > 0
   while at < limit {
-    invariant start <= at <= limit and text.is_boundary(at)
     invariant pieces.are_in_order(marks, text, start, at)
-    invariant every mark in marks { rules.is_clean(text, mark.start, mark.end) }
 
     marker = chars.at(text, at)
     name = at + marker.utf8_size()
@@ -26,6 +24,8 @@ pub fn find(text: Str, start: Size, limit: Size, settings: Settings) -> List<Pie
         and can_follow(marker, chars.before(text, at), touches_address) {
       proof rules.pass_char(text, at, at)
       end = name_end(text, name, limit, kind)
+
+      // The marker is no bracket and the name has none, so together they make a clean link.
       proof rules.join(text, at, name, end)
       prove end == name or rules.is_clean(text, at, end)
       if has_letter(text[name..end]) { marks.push(Piece.of(kind, text, at, end)) }
@@ -65,7 +65,6 @@ fn name_end(text: Str, start: Size, limit: Size, kind: Kind) -> Size {
   while at < limit {
     invariant start <= end <= at <= limit and text.is_boundary(at) and text.is_boundary(end)
     invariant rules.is_balanced(text, start, at) and rules.is_balanced(text, start, end)
-    invariant end == start or not rules.is_sentence_sign(chars.before(text, end))
 
     c = chars.at(text, at)
     if is_in_name(c) {

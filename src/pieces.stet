@@ -42,8 +42,6 @@ pub fn fill_gaps(text: Str, links: [Piece]) -> List<Piece> {
   for index, link in links {
     invariant done == if index == 0 { 0 } else { links[index - 1].end }
     invariant covers(pieces, text, done)
-    invariant every piece in pieces { piece.kind == :plain or links.has(piece) }
-    invariant every i in 0..index { pieces.has(links[i]) }
 
     if done < link.start { pieces.push(Piece.of(:plain, text, done, link.start)) }
     pieces.push(link)

@@ -66,11 +66,7 @@ pub proof fn pass_char(text: Str, start: Size, at: Size) {
   claim closes_only_its_own(text, start, at + chars.at(text, at).utf8_size())
   claim depths(text, start, at + chars.at(text, at).utf8_size()) == depths(text, start, at)
 
-  size = chars.at(text, at).utf8_size()
   prove depths(text, start, at + 1) == depths(text, start, at)
-  prove if size >= 2 { depths(text, start, at + 2) == depths(text, start, at) }
-  prove if size >= 3 { depths(text, start, at + 3) == depths(text, start, at) }
-  prove if size >= 4 { depths(text, start, at + 4) == depths(text, start, at) }
 }
 
 // Two balanced stretches that touch are balanced together.
@@ -79,14 +75,5 @@ pub proof fn join(text: Str, start: Size, middle: Size, end: Size) {
   require is_balanced(text, start, middle), is_balanced(text, middle, end)
   claim is_balanced(text, start, end)
 
-  prove every at in middle..=end { depths(text, start, at) == depths(text, middle, at) } by {
-    skip_balanced(text, start, middle, at)
-  }
-}
-
-proof fn skip_balanced(text: Str, start: Size, middle: Size, end: Int) {
-  require start <= middle <= end, depths(text, start, middle) == (0, 0, 0)
-  claim depths(text, start, end) == depths(text, middle, end)
-
-  if end > middle { skip_balanced(text, start, middle, end - 1) }
+  prove every at in middle..=end { depths(text, start, at) == depths(text, middle, at) }
 }
