@@ -17,3 +17,34 @@
 4. A mention or hashtag is never reported inside a web or email address.
 5. Nothing becomes a web or email link unless I accepted its scheme or its ending.
 6. No message can crash or hang my viewer, however it's written.
+
+## Other rules
+Where a link ends:
+- It stops at a space, `"`, `<`, `>`, a backtick, a backslash, an emoji, and at brackets, quotes and
+  most other signs outside ASCII. It also stops at an invisible character, unless that joins letters.
+- `. , : ; ! ? ' ’ * ~ | ^ –` may be inside it, but are left out at its end. `/ - _ = + #` are kept.
+- If it comes right after a single quote, it ends at the closing one.
+- After a bracket that never closes, the rest of the address is plain, and has no marks.
+- A path takes in letters of any script, so Chinese or Japanese prose that touches it becomes part of
+  it. A host or a mailbox's name ends where such a script meets ASCII.
+
+Web addresses:
+- `http`, `https`, `ws`, `wss` and `ftp` need `//` and a host, and `file` needs `//`. Any other
+  accepted scheme also works without slashes, as in `tel:+15550100`.
+- An address without a path ends with its host or port, as in `example.com,and` and `example.com's`.
+- Without a scheme, a host's last labels have to be an accepted ending. So `com` doesn't link any part
+  of `example.com.au`, though it does link `example.com` in `example.com-style`.
+- Without a scheme, an IP address isn't a link, and nor is a name after a slash, as in `src/main.rs`.
+- Endings ignore case, but `рф` and `xn--p1ai` are different endings.
+
+Email addresses:
+- A mailbox's name has letters, digits and `_ . + - ' % &`. Quoted names and IP addresses aren't read.
+- A `mailto:` link has the kind `email`. If that scheme isn't accepted, the address after it is still
+  a link.
+
+Mentions, hashtags and marked names:
+- A name has letters of any script, digits and `_`, and needs a letter, so `#1` and `$5` are plain.
+- A mention or a marked name may have single periods and hyphens inside it. A hashtag may not.
+- A marker doesn't count after a letter, a digit, `_`, `&`, `=`, a backslash or itself, though it may
+  touch a script without spaces. Nor does it count after a slash, if it's joined to an address.
+- A caller's marker has to be a punctuation mark or a symbol, and not a bracket or `_`.
