@@ -10,8 +10,23 @@ test "a link stops at an invisible character that could disguise it" {
 }
 
 test "punctuation is kept inside a link and left out at its end" {
-  sign = each(".", ",", ":", ";", "!", "?", "'", "’", "*", "...", "?!", "–", "・")
+  sign = each(".", ",", ":", ";", "!", "?", "'", "’", "*", "...", "?!", "–", "\u{2010}", "・")
   expect link("a/b{sign}c{sign}") == "a/b{sign}c"
+}
+
+test "every ASCII character does to a link what NOTES.md says" {
+  for byte in u8(0)..128 {
+    text = "a{Char(byte)}b{Char(byte)}"
+    expected = if byte.is_letter() or byte.is_digit() or "/-_=+#$%&@".has(byte) {
+      text
+    } else if ".,:;!?'*~|^".has(byte) {
+      "a{Char(byte)}b"
+    } else {
+      "a"
+    }
+
+    expect link(text) == expected
+  }
 }
 
 test "a link can end with a sign that addresses end with" {

@@ -46,6 +46,14 @@ expect show("Is it example.com? Or a.org:10am?") == "Is it ⟦web example.com⟧
 expect show("请访问example.com和a.org。") == "请访问⟦web example.com⟧和⟦web a.org⟧。"
 expect show("官网-example.com") == "官网-⟦web example.com⟧"
 expect show("example.com에서") == "⟦web example.com⟧에서"
+expect show("@example.com/a") == "@⟦web example.com/a⟧"
+expect show("example.com:,or") == "⟦web example.com⟧:,or"
+
+test "a host ends where ASCII meets a script without spaces" {
+  word = each("京", "の", "ア", "ー", "한", "ก", "ກ", "ក", "က")
+  expect show("{word}example.com{word}") == "{word}⟦web example.com⟧{word}"
+  expect show("{word}.com") == "⟦web {word}.com⟧"
+}
 
 test "an ending may be given in either case, and with its period" {
   scanner = Scanner.new(schemes: [], endings: [each("NET", ".net")])

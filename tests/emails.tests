@@ -30,6 +30,8 @@ test "an at sign inside a web address doesn't make an email address" {
 
 expect show("a@b.com,c@d.org/e@f.de") == "⟦email a@b.com⟧,⟦email c@d.org⟧/⟦email e@f.de⟧"
 expect show("'sales'+x@example.com") == "'sales'+x@⟦web example.com⟧"
+expect show("the dogs'@example.com") == "the dogs'@⟦web example.com⟧"
+expect show("you&@example.com") == "you&@⟦web example.com⟧"
 expect show("Write to us.@example.com") == "Write to us.@⟦web example.com⟧"
 
 test "where mailto isn't accepted, the address after it still is" {

@@ -12,6 +12,16 @@ test "a name can be in any script" {
   expect show("#{name}! @{name}・") == "⟦hashtag #{name}⟧! ⟦mention @{name}⟧・"
 }
 
+test "a name can have any kind of letter or digit" {
+  name = "a" + each("ǅ", "ʻ", "٣", "〇")
+  expect show("#{name}") == "⟦hashtag #{name}⟧"
+}
+
+test "a sign that some language writes inside a word can join a name, but can't end it" {
+  sign = each("·", "・", "\u{5f3}", "\u{5f4}", "\u{f0b}", "\u{200c}", "\u{200d}")
+  expect show("#a{sign}b{sign}") == "⟦hashtag #a{sign}b⟧{sign}"
+}
+
 test "a mention can have a period or a hyphen inside it, and a hashtag can't" {
   sign = each(".", "-")
   expect show("@ann{sign}lee{sign}") == "⟦mention @ann{sign}lee⟧{sign}"
@@ -71,6 +81,7 @@ test "a caller's own marker works as an at sign does" {
 }
 
 test "a marker has to be a sign, and not a bracket" {
-  marker: Char = each('a', '7', '_', ' ', '\n', '(', ')', '>', '」', '»', '\u{301}')
-  expect Scanner.new(schemes: [], endings: [], markers: [marker]) fails :bad_marker(_)
+  for marker in "a7_ \n\u{301}()[]\{}<>«»‹›「」".chars {
+    expect Scanner.new(schemes: [], endings: [], markers: [marker]) fails :bad_marker(_)
+  }
 }

@@ -14,6 +14,10 @@ test "every part of an address is kept" {
     "http://[2001:db8::1]:80/a",
     "https://ann:p%40ss!@example.com:8080/a?b=c&d[]=e#f",
     "https://ann@example.com:secret@example.org",
+    "http://[0123:4567:89ab:cdef:ABCD:EF::]:56789",
+    "http://[::ffff:10.0.0.1]:1234",
+    "https://example.com:/a",
+    "https://日本語_abc.jp",
     "https://example.com?a=b",
     "https://example.com#!/a",
     "https://example.com./a",
@@ -28,6 +32,12 @@ test "every part of an address is kept" {
     "tel:+1-555-0100",
   )
   expect show("At {address}, then") == "At ⟦web {address}⟧, then"
+}
+
+test "a user's name and password can have any of their signs" {
+  sign = each("-", ".", "_", "~", "%", "!", "$", "&", "'", "*", "+", ";", "=", ":", "@")
+  address = "https://ann:[REDACTED]@example.com"
+  expect show(address) == "⟦web {address}⟧"
 }
 
 test "an address without a path ends with its host" {
@@ -81,6 +91,26 @@ test "a scheme with nothing to lead to is plain" {
   text = each("https://", "https://.", "http:///a", "http://[]", "http:a", "file:a", "file://")
   expect show(text) == text
 }
+
+test "the web's schemes need slashes and a host" {
+  scheme = each("http", "https", "ws", "wss", "ftp", "FTP")
+  scanner = Scanner.new(schemes: [scheme], endings: [])
+  text = scheme + each(":a", ":/a", ":///a", "://?a")
+  expect show("{text} {scheme}://a", scanner) == "{text} ⟦web {scheme}://a⟧"
+}
+
+test "any other scheme needs neither" {
+  scheme = each("sms", "s3", "web+app", "ms-word", "soap.beep")
+  address = scheme + each(":a", ":(a)", ":///a", "://a")
+  expect show(address, Scanner.new(schemes: [scheme], endings: [])) == "⟦web {address}⟧"
+}
+
+test "an accepted scheme doesn't count as the end of a longer name" {
+  text = each("x", "X", "0", "9", "a-1") + each("https://a.b", "tel://5", "tel:5")
+  expect show(text) == text
+}
+
+expect show("Tel:.@ann, tel:,#a") == "Tel:.⟦mention @ann⟧, tel:,⟦hashtag #a⟧"
 
 test "a scheme's name used as a label is plain" {
   text = each("Tel: 555", "tel:(", "tel:...", "hotel:5", "ho-tel:5")

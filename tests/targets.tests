@@ -12,6 +12,11 @@ test "an address leads to a URL with a scheme" {
   ]
 }
 
+test "a mailbox's usual signs aren't encoded" {
+  address = "o'brien_a-b.c+d@my-host.com"
+  expect usual_scanner().scan(address).filter_map(piece => piece.url()) == ["mailto:{address}"]
+}
+
 test "a name is what follows its marker" {
   scanner = Scanner.new(schemes: [], endings: ["com"], markers: ['＃'])
   names = scanner.scan("@ann #news ＃東京 a@b.com").filter_map(piece => piece.name())
