@@ -8,6 +8,8 @@
 - What about a bracket that opens in an address and never closes? We end the link before it.
 - Is `@ann@example.com` or `@example.com` a mention? We let the address win, as in every overlap, and
   leave the first `@` plain.
+- Is `example.com.#news` one address? We read it as a link, a period and a hashtag, since that's
+  likelier in prose. The same goes for a colon there.
 
 ## Rules that must always hold
 1. The pieces, joined in order, are exactly my text. None overlaps another, and each one's offsets
@@ -32,6 +34,7 @@ Web addresses:
 - `http`, `https`, `ws`, `wss` and `ftp` need `//` and a host, and `file` needs `//`. Any other
   accepted scheme also works without slashes, as in `tel:+15550100`.
 - An address without a path ends with its host or port, as in `example.com,and` and `example.com's`.
+- A host may end with a period before a port, a path or a query, as in `example.com.:8080/a`.
 - Without a scheme, a host's last labels have to be an accepted ending. So `com` doesn't link any part
   of `example.com.au`, though it does link `example.com` in `example.com-style`.
 - Without a scheme, an IP address isn't a link, and nor is a name after a slash, as in `src/main.rs`.

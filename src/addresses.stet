@@ -184,11 +184,12 @@ fn accepted_size(name: Str, settings: Settings) -> Size? {
 fn has_path(text: Str, host_end: Size) -> Bool {
   require text.is_boundary(host_end)
 
-  match chars.at(text, host_end) {
-    '/' | '#' => true
-    '?' => ends.continues_link(chars.at(text, host_end + 1))
-    // A host's name may end with a period, and its port may be empty.
-    '.' | ':' => text.get(host_end + 1) == '/'
+  // A host's name may end with a period, and its port may be empty.
+  start = if chars.at(text, host_end) is '.' | ':' { host_end + 1 } else { host_end }
+  match chars.at(text, start) {
+    '/' => true
+    '?' => ends.continues_link(chars.at(text, start + 1))
+    '#' => start == host_end  // After a period it begins a hashtag, as in `example.com.#news`.
     else => false
   }
 }

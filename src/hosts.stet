@@ -41,14 +41,15 @@ pub fn name_end(text: Str, start: Size) -> Size {
   end
 }
 
-// Reads `:8080`, but not the `:10` of `example.com:10am`.
+// Reads `:8080`, but not the `:10` of `example.com:10am`. A name may end with a period before it.
 pub fn port_end(text: Str, start: Size) -> Size {
   require text.is_boundary(start)
   claim start <= result and text.is_boundary(result)
 
-  if text.get(start) != ':' { return start }
-  end = text.skip(start + 1, digits)
-  if end > start + 1 and label_end(text, start + 1) == end { end } else { start }
+  colon = if text.get(start) == '.' { start + 1 } else { start }
+  if text.get(colon) != ':' { return start }
+  end = text.skip(colon + 1, digits)
+  if end > colon + 1 and label_end(text, colon + 1) == end { end } else { start }
 }
 
 // Reads a name or an IPv6 address, where a scheme has shown that one begins.

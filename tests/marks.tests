@@ -45,6 +45,15 @@ test "there's no mention or hashtag inside an address" {
   expect show("ann-@example.com") == "⟦email ann-@example.com⟧"
 }
 
+test "nor after a host that ends with a period, or an empty port" {
+  address =
+    each("https://example.com", "example.com") + each(".:8080/a-#top", ".?to=a,@ann", ":?to=a,@ann")
+  expect show(address) == "⟦web {address}⟧"
+}
+
+expect show("example.com.#news") == "⟦web example.com⟧.⟦hashtag #news⟧"
+expect show("example.com.? example.com.:)") == "⟦web example.com⟧.? ⟦web example.com⟧.:)"
+
 test "nor inside an address that isn't accepted" {
   text = each(
     "ftp://example.com/#top",
