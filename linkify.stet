@@ -24,6 +24,8 @@ pub type Scanner { settings: Settings }
 // `markers` are signs such as '$' that mark a name, in addition to '@' and '#'.
 pub fn Scanner.new(schemes: [Text], endings: [Text], markers: [Char] = []) -> Scanner
     fails SettingError {
+  claim if succeeds { result.settings.has_schemes(schemes) }
+
   Scanner { settings: Settings.new(schemes, endings, markers) }
 }
 
@@ -41,6 +43,10 @@ pub fn Scanner.scan(self, text: Str) -> List<Piece> {
     piece.kind == :plain or rules.is_clean(text, piece.start, piece.end)
   }
 
+  // Nothing is a web or email link unless the settings accept it. proved.stet carries this on to
+  // `url`.
+  claim are_allowed(result, @settings)
+
   // No mark overlaps an address, even one that isn't accepted, and no accepted one is dropped.
   claim marks_avoid(result, addresses.find(text, @settings))
   claim has_links_of(result, addresses.find(text, @settings))
@@ -53,6 +59,7 @@ fn find_links(text: Str, settings: Settings) -> List<Piece> {
   from text
   claim pieces.are_in_order(result, text, 0, text.size)
   claim every link in result { rules.is_clean(text, link.start, link.end) }
+  claim are_allowed(result, settings)
   claim marks_avoid(result, addresses.find(text, settings))
   claim has_links_of(result, addresses.find(text, settings))
 
@@ -62,6 +69,7 @@ fn find_links(text: Str, settings: Settings) -> List<Piece> {
     invariant done == if index == 0 { 0 } else { found[index - 1].reach }
     invariant pieces.are_in_order(links, text, 0, done)
     invariant every link in links { rules.is_clean(text, link.start, link.end) }
+    invariant are_allowed(links, settings)
     invariant marks_avoid(links, found)
     invariant has_links_of(links, found[..index])
 
@@ -72,6 +80,12 @@ fn find_links(text: Str, settings: Settings) -> List<Piece> {
 
   links.append(marks.find(text, done, text.size, settings))
   links
+}
+
+spec fn are_allowed(reported: [Piece], settings: Settings) -> Bool {
+  every piece in reported {
+    if piece.kind is :web | :email { settings.allows(piece) }
+  }
 }
 
 spec fn marks_avoid(reported: [Piece], found: [Address]) -> Bool {

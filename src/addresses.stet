@@ -6,6 +6,7 @@ import ./hosts
 import ./pieces { Kind, Piece }
 import ./rules
 import ./settings { Settings }
+import ./urls
 
 // A stretch of text that has the shape of an address. It has a `link` if the caller accepts it.
 // Either way, nothing else is reported between `start` and `reach`.
@@ -35,7 +36,7 @@ pub fn find(text: Str, settings: Settings) -> List<Address> {
   from text
   claim are_in_order(result, text, text.size)
   claim every address in result {
-    if address.link is some(link) { link.kind is :web | :email }
+    if address.link is some(link) { link.kind is :web | :email and settings.allows(link) }
   }
 
   var addresses = List<Address>(), at = 0, word_end = 0
@@ -60,6 +61,7 @@ pub fn find(text: Str, settings: Settings) -> List<Address> {
     name_end = hosts.name_end(text, at)
     if (found else without_scheme(text, at, name_end, settings)) is some(candidate) {
       address = candidate.settle(text)
+      proof link_is_allowed(candidate, address, text, settings)
       addresses.push(address)
       at = address.reach
     } else {
@@ -77,6 +79,7 @@ fn Candidate.settle(self, text: Str) -> Address {
   require @start <= @limit, text.is_boundary(@start), text.is_boundary(@limit), @start <= @body
   claim result.start == @start and result.is_part_of(text)
   claim if result.link is some(link) { link.kind == @kind }
+  claim @settles_as(result)
   claim if @start < @limit and starts_word(chars.at(text, @start)) { result.reach > @start }
 
   extent = ends.find(text, @start, @limit)
@@ -94,6 +97,7 @@ fn Candidate.settle(self, text: Str) -> Address {
 fn with_scheme(text: Str, word_start: Size, colon: Size, settings: Settings) -> Candidate? {
   require word_start <= colon, text.is_boundary(word_start), text.is_boundary(colon)
   claim if result is some(candidate) { candidate.fits(text, word_start) }
+  claim if result is some(candidate) { candidate.is_allowed(text, settings) }
 
   if text.get(colon) != ':' { return none }
   scheme_size = settings.scheme_size(text[word_start..colon])
@@ -120,6 +124,7 @@ fn with_scheme(text: Str, word_start: Size, colon: Size, settings: Settings) -> 
 fn email(text: Str, start: Size, sign: Size, settings: Settings) -> Candidate? {
   require start <= sign, text.is_boundary(start), text.is_boundary(sign)
   claim if result is some(candidate) { candidate.fits(text, start) }
+  claim if result is some(candidate) { candidate.is_allowed(text, settings) }
 
   if text.get(sign) != '@' or chars.before(text, sign) is '.' | '\'' | '&' { return none }
   name = text[sign + 1..hosts.name_end(text, sign + 1)]
@@ -140,6 +145,7 @@ fn email(text: Str, start: Size, sign: Size, settings: Settings) -> Candidate? {
 fn without_scheme(text: Str, start: Size, name_end: Size, settings: Settings) -> Candidate? {
   require start <= name_end, text.is_boundary(start), text.is_boundary(name_end)
   claim if result is some(candidate) { candidate.fits(text, start) }
+  claim if result is some(candidate) { candidate.is_allowed(text, settings) }
 
   if name_end == start { return none }
   name = text[start..name_end]
@@ -201,6 +207,44 @@ spec fn Candidate.fits(self, text: Str, at: Int) -> Bool {
     and @kind is :web | :email
     and text.is_boundary(@start)
     and text.is_boundary(@limit)
+}
+
+// If the candidate is accepted, the text has what the settings ask for.
+spec fn Candidate.is_allowed(self, text: Str, settings: Settings) -> Bool {
+  if @is_accepted and @has_scheme {
+    any scheme in settings.schemes {
+      colon = @start + scheme.size
+      0 <= @start
+        and colon < @body <= text.size
+        and text[colon] == ':'
+        and text.bytes[@start..colon].equals_no_case_ascii(scheme)
+    }
+  }
+}
+
+spec fn Candidate.settles_as(self, address: Address) -> Bool {
+  if address.link is some(link) {
+    @is_accepted and link.has_scheme == @has_scheme and link.start == @start and link.end > @body
+  }
+}
+
+proof fn link_is_allowed(candidate: Candidate, address: Address, text: Str, settings: Settings) {
+  require candidate.is_allowed(text, settings),
+    candidate.settles_as(address),
+    address.is_part_of(text)
+  claim if address.link is some(link) { settings.allows(link) }
+
+  if address.link is some(link) and link.has_scheme {
+    prove every scheme in settings.schemes {
+      if scheme.size < link.text.size
+          and link.text[scheme.size] == ':'
+          and link.text.bytes[..scheme.size].equals_no_case_ascii(scheme) {
+        settings.allows_scheme(link.text)
+      }
+    } by {
+      urls.read_scheme(link.text, scheme)
+    }
+  }
 }
 
 // The address is a stretch of `text`, and its link is a clean first part of that.

@@ -13,6 +13,18 @@ const mailto_chars = ascii_set_where(c => c.is_letter() or c.is_digit() or "@._+
 // Returns where a web or email link leads. If it has no scheme, it's given `https://` or `mailto:`.
 // This isn't escaped for HTML.
 pub fn Piece.url(self) -> Text? {
+  claim (result is not none) == (@kind is :web | :email)
+  claim if result is some(url) {
+    url.bytes
+      == if @has_scheme {
+        @text.bytes
+      } else if @kind == :web {
+        "https://".bytes + @text.bytes
+      } else {
+        "mailto:".bytes + @text.bytes.percent_encoded(mailto_chars, false)
+      }
+  }
+
   match @kind {
     :web | :email if @has_scheme => "{@text}"
     :web => "https://{@text}"

@@ -1,7 +1,9 @@
 // Holds what a caller accepts, in the form that the scanner compares.
 import unicode
 import ./hosts
+import ./pieces { Piece }
 import ./rules
+import ./urls
 
 // Each case holds the setting as it was given.
 pub type SettingError = bad_scheme(Text) | bad_ending(Text) | bad_marker(Char)
@@ -17,12 +19,20 @@ SettingError is Shown {
 }
 
 // `most_labels` is how many labels the longest ending has, such as 2 for `co.uk`.
-pub type Settings { schemes: List<Text>, endings: Set<Text>, most_labels: Int, markers: List<Char> }
+pub type Settings {
+  pub readonly schemes: List<Text>,
+  endings: Set<Text>,
+  most_labels: Int,
+  markers: List<Char>,
+}
+  claim every scheme in @schemes { urls.is_scheme(scheme) }
   claim every marker in @markers { not rules.is_bracket(marker) }
 
 const scheme_chars = ascii_set_where(c => c.is_letter() or c.is_digit() or "+-.".has(c))
 
 pub fn Settings.new(schemes: [Text], endings: [Text], markers: [Char]) -> Settings {
+  claim if succeeds { result.has_schemes(schemes) }
+
   for marker in markers {
     if not can_be_marker(marker) { fail SettingError.bad_marker(marker) }
   }
@@ -36,6 +46,10 @@ pub fn Settings.new(schemes: [Text], endings: [Text], markers: [Char]) -> Settin
 }
 
 fn read_scheme(given: Str) -> Text {
+  claim if succeeds {
+    urls.is_scheme(result) and result.bytes == urls.scheme_of(given)
+  }
+
   name = given.trim_suffix("://").trim_suffix(":")
   if name.is_empty() or not name[0].is_letter() or name.skip(0, scheme_chars) < name.size {
     fail SettingError.bad_scheme(given)
@@ -67,6 +81,9 @@ pub fn Settings.has_marker(self, c: Char) -> Bool {
 // `https`. A scheme can't begin right after an ASCII letter or digit, so `sftp` isn't `ftp`.
 pub fn Settings.scheme_size(self, word: Str) -> Size? {
   claim if result is some(size) { size <= word.size and word.is_boundary(word.size - size) }
+  claim if result is some(size) {
+    any scheme in @schemes { word.bytes[word.size - size..].equals_no_case_ascii(scheme) }
+  }
 
   @schemes
     .filter_map(scheme => {
@@ -91,4 +108,19 @@ pub fn Settings.accepts_host(self, host: Str) -> Bool {
   }
 
   false
+}
+
+// The schemes are just those that were given.
+pub spec fn Settings.has_schemes(self, given: [Text]) -> Bool {
+  @schemes.size == given.size
+    and every i in 0..given.size { @schemes[i].bytes == urls.scheme_of(given[i]) }
+}
+
+// Whether `link` may be reported as a web or email link.
+pub spec fn Settings.allows(self, link: Piece) -> Bool {
+  if link.has_scheme { @allows_scheme(link.text) }
+}
+
+pub spec fn Settings.allows_scheme(self, url: [u8]) -> Bool {
+  urls.has_scheme(url) and any scheme in @schemes { scheme.bytes == urls.scheme_of(url) }
 }

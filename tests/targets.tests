@@ -12,6 +12,20 @@ test "an address leads to a URL with a scheme" {
   ]
 }
 
+test "a scheme that isn't accepted is never where a click goes" {
+  scheme = each("javascript:", "JaVaScRiPt:", "java\tscript:", "https+javascript:", "data:")
+  rest = each("alert(1)", "//a.com/%0aalert(1)", "a.com/b", "a@b.com", "1.com", "https://a.com")
+  for url in usual_scanner().scan(scheme + rest).filter_map(piece => piece.url()) {
+    expect url.starts_with("https://") or url.starts_with("mailto:")
+  }
+}
+
+test "only an address that was written with a scheme says that it has one" {
+  pieces = usual_scanner().scan("tel:5 MAILTO:a a.com:80 a@b.com #a")
+  expect pieces.filter(piece => piece.has_scheme).map(piece => (piece.kind, piece.text))
+    == [(:web, "tel:5"), (:email, "MAILTO:a")]
+}
+
 test "a mailbox's usual signs aren't encoded" {
   address = "o'brien_a-b.c+d@my-host.com"
   expect usual_scanner().scan(address).filter_map(piece => piece.url()) == ["mailto:{address}"]
