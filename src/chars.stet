@@ -34,6 +34,8 @@ pub fn before(text: Str, offset: Size) -> Char {
 
 // Whether `c` is a letter, a digit or an accent, in any script.
 pub fn is_word(c: Char) -> Bool {
+  claim if Int(c) < 128 { result == (u8(Int(c)).is_letter() or u8(Int(c)).is_digit()) }
+
   if Int(c) < 128 { return c is 'a'..='z' | 'A'..='Z' | '0'..='9' }
   match unicode.category(c) {
     :uppercase_letter | :lowercase_letter | :titlecase_letter | :modifier_letter => true

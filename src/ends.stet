@@ -15,6 +15,7 @@ type Role = body | punctuation | opens(Bracket) | closes(Bracket) | stop
 fn role(c: Char) -> Role {
   claim if result is :body | :punctuation { not rules.is_bracket(c) }
   claim if rules.is_sentence_sign(c) { result is :punctuation | :stop }
+  claim rules.can_end_link(c) == (result is :body | :closes(_))
 
   match c {
     '(' => :opens(:round)
@@ -49,6 +50,7 @@ pub fn find(text: Str, start: Size, limit: Size) -> Extent {
   claim text.is_boundary(result.end) and text.is_boundary(result.reach)
   claim if start < limit and role(chars.at(text, start)) == :body { result.reach > start }
   claim result.end == start or rules.is_clean(text, start, result.end)
+  claim result.is_whole(text, start, limit)
 
   extent = balance(text, start, limit)
   Extent { ..extent, end: trim(text, start, extent.end) }
@@ -63,6 +65,7 @@ fn balance(text: Str, start: Size, limit: Size) -> Extent {
   claim if start < limit and role(chars.at(text, start)) == :body { result.reach > start }
   claim rules.is_balanced(text, start, result.end)
   claim has_no_stop(text, start, result.end)
+  claim result.is_whole(text, start, limit)
 
   is_quoted = chars.before(text, start) is '\'' | '‘'
   var open = [0; 3], at = start, end = start
@@ -72,6 +75,7 @@ fn balance(text: Str, start: Size, limit: Size) -> Extent {
     invariant rules.depths(text, start, at) == (open[0], open[1], open[2])
     invariant rules.depths(text, start, end) == (0, 0, 0)
     invariant has_no_stop(text, start, at)
+    invariant has_no_end(text, start, end, at)
 
     c = chars.at(text, at)
     if is_quoted and open == [0; 3] and is_closing_quote(text, at) { break }
@@ -109,9 +113,12 @@ fn trim(text: Str, start: Size, end: Size) -> Size {
   claim start <= result <= end and text.is_boundary(result)
   claim result == start or role(chars.before(text, result)) != :punctuation
   claim rules.depths(text, start, result) == rules.depths(text, start, end)
+  claim has_no_end(text, start, result, end)
 
   var at = end
   while at > start {
+    invariant has_no_end(text, start, at, end)
+
     c = chars.before(text, at)
     if role(c) is not :punctuation { break }
     at -= c.utf8_size()
@@ -125,4 +132,14 @@ spec fn has_no_stop(text: Str, start: Int, end: Int) -> Bool {
   every at in start..end {
     if text.is_boundary(at) { role(chars.at(text, at)) != :stop }
   }
+}
+
+// The link isn't cut short: the search stopped for a reason, and passed no later place to end.
+pub spec fn Extent.is_whole(self, text: Str, start: Int, limit: Int) -> Bool {
+  (@reach == limit or not rules.goes_on(text, start, @reach))
+    and has_no_end(text, start, @end, @reach)
+}
+
+spec fn has_no_end(text: Str, start: Int, after: Int, limit: Int) -> Bool {
+  every end in after + 1..=limit { not rules.can_end_at(text, start, end) }
 }

@@ -66,6 +66,7 @@ fn name_end(text: Str, start: Size, limit: Size, kind: Kind) -> Size {
   while at < limit {
     invariant start <= end <= at <= limit and text.is_boundary(at) and text.is_boundary(end)
     invariant rules.is_balanced(text, start, at) and rules.is_balanced(text, start, end)
+    invariant end == start or is_in_name(chars.before(text, end))
 
     c = chars.at(text, at)
     if is_in_name(c) {
@@ -81,7 +82,11 @@ fn name_end(text: Str, start: Size, limit: Size, kind: Kind) -> Size {
   end
 }
 
-fn is_in_name(c: Char) -> Bool { chars.is_word(c) or c == '_' }
+fn is_in_name(c: Char) -> Bool {
+  claim if result { not rules.is_sentence_sign(c) and not rules.is_bracket(c) }
+
+  chars.is_word(c) or c == '_'
+}
 
 // People are named `ann.lee` and `ann-lee`, but a hashtag is one word.
 fn is_joiner(c: Char, kind: Kind) -> Bool {

@@ -10,14 +10,41 @@ pub spec fn is_clean(text: Str, start: Int, end: Int) -> Bool {
     and not is_sentence_sign(chars.before(text, end))
 }
 
-// Spaces, and the periods, commas and quotes of any script.
+// Spaces, signs of emphasis, dashes, and the periods, commas and quotes of any script.
 pub spec fn is_sentence_sign(c: Char) -> Bool {
   if Int(c) < 128 {
-    return c <= ' ' or c is '.' | ',' | ':' | ';' | '!' | '?' | '\'' | '"'
+    return c <= ' ' or c is '.' | ',' | ':' | ';' | '!' | '?' | '\'' | '"' | '*' | '~' | '|' | '^'
   }
 
-  unicode.category(c) is :other_punctuation | :initial_punctuation | :final_punctuation
-    | :space_separator
+  c is '–' | '—'
+    or unicode.category(c) is :other_punctuation | :initial_punctuation | :final_punctuation
+      | :space_separator
+}
+
+// A link that begins at `start` has no reason to stop at `at`.
+pub spec fn goes_on(text: Str, start: Int, at: Int) -> Bool {
+  if not (0 <= at < text.size and text.is_boundary(at)) { return false }
+  (round, square, curly) = depths(text, start, at)
+  match chars.at(text, at) {
+    ')' => round > 0
+    ']' => square > 0
+    '}' => curly > 0
+    '\'' => at + 1 < text.size and (text[at + 1].is_letter() or text[at + 1].is_digit())
+    '(' | '[' | '{' | '.' | ',' | ':' | ';' | '!' | '?' | '*' | '~' | '|' | '^' => true
+    else => can_end_link(chars.at(text, at))
+  }
+}
+
+// A link that begins at `start` may end at `end`, with no bracket open and no punctuation to trim.
+pub spec fn can_end_at(text: Str, start: Int, end: Int) -> Bool {
+  text.is_boundary(end)
+    and depths(text, start, end) == (0, 0, 0)
+    and can_end_link(chars.before(text, end))
+}
+
+pub spec fn can_end_link(c: Char) -> Bool {
+  chars.is_word(c)
+    or c is '/' | '-' | '_' | '=' | '+' | '#' | '$' | '%' | '&' | '@' | ')' | ']' | '}'
 }
 
 // Each closing bracket between `start` and `end` has an opening one of its own there, before it,
