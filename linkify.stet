@@ -25,6 +25,7 @@ pub type Scanner { settings: Settings }
 pub fn Scanner.new(schemes: [Text], endings: [Text], markers: [Char] = []) -> Scanner
     fails SettingError {
   claim if succeeds { result.settings.has_schemes(schemes) }
+  claim if succeeds { result.settings.has_only_endings(endings) }
 
   Scanner { settings: Settings.new(schemes, endings, markers) }
 }

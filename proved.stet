@@ -1,4 +1,5 @@
 // Laws that run from what a caller gives `Scanner.new` to where a click goes.
+import unicode
 import ./linkify { Scanner }
 import ./src/urls
 
@@ -21,5 +22,36 @@ pub proof fn clicks_use_given_schemes(
           }
       }
     }
+  }
+}
+
+// Without a scheme, the host that a browser or a mail program reads in a link has an ending that
+// the caller gave. `url` only puts `https://` or `mailto:` before it, as its own claims say.
+pub proof fn clicks_use_given_endings(
+  schemes: [Text],
+  endings: [Text],
+  markers: [Char],
+  text: Str,
+) {
+  claim if Scanner.new(schemes, endings, markers) returns scanner {
+    every piece in scanner.scan(text) {
+      if piece.kind == :web and not piece.has_scheme {
+        not urls.has_user(piece.text) and has_given_ending(urls.host_of(piece.text), endings)
+      }
+    }
+  }
+
+  claim if Scanner.new(schemes, endings, markers) returns scanner {
+    every piece in scanner.scan(text) {
+      if piece.kind == :email and not piece.has_scheme {
+        has_given_ending(urls.domain_of(piece.text), endings)
+      }
+    }
+  }
+}
+
+spec fn has_given_ending(host: [u8], endings: [Text]) -> Bool {
+  urls.is_host(host) and any given in endings {
+    urls.has_ending(host, unicode.name_key(given.trim_prefix(".")))
   }
 }

@@ -1,5 +1,7 @@
 // Finds web and email addresses, from left to right, so that the first to begin takes in any
 // others.
+part proofs/accepted
+
 import ./chars
 import ./ends
 import ./hosts
@@ -79,7 +81,7 @@ fn Candidate.settle(self, text: Str) -> Address {
   require @start <= @limit, text.is_boundary(@start), text.is_boundary(@limit), @start <= @body
   claim result.start == @start and result.is_part_of(text)
   claim if result.link is some(link) { link.kind == @kind }
-  claim @settles_as(result)
+  claim @settles_as(result, text)
   claim if @start < @limit and starts_word(chars.at(text, @start)) { result.reach > @start }
 
   extent = ends.find(text, @start, @limit)
@@ -123,6 +125,7 @@ fn with_scheme(text: Str, word_start: Size, colon: Size, settings: Settings) -> 
 // Reads `ann@example.com`, given the word before the at sign.
 fn email(text: Str, start: Size, sign: Size, settings: Settings) -> Candidate? {
   require start <= sign, text.is_boundary(start), text.is_boundary(sign)
+  proved require chars.is_run(text, start, sign, word_signs)
   claim if result is some(candidate) { candidate.fits(text, start) }
   claim if result is some(candidate) { candidate.is_allowed(text, settings) }
 
@@ -131,6 +134,7 @@ fn email(text: Str, start: Size, sign: Size, settings: Settings) -> Candidate? {
   if not name.has('.') { return none }
   size = accepted_size(name, settings)
   limit = sign + 1 + (size else name.size)
+  prove if size is not none { is_allowed_host(text, sign + 1, limit, settings) }
   Candidate {
     kind: :email,
     start,
@@ -144,6 +148,7 @@ fn email(text: Str, start: Size, sign: Size, settings: Settings) -> Candidate? {
 // Reads `example.com:8080/a`, given its host's name.
 fn without_scheme(text: Str, start: Size, name_end: Size, settings: Settings) -> Candidate? {
   require start <= name_end, text.is_boundary(start), text.is_boundary(name_end)
+  proved require hosts.is_name(text, start, name_end)
   claim if result is some(candidate) { candidate.fits(text, start) }
   claim if result is some(candidate) { candidate.is_allowed(text, settings) }
 
@@ -158,6 +163,7 @@ fn without_scheme(text: Str, start: Size, name_end: Size, settings: Settings) ->
   if has_path(text, host_end) {
     is_accepted = not is_file and settings.accepts_host(name)
     if previous == '@' and not is_accepted { return none }  // It's a name, as in `@a.lee/@b.lee`.
+    prove if is_accepted { is_allowed_site(text, start, name_end, text.size, settings) }
     return Candidate {
       kind: :web,
       start,
@@ -171,6 +177,7 @@ fn without_scheme(text: Str, start: Size, name_end: Size, settings: Settings) ->
   if is_file { return none }
   size = try accepted_size(name, settings)
   limit = if size == name.size { host_end } else { start + size }
+  prove is_allowed_site(text, start, start + size, limit, settings)
   Candidate { kind: :web, start, body: start, limit, has_scheme: false, is_accepted: true }
 }
 
@@ -179,6 +186,8 @@ fn without_scheme(text: Str, start: Size, name_end: Size, settings: Settings) ->
 // `example.com.au` isn't `example.com`.
 fn accepted_size(name: Str, settings: Settings) -> Size? {
   claim if result is some(size) { size > 0 and name.is_boundary(size) }
+  claim if result is some(size) { settings.has_ending(name.bytes[..size]) }
+  claim if result is some(size) { size == name.size or name[size] == '-' }
 
   if settings.accepts_host(name) { return name.size }
   period = try name.find_last('.')
@@ -207,44 +216,6 @@ spec fn Candidate.fits(self, text: Str, at: Int) -> Bool {
     and @kind is :web | :email
     and text.is_boundary(@start)
     and text.is_boundary(@limit)
-}
-
-// If the candidate is accepted, the text has what the settings ask for.
-spec fn Candidate.is_allowed(self, text: Str, settings: Settings) -> Bool {
-  if @is_accepted and @has_scheme {
-    any scheme in settings.schemes {
-      colon = @start + scheme.size
-      0 <= @start
-        and colon < @body <= text.size
-        and text[colon] == ':'
-        and text.bytes[@start..colon].equals_no_case_ascii(scheme)
-    }
-  }
-}
-
-spec fn Candidate.settles_as(self, address: Address) -> Bool {
-  if address.link is some(link) {
-    @is_accepted and link.has_scheme == @has_scheme and link.start == @start and link.end > @body
-  }
-}
-
-proof fn link_is_allowed(candidate: Candidate, address: Address, text: Str, settings: Settings) {
-  require candidate.is_allowed(text, settings),
-    candidate.settles_as(address),
-    address.is_part_of(text)
-  claim if address.link is some(link) { settings.allows(link) }
-
-  if address.link is some(link) and link.has_scheme {
-    prove every scheme in settings.schemes {
-      if scheme.size < link.text.size
-          and link.text[scheme.size] == ':'
-          and link.text.bytes[..scheme.size].equals_no_case_ascii(scheme) {
-        settings.allows_scheme(link.text)
-      }
-    } by {
-      urls.read_scheme(link.text, scheme)
-    }
-  }
 }
 
 // The address is a stretch of `text`, and its link is a clean first part of that.

@@ -78,9 +78,12 @@ pub fn word_end(text: Str, start: Size, signs: AsciiSet) -> Size {
   require text.is_boundary(start)
   claim start <= result and text.is_boundary(result)
   claim if start < text.size and is_word(at(text, start)) { result > start }
+  claim is_run(text, start, result, signs)
 
   var end = start, previous = ' '
   while end < text.size {
+    invariant is_run(text, start, end, signs)
+
     c = at(text, end)
     if not (is_word(c) or signs.has(text[end])) { break }
     if is_word_break(previous, c) or (c == '.' and text.get(end + 1) == '.') { break }
@@ -89,4 +92,11 @@ pub fn word_end(text: Str, start: Size, signs: AsciiSet) -> Size {
   }
 
   end
+}
+
+// Between `start` and `end` there are only letters, digits, accents and `signs`.
+pub spec fn is_run(text: Str, start: Int, end: Int, signs: AsciiSet) -> Bool {
+  0 <= start <= end <= text.size and every i in start..end {
+    if text.is_boundary(i) { is_word(at(text, i)) or signs.has(text[i]) }
+  }
 }

@@ -30,9 +30,12 @@ pub fn name_end(text: Str, start: Size) -> Size {
   require text.is_boundary(start)
   claim start <= result and text.is_boundary(result)
   claim if chars.is_word(chars.at(text, start)) { result > start }
+  claim is_name(text, start, result)
 
   var end = label_end(text, start)
   while end > start and text.get(end) == '.' {
+    invariant is_name(text, start, end)
+
     next = label_end(text, end + 1)
     if next == end + 1 { break }
     end = next
@@ -45,6 +48,7 @@ pub fn name_end(text: Str, start: Size) -> Size {
 pub fn port_end(text: Str, start: Size) -> Size {
   require text.is_boundary(start)
   claim start <= result and text.is_boundary(result)
+  claim result == start or is_port(text, start, result)
 
   colon = if text.get(start) == '.' { start + 1 } else { start }
   if text.get(colon) != ':' { return start }
@@ -94,7 +98,28 @@ fn label_end(text: Str, start: Size) -> Size {
   require text.is_boundary(start)
   claim start <= result and text.is_boundary(result)
   claim if chars.is_word(chars.at(text, start)) { result > start }
+  claim chars.is_run(text, start, result, label_signs)
+  claim result == start or chars.is_word(chars.at(text, start))
 
   if not chars.is_word(chars.at(text, start)) { return start }
   start + text[start..chars.word_end(text, start, label_signs)].trim_end_chars(label_signs).size
+}
+
+// Between `start` and `end` there are only labels, and each period is followed by one.
+pub spec fn is_name(text: Str, start: Int, end: Int) -> Bool {
+  0 <= start <= end <= text.size
+    and (every i in start..end {
+      if text.is_boundary(i) {
+        chars.is_word(chars.at(text, i)) or text[i] is '.' | '-' | '_'
+      }
+    })
+    and every i in start..end {
+      if text[i] == '.' { i + 1 < end and text[i + 1] is not '.' | '-' }
+    }
+}
+
+pub spec fn is_port(text: Str, start: Int, end: Int) -> Bool {
+  if not (0 <= start and start + 1 < end <= text.size) { return false }
+  colon = if text[start] == '.' { start + 1 } else { start }
+  text[colon] == ':' and colon + 1 < end and every i in colon + 1..end { text[i].is_digit() }
 }

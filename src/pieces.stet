@@ -1,4 +1,5 @@
 // Cuts a text into pieces, once its links have been found.
+import ./urls
 
 // `marked` is a name after one of the caller's own marker characters, and holds that character.
 pub type Kind = plain | web | email | mention | hashtag | marked(Char)
@@ -23,6 +24,16 @@ pub fn Piece.url(self) -> Text? {
       } else {
         "mailto:".bytes + @text.bytes.percent_encoded(mailto_chars, false)
       }
+  }
+
+  claim if result is some(url) and not @has_scheme {
+    urls.has_scheme(url) and urls.scheme_of(url) == if @kind == :web { "https" } else { "mailto" }
+  }
+
+  // An address without a scheme can't name a second recipient, or set a header.
+  claim if result is some(url) and not @has_scheme and @kind == :email {
+    url.bytes[7..].percent_decoded(false) == some(@text.bytes)
+      and every byte in url.bytes { byte is not ',' | ';' | '?' | '&' | '#' }
   }
 
   match @kind {

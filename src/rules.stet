@@ -104,3 +104,10 @@ pub proof fn join(text: Str, start: Size, middle: Size, end: Size) {
 
   prove every at in middle..=end { depths(text, start, at) == depths(text, middle, at) }
 }
+
+// Nor do any number of bytes that aren't brackets.
+pub proof fn pass_bytes(text: [u8], start: Size, at: Size, end: Size) {
+  require start <= at <= end <= text.size
+  require every i in at..end { text[i] is not '(' | ')' | '[' | ']' | '{' | '}' }
+  claim depths(text, start, end) == depths(text, start, at)
+}

@@ -21,7 +21,7 @@ SettingError is Shown {
 // `most_labels` is how many labels the longest ending has, such as 2 for `co.uk`.
 pub type Settings {
   pub readonly schemes: List<Text>,
-  endings: Set<Text>,
+  pub readonly endings: Set<Text>,
   most_labels: Int,
   markers: List<Char>,
 }
@@ -31,7 +31,9 @@ pub type Settings {
 const scheme_chars = ascii_set_where(c => c.is_letter() or c.is_digit() or "+-.".has(c))
 
 pub fn Settings.new(schemes: [Text], endings: [Text], markers: [Char]) -> Settings {
-  claim if succeeds { result.has_schemes(schemes) }
+  claim if succeeds {
+    result.has_schemes(schemes) and result.has_only_endings(endings)
+  }
 
   for marker in markers {
     if not can_be_marker(marker) { fail SettingError.bad_marker(marker) }
@@ -59,6 +61,8 @@ fn read_scheme(given: Str) -> Text {
 }
 
 fn read_ending(given: Str) -> Text {
+  claim if succeeds { urls.has_key(given.trim_prefix("."), result) }
+
   name = given.trim_prefix(".")
   if name.is_empty() or hosts.name_end(name, 0) < name.size { fail SettingError.bad_ending(given) }
   unicode.name_key(name)
@@ -100,8 +104,12 @@ pub fn Settings.scheme_size(self, word: Str) -> Size? {
 
 // Whether `host` is one or more labels and then an accepted ending.
 pub fn Settings.accepts_host(self, host: Str) -> Bool {
+  claim if result { @has_ending(host) }
+
   var head = host
   for _ in 0..@most_labels {
+    invariant head.size <= host.size and head.bytes == host.bytes[..head.size]
+
     period = head.find_last('.') else return false
     if @endings.has(unicode.name_key(host[period + 1..])) { return true }
     head = host[..period]
@@ -116,11 +124,31 @@ pub spec fn Settings.has_schemes(self, given: [Text]) -> Bool {
     and every i in 0..given.size { @schemes[i].bytes == urls.scheme_of(given[i]) }
 }
 
+pub spec fn Settings.has_only_endings(self, given: [Text]) -> Bool {
+  every key in @endings {
+    any ending in given { urls.has_key(ending.trim_prefix("."), key) }
+  }
+}
+
 // Whether `link` may be reported as a web or email link.
 pub spec fn Settings.allows(self, link: Piece) -> Bool {
-  if link.has_scheme { @allows_scheme(link.text) }
+  if link.has_scheme {
+    @allows_scheme(link.text)
+  } else if link.kind == :web {
+    not urls.has_user(link.text) and @allows_host(urls.host_of(link.text))
+  } else {
+    @allows_host(urls.domain_of(link.text))
+  }
 }
 
 pub spec fn Settings.allows_scheme(self, url: [u8]) -> Bool {
   urls.has_scheme(url) and any scheme in @schemes { scheme.bytes == urls.scheme_of(url) }
+}
+
+pub spec fn Settings.allows_host(self, host: [u8]) -> Bool {
+  urls.is_host(host) and @has_ending(host)
+}
+
+pub spec fn Settings.has_ending(self, host: [u8]) -> Bool {
+  any key in @endings { urls.has_ending(host, key) }
 }

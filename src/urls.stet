@@ -1,8 +1,13 @@
 // The terms in which the claims about where a click goes are written. They read a URL as a browser
 // does, and use none of the scanner's own code.
+import unicode
 
 // What comes before the first colon, in lowercase.
-pub spec fn scheme_of(url: [u8]) -> [u8] { url[..colon_in(url)].lower_ascii() }
+pub spec fn scheme_of(url: [u8]) -> [u8] {
+  opaque
+
+  url[..colon_in(url)].lower_ascii()
+}
 
 // Where the first colon is, or else the end.
 pub spec fn colon_in(url: [u8]) -> Int { url.find_where(byte => byte == ':') else url.size }
@@ -17,6 +22,51 @@ pub spec fn is_scheme(name: [u8]) -> Bool {
     and every byte in name { byte is 'a'..='z' | '0'..='9' | '+' | '-' | '.' }
 }
 
+// The host in what follows `https://`, without its port or a final period.
+pub spec fn host_of(rest: [u8]) -> [u8] {
+  opaque
+
+  end = min(colon_in(rest), path_in(rest))
+  rest[..if end > 0 and rest[end - 1] == '.' { end - 1 } else { end }]
+}
+
+// An at sign would make a user's name of what looks like the host, as in `a.com:80@evil.net`.
+pub spec fn has_user(rest: [u8]) -> Bool {
+  any i in 0..path_in(rest) { rest[i] == '@' }
+}
+
+// Where the path, the query or the fragment begins, or else the end.
+pub spec fn path_in(rest: [u8]) -> Int {
+  rest.find_where(byte => byte is '/' | '\\' | '?' | '#') else rest.size
+}
+
+// What follows the first at sign of an email address.
+pub spec fn domain_of(address: [u8]) -> [u8] {
+  opaque
+
+  if address.find_where(byte => byte == '@') is some(sign) { address[sign + 1..] } else { [] }
+}
+
+// It has no space, escape or separator, so all of it is read as one name.
+pub spec fn is_host(host: [u8]) -> Bool {
+  every byte in host { is_host_byte(byte) }
+}
+
+pub spec fn is_host_byte(byte: u8) -> Bool {
+  byte >= 128 or byte.is_letter() or byte.is_digit() or byte is '.' | '-' | '_'
+}
+
+// The host's last labels, whole and in any case, are the ending whose `name_key` is `key`.
+pub spec fn has_ending(host: [u8], key: [u8]) -> Bool {
+  opaque
+
+  any period in 0..host.size { host[period] == '.' and has_key(host[period + 1..], key) }
+}
+
+pub spec fn has_key(name: [u8], key: [u8]) -> Bool {
+  is_utf8(name) and unicode.name_key(name) returns _ and unicode.name_key(name).bytes == key
+}
+
 // A URL that begins with a scheme's name in either case, and then a colon, has that scheme.
 pub proof fn read_scheme(url: [u8], name: [u8]) {
   require is_scheme(name), name.size < url.size, url[name.size] == ':'
@@ -24,4 +74,36 @@ pub proof fn read_scheme(url: [u8], name: [u8]) {
   claim has_scheme(url) and scheme_of(url) == name
 
   prove colon_in(url) == name.size
+}
+
+// From `end` there's at most a period and a port, before a path or the limit.
+pub spec fn ends_host(text: [u8], end: Int, limit: Int) -> Bool {
+  if not (0 <= end <= limit <= text.size) { return false }
+  path = text.skip(end, port_chars)
+  colon = if text.get(end) == '.' { end + 1 } else { end }
+  (path >= limit or text[path] is '/' | '?' | '#')
+    and (colon >= min(path, limit) or text[colon] == ':')
+}
+
+const port_chars = ascii_set(".:0123456789")
+
+// A link from `start` to `link_end` leads to the host that ends at `end`.
+pub proof fn read_host(text: [u8], start: Size, end: Size, link_end: Size, limit: Size) {
+  require start < end <= link_end <= limit, ends_host(text, end, limit)
+  require is_host(text[start..end]), text[end - 1] != '.'
+  claim host_of(text[start..link_end]) == text[start..end] and not has_user(text[start..link_end])
+
+  link = text[start..link_end]
+  prove every i in 0..end - start { is_host_byte(link[i]) }
+  prove path_in(link) == min(text.skip(end, port_chars), link_end) - start
+  prove colon_in(link) >= end - start
+}
+
+pub proof fn read_domain(text: [u8], start: Size, sign: Size, end: Size) {
+  require start <= sign < end <= text.size,
+    text[sign] == '@',
+    every i in start..sign { text[i] != '@' }
+  claim domain_of(text[start..end]) == text[sign + 1..end]
+
+  prove text[start..end][sign - start] == '@'
 }

@@ -20,6 +20,12 @@ test "a scheme that isn't accepted is never where a click goes" {
   }
 }
 
+test "what follows a host can't turn it into a user's name" {
+  text = "a.com" + each(":80@", ".:80@", ":x@", "\\@", ":80.@") + "evil.net/b"
+  pieces = usual_scanner().scan(text)
+  expect pieces.filter_map(piece => piece.url()).all(url => not url.contains("evil"))
+}
+
 test "only an address that was written with a scheme says that it has one" {
   pieces = usual_scanner().scan("tel:5 MAILTO:a a.com:80 a@b.com #a")
   expect pieces.filter(piece => piece.has_scheme).map(piece => (piece.kind, piece.text))

@@ -1,0 +1,106 @@
+// Why a link has an accepted scheme or ending: its candidate has one, and settling the candidate's
+// end never cuts into that part.
+part of addresses
+
+// If the candidate is accepted, the text has what the settings ask for.
+spec fn Candidate.is_allowed(self, text: Str, settings: Settings) -> Bool {
+  if not @is_accepted { return true }
+  if not (0 <= @start <= @body <= text.size) { return false }
+  if @has_scheme {
+    any scheme in settings.schemes {
+      colon = @start + scheme.size
+      colon < @body
+        and text[colon] == ':'
+        and text.bytes[@start..colon].equals_no_case_ascii(scheme)
+    }
+  } else if @kind == :web {
+    any end in @start..=@limit { is_allowed_site(text, @start, end, @limit, settings) }
+  } else {
+    is_allowed_host(text, @body + 1, @limit, settings)
+      and text[@body] == '@'
+      and every i in @start..@body { text[i] != '@' }
+  }
+}
+
+spec fn is_allowed_host(text: Str, start: Int, end: Int, settings: Settings) -> Bool {
+  start < end
+    and hosts.is_name(text, start, end)
+    and text.is_boundary(end)
+    and settings.has_ending(text.bytes[start..end])
+}
+
+// An allowed host ends at `end`, and at most a port stands between it and a path or the limit.
+spec fn is_allowed_site(text: Str, start: Int, end: Int, limit: Int, settings: Settings) -> Bool {
+  is_allowed_host(text, start, end, settings)
+    and end <= limit <= text.size
+    and urls.ends_host(text, end, limit)
+}
+
+spec fn Candidate.settles_as(self, address: Address, text: Str) -> Bool {
+  if address.link is some(link) {
+    @is_accepted
+      and link.kind == @kind
+      and link.has_scheme == @has_scheme
+      and link.start == @start
+      and @body < link.end <= address.reach <= @limit
+      and ends.Extent { end: link.end, reach: address.reach }.is_whole(text, @start, @limit)
+  }
+}
+
+proof fn link_is_allowed(candidate: Candidate, address: Address, text: Str, settings: Settings) {
+  require candidate.is_allowed(text, settings), candidate.settles_as(address, text)
+  require address.is_part_of(text)
+  claim if address.link is some(link) { settings.allows(link) }
+
+  if address.link is some(link) {
+    extent = ends.Extent { end: link.end, reach: address.reach }
+    if link.has_scheme {
+      prove every scheme in settings.schemes {
+        if scheme.size < link.text.size
+            and link.text[scheme.size] == ':'
+            and link.text.bytes[..scheme.size].equals_no_case_ascii(scheme) {
+          settings.allows_scheme(link.text)
+        }
+      } by {
+        urls.read_scheme(link.text, scheme)
+      }
+    } else if link.kind == :web {
+      prove every end in link.start..=candidate.limit {
+        if is_allowed_site(text, link.start, end, candidate.limit, settings) {
+          settings.allows(link)
+        }
+      } by {
+        keeps_name(text, link.start, candidate.limit, extent, link.start, end)
+        urls.read_host(text, link.start, end, link.end, candidate.limit)
+      }
+    } else {
+      keeps_name(text, link.start, candidate.limit, extent, candidate.body + 1, candidate.limit)
+      urls.read_domain(text, link.start, candidate.body, link.end)
+    }
+  }
+}
+
+// A link that reaches a host's name takes in all of it.
+proof fn keeps_name(
+  text: Str,
+  start: Size,
+  limit: Size,
+  extent: ends.Extent,
+  name: Size,
+  end: Size,
+) {
+  require start <= name <= extent.end <= extent.reach <= limit, name < end <= limit
+  require hosts.is_name(text, name, end), text.is_boundary(name), text.is_boundary(end)
+  require text.is_boundary(extent.reach)
+  require extent.is_whole(text, start, limit), rules.depths(text, start, extent.end) == (0, 0, 0)
+  claim end <= extent.end and urls.is_host(text.bytes[name..end])
+
+  prove every i in name..end { urls.is_host_byte(text[i]) }
+
+  if extent.end < end {
+    prove end <= extent.reach
+    rules.pass_bytes(text, start, extent.end, end)
+    prove name <= end - chars.before(text, end).utf8_size()
+    prove rules.can_end_at(text, start, end)
+  }
+}
