@@ -11,6 +11,7 @@ import ./src/marks
 import ./src/pieces
 import ./src/rules
 import ./src/settings { Settings }
+import ./src/written
 
 pub type Kind = pieces.Kind
 pub type Piece = pieces.Piece
@@ -48,7 +49,10 @@ pub fn Scanner.scan(self, text: Str) -> List<Piece> {
   // `url`.
   claim are_allowed(result, @settings)
 
-  // No mark overlaps an address, even one that isn't accepted, and no accepted one is dropped.
+  // No mark overlaps an address in its usual form, even one that isn't accepted.
+  claim marks_avoid_written(result, text)
+
+  // Nor does one overlap any other address that was found, and no accepted one is dropped.
   claim marks_avoid(result, addresses.find(text, @settings))
   claim has_links_of(result, addresses.find(text, @settings))
 
@@ -61,6 +65,7 @@ fn find_links(text: Str, settings: Settings) -> List<Piece> {
   claim pieces.are_in_order(result, text, 0, text.size)
   claim every link in result { rules.is_clean(text, link.start, link.end) }
   claim are_allowed(result, settings)
+  claim marks_avoid_written(result, text)
   claim marks_avoid(result, addresses.find(text, settings))
   claim has_links_of(result, addresses.find(text, settings))
 
@@ -86,6 +91,18 @@ fn find_links(text: Str, settings: Settings) -> List<Piece> {
 spec fn are_allowed(reported: [Piece], settings: Settings) -> Bool {
   every piece in reported {
     if piece.kind is :web | :email { settings.allows(piece) }
+  }
+}
+
+spec fn marks_avoid_written(reported: [Piece], text: Str) -> Bool {
+  every piece in reported {
+    if piece.kind is :mention | :hashtag | :marked(_) {
+      every start in 0..text.size {
+        every end in start..=text.size {
+          if written.is_address(text, start, end) { piece.end <= start or end <= piece.start }
+        }
+      }
+    }
   }
 }
 

@@ -1,6 +1,6 @@
 // Finds web and email addresses, from left to right, so that the first to begin takes in any
 // others.
-part proofs/accepted
+part proofs/accepted, proofs/whole
 
 import ./chars
 import ./ends
@@ -9,6 +9,7 @@ import ./pieces { Kind, Piece }
 import ./rules
 import ./settings { Settings }
 import ./urls
+import ./written
 
 // A stretch of text that has the shape of an address. It has a `link` if the caller accepts it.
 // Either way, nothing else is reported between `start` and `reach`.
@@ -41,14 +42,18 @@ pub fn find(text: Str, settings: Settings) -> List<Address> {
     if address.link is some(link) { link.kind is :web | :email and settings.allows(link) }
   }
 
+  claim misses_none(result, text, text.size)
+
   var addresses = List<Address>(), at = 0, word_end = 0
   while at < text.size {
     invariant text.is_boundary(at) and are_in_order(addresses, text, at)
+    invariant misses_none(addresses, text, at) and is_one_word(text, at - 1, word_end)
 
     decreases text.size - at
 
     c = chars.at(text, at)
     if not starts_word(c) {
+      proof step(addresses, none, text, at, at + c.utf8_size())
       at += c.utf8_size()
       continue
     }
@@ -57,6 +62,8 @@ pub fn find(text: Str, settings: Settings) -> List<Address> {
     var found: Candidate? = none
     if at >= word_end {
       word_end = chars.word_end(text, at, word_signs)
+      proof stays_in_word(text, at, word_end)
+      proof first_word(text, at, word_end)
       found = with_scheme(text, at, word_end, settings) else email(text, at, word_end, settings)
     }
 
@@ -64,9 +71,16 @@ pub fn find(text: Str, settings: Settings) -> List<Address> {
     if (found else without_scheme(text, at, name_end, settings)) is some(candidate) {
       address = candidate.settle(text)
       proof link_is_allowed(candidate, address, text, settings)
+      prove candidate.has_room(text, at)
+      proof address_is_whole(candidate, address, text, at)
+      proof stays_in_word(text, at, address.reach)
+      proof step(addresses, address, text, at, address.reach)
       addresses.push(address)
       at = address.reach
     } else {
+      prove has_no_address(text, at)
+      proof stays_in_word(text, at, name_end)
+      proof step(addresses, none, text, at, if c == '_' { at + 1 } else { name_end })
       at = if c == '_' { at + 1 } else { name_end }
     }
   }
@@ -81,7 +95,7 @@ fn Candidate.settle(self, text: Str) -> Address {
   require @start <= @limit, text.is_boundary(@start), text.is_boundary(@limit), @start <= @body
   claim result.start == @start and result.is_part_of(text)
   claim if result.link is some(link) { link.kind == @kind }
-  claim @settles_as(result, text)
+  claim @settles_as(result, text) and @reaches(result, text)
   claim if @start < @limit and starts_word(chars.at(text, @start)) { result.reach > @start }
 
   extent = ends.find(text, @start, @limit)
@@ -100,6 +114,15 @@ fn with_scheme(text: Str, word_start: Size, colon: Size, settings: Settings) -> 
   require word_start <= colon, text.is_boundary(word_start), text.is_boundary(colon)
   claim if result is some(candidate) { candidate.fits(text, word_start) }
   claim if result is some(candidate) { candidate.is_allowed(text, settings) }
+  claim if result is some(candidate) { candidate.start <= colon }
+  claim if written.has_scheme_and_path(text, word_start)
+      and colon == written.scheme_end(text, word_start) {
+    result is some(candidate) and candidate.start == word_start and candidate.limit == text.size
+  }
+
+  claim if result is some(candidate) and not appears_at(text, "://", colon) {
+    text.get(colon) == ':' and candidate.start == word_start and candidate.limit == text.size
+  }
 
   if text.get(colon) != ':' { return none }
   scheme_size = settings.scheme_size(text[word_start..colon])
@@ -128,6 +151,12 @@ fn email(text: Str, start: Size, sign: Size, settings: Settings) -> Candidate? {
   proved require chars.is_run(text, start, sign, word_signs)
   claim if result is some(candidate) { candidate.fits(text, start) }
   claim if result is some(candidate) { candidate.is_allowed(text, settings) }
+  claim if result is some(candidate) { candidate.start == start and text.get(sign) == '@' }
+  claim every end in start..=text.size {
+    if written.is_email(text, start, end) and written.mailbox_end(text, start) == sign {
+      result is some(candidate) and end <= candidate.limit
+    }
+  }
 
   if text.get(sign) != '@' or chars.before(text, sign) is '.' | '\'' | '&' { return none }
   name = text[sign + 1..hosts.name_end(text, sign + 1)]
@@ -151,6 +180,12 @@ fn without_scheme(text: Str, start: Size, name_end: Size, settings: Settings) ->
   proved require hosts.is_name(text, start, name_end)
   claim if result is some(candidate) { candidate.fits(text, start) }
   claim if result is some(candidate) { candidate.is_allowed(text, settings) }
+  claim if result is some(candidate) { candidate.start == start }
+  claim if written.has_host_and_path(text, start)
+      and written.stands_apart(text, start)
+      and written.host_end(text, start) == name_end {
+    result is some(candidate) and candidate.limit == text.size
+  }
 
   if name_end == start { return none }
   name = text[start..name_end]
@@ -188,6 +223,9 @@ fn accepted_size(name: Str, settings: Settings) -> Size? {
   claim if result is some(size) { size > 0 and name.is_boundary(size) }
   claim if result is some(size) { settings.has_ending(name.bytes[..size]) }
   claim if result is some(size) { size == name.size or name[size] == '-' }
+  claim if result is some(size) {
+    every i in size..name.size { name[i] != '.' }
+  }
 
   if settings.accepts_host(name) { return name.size }
   period = try name.find_last('.')

@@ -79,10 +79,12 @@ pub fn word_end(text: Str, start: Size, signs: AsciiSet) -> Size {
   claim start <= result and text.is_boundary(result)
   claim if start < text.size and is_word(at(text, start)) { result > start }
   claim is_run(text, start, result, signs)
+  claim not word_goes_on(text, start, result, signs)
 
   var end = start, previous = ' '
   while end < text.size {
     invariant is_run(text, start, end, signs)
+    invariant if end == start or text[end - 1] < 128 { Int(previous) < 128 }
 
     c = at(text, end)
     if not (is_word(c) or signs.has(text[end])) { break }
@@ -99,4 +101,12 @@ pub spec fn is_run(text: Str, start: Int, end: Int, signs: AsciiSet) -> Bool {
   0 <= start <= end <= text.size and every i in start..end {
     if text.is_boundary(i) { is_word(at(text, i)) or signs.has(text[i]) }
   }
+}
+
+// In ASCII, a word takes in every letter, digit and sign, up to an ellipsis.
+pub spec fn word_goes_on(text: [u8], start: Size, end: Size, signs: AsciiSet) -> Bool {
+  byte = text.get(end) else return false
+  (end <= start or text[end - 1] < 128)
+    and (byte.is_letter() or byte.is_digit() or signs.has(byte))
+    and not (byte == '.' and text.get(end + 1) == '.')
 }

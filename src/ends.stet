@@ -1,6 +1,7 @@
 // Decides where a link ends, amid brackets, quotes and sentence punctuation.
 import ./chars
 import ./rules
+import ./written
 
 // `end` is where the link ends. `reach` is where the search stopped, which is after any punctuation
 // and unclosed brackets that were left out. Going on from there keeps a scan's time linear.
@@ -51,6 +52,7 @@ pub fn find(text: Str, start: Size, limit: Size) -> Extent {
   claim if start < limit and role(chars.at(text, start)) == :body { result.reach > start }
   claim result.end == start or rules.is_clean(text, start, result.end)
   claim result.is_whole(text, start, limit)
+  claim every i in start..result.reach { not written.is_gap(text[i]) }
 
   extent = balance(text, start, limit)
   Extent { ..extent, end: trim(text, start, extent.end) }
@@ -64,7 +66,7 @@ fn balance(text: Str, start: Size, limit: Size) -> Extent {
   claim text.is_boundary(result.end) and text.is_boundary(result.reach)
   claim if start < limit and role(chars.at(text, start)) == :body { result.reach > start }
   claim rules.is_balanced(text, start, result.end)
-  claim has_no_stop(text, start, result.end)
+  claim has_no_stop(text, start, result.reach)
   claim result.is_whole(text, start, limit)
 
   is_quoted = chars.before(text, start) is '\'' | '‘'

@@ -1,6 +1,7 @@
 // Reads the part of an address that names a machine. Each function returns where its part ends,
 // which is `start` if the part isn't there.
 import ./chars
+import ./written
 
 const label_signs = ascii_set("-_")
 const digits = ascii_set("0123456789")
@@ -13,6 +14,7 @@ const user_chars = ascii_set_where(c => c.is_letter() or c.is_digit() or "-._~%!
 pub fn authority_end(text: Str, start: Size) -> Size {
   require text.is_boundary(start)
   claim start <= result and text.is_boundary(result)
+  claim if written.path_after_user(text, start) is some(path) { result == path }
 
   user = text.bytes[start..text.skip(start, user_chars)]
   if user.find_last('@') is some(sign) {
@@ -31,15 +33,26 @@ pub fn name_end(text: Str, start: Size) -> Size {
   claim start <= result and text.is_boundary(result)
   claim if chars.is_word(chars.at(text, start)) { result > start }
   claim is_name(text, start, result)
+  claim every end in start..=text.size {
+    if written.is_host(text, start, end) { end <= result }
+  }
+
+  claim if written.host_end(text, start) is some(end) { result == end }
 
   var end = label_end(text, start)
   while end > start and text.get(end) == '.' {
     invariant is_name(text, start, end)
+    invariant end == start or ends_label(text, end)
 
     next = label_end(text, end + 1)
     if next == end + 1 { break }
     end = next
   }
+
+  prove end == start
+    or not (written.is_in_host(text, end - 1)
+      and text[end - 1] < 128
+      and written.is_in_host(text, end))
 
   end
 }
@@ -49,6 +62,7 @@ pub fn port_end(text: Str, start: Size) -> Size {
   require text.is_boundary(start)
   claim start <= result and text.is_boundary(result)
   claim result == start or is_port(text, start, result)
+  claim if written.path_after_port(text, start) is some(path) { result == path }
 
   colon = if text.get(start) == '.' { start + 1 } else { start }
   if text.get(colon) != ':' { return start }
@@ -60,6 +74,7 @@ pub fn port_end(text: Str, start: Size) -> Size {
 fn machine_end(text: Str, start: Size) -> Size {
   require text.is_boundary(start)
   claim start <= result and text.is_boundary(result)
+  claim if written.host_end(text, start) is some(end) { result == end }
 
   if text.get(start) == '[' {
     end = text.skip(start + 1, ipv6_chars)
@@ -69,11 +84,18 @@ fn machine_end(text: Str, start: Size) -> Size {
   // Here the first label may mix scripts, as in 日本語abc.jp, so long as another label follows it.
   var first_end = start
   for c in text[start..].chars {
+    invariant first_end + _rest.size == text.size and _rest.bytes == text.bytes[first_end..]
+    invariant every i in start..first_end { text[i] is not ':' | '/' | '?' | '#' }
+
     if not (chars.is_word(c) or c is '-' | '_') { break }
     first_end += c.utf8_size()
   }
 
   if first_end > start and text.get(first_end) == '.' {
+    prove if written.host_end(text, start) is some(host_end) {
+      written.host_end(text, first_end + 1) == host_end
+    }
+
     end = name_end(text, first_end + 1)
     if end > first_end + 1 { return without_dash(text, first_end, end) }
   }
@@ -86,6 +108,7 @@ fn machine_end(text: Str, start: Size) -> Size {
 fn without_dash(text: Str, start: Size, end: Size) -> Size {
   require start <= end, text.is_boundary(start), text.is_boundary(end)
   claim start <= result and text.is_boundary(result)
+  claim if every i in start..end { written.is_in_host(text, i) } { result == end }
 
   period = text[start..end].find_last('.') else return end
   label = text[start + period + 1..end]
@@ -100,6 +123,7 @@ fn label_end(text: Str, start: Size) -> Size {
   claim if chars.is_word(chars.at(text, start)) { result > start }
   claim chars.is_run(text, start, result, label_signs)
   claim result == start or chars.is_word(chars.at(text, start))
+  claim result == start or ends_label(text, result)
 
   if not chars.is_word(chars.at(text, start)) { return start }
   start + text[start..chars.word_end(text, start, label_signs)].trim_end_chars(label_signs).size
@@ -122,4 +146,11 @@ pub spec fn is_port(text: Str, start: Int, end: Int) -> Bool {
   if not (0 <= start and start + 1 < end <= text.size) { return false }
   colon = if text[start] == '.' { start + 1 } else { start }
   text[colon] == ':' and colon + 1 < end and every i in colon + 1..end { text[i].is_digit() }
+}
+
+// A label's last character is before `end`, and in ASCII no more of the label follows.
+spec fn ends_label(text: Str, end: Int) -> Bool {
+  last = text.get(end - 1) else return false
+  last is not '.' | '-' | '_'
+    and (last >= 128 or text.get(end) == '.' or not written.is_in_host(text, end))
 }
