@@ -26,7 +26,7 @@ pub type Scanner { settings: Settings }
 pub fn Scanner.new(schemes: [Text], endings: [Text], markers: [Char] = []) -> Scanner
     fails SettingError {
   claim if succeeds { result.settings.has_schemes(schemes) }
-  claim if succeeds { result.settings.has_only_endings(endings) }
+  claim if succeeds { result.settings.has_endings(endings) }
 
   Scanner { settings: Settings.new(schemes, endings, markers) }
 }
@@ -49,6 +49,9 @@ pub fn Scanner.scan(self, text: Str) -> List<Piece> {
   // `url`.
   claim are_allowed(result, @settings)
 
+  // An address in its usual form that the settings accept is a link, and none of it is left out.
+  claim links_all_written(result, text, @settings)
+
   // No mark overlaps an address in its usual form, even one that isn't accepted.
   claim marks_avoid_written(result, text)
 
@@ -65,6 +68,7 @@ fn find_links(text: Str, settings: Settings) -> List<Piece> {
   claim pieces.are_in_order(result, text, 0, text.size)
   claim every link in result { rules.is_clean(text, link.start, link.end) }
   claim are_allowed(result, settings)
+  claim links_all_written(result, text, settings)
   claim marks_avoid_written(result, text)
   claim marks_avoid(result, addresses.find(text, settings))
   claim has_links_of(result, addresses.find(text, settings))
@@ -91,6 +95,18 @@ fn find_links(text: Str, settings: Settings) -> List<Piece> {
 spec fn are_allowed(reported: [Piece], settings: Settings) -> Bool {
   every piece in reported {
     if piece.kind is :web | :email { settings.allows(piece) }
+  }
+}
+
+spec fn links_all_written(reported: [Piece], text: Str, settings: Settings) -> Bool {
+  every start in 0..text.size {
+    every end in start..=text.size {
+      if written.is_link(text, start, end, settings) {
+        any piece in reported {
+          piece.kind is :web | :email and piece.start == start and end <= piece.end
+        }
+      }
+    }
   }
 }
 

@@ -42,18 +42,18 @@ pub fn find(text: Str, settings: Settings) -> List<Address> {
     if address.link is some(link) { link.kind is :web | :email and settings.allows(link) }
   }
 
-  claim misses_none(result, text, text.size)
+  claim misses_none(result, text, text.size, settings)
 
   var addresses = List<Address>(), at = 0, word_end = 0
   while at < text.size {
     invariant text.is_boundary(at) and are_in_order(addresses, text, at)
-    invariant misses_none(addresses, text, at) and is_one_word(text, at - 1, word_end)
+    invariant misses_none(addresses, text, at, settings) and is_one_word(text, at - 1, word_end)
 
     decreases text.size - at
 
     c = chars.at(text, at)
     if not starts_word(c) {
-      proof step(addresses, none, text, at, at + c.utf8_size())
+      proof skip(addresses, text, at, at + c.utf8_size(), settings)
       at += c.utf8_size()
       continue
     }
@@ -71,16 +71,14 @@ pub fn find(text: Str, settings: Settings) -> List<Address> {
     if (found else without_scheme(text, at, name_end, settings)) is some(candidate) {
       address = candidate.settle(text)
       proof link_is_allowed(candidate, address, text, settings)
-      prove candidate.has_room(text, at)
-      proof address_is_whole(candidate, address, text, at)
+      prove candidate.has_room(text, at, settings)
       proof stays_in_word(text, at, address.reach)
-      proof step(addresses, address, text, at, address.reach)
+      proof add(addresses, candidate, address, text, at, settings)
       addresses.push(address)
       at = address.reach
     } else {
-      prove has_no_address(text, at)
       proof stays_in_word(text, at, name_end)
-      proof step(addresses, none, text, at, if c == '_' { at + 1 } else { name_end })
+      proof skip(addresses, text, at, if c == '_' { at + 1 } else { name_end }, settings)
       at = if c == '_' { at + 1 } else { name_end }
     }
   }
@@ -95,7 +93,7 @@ fn Candidate.settle(self, text: Str) -> Address {
   require @start <= @limit, text.is_boundary(@start), text.is_boundary(@limit), @start <= @body
   claim result.start == @start and result.is_part_of(text)
   claim if result.link is some(link) { link.kind == @kind }
-  claim @settles_as(result, text) and @reaches(result, text)
+  claim @settles_as(result, text) and @is_filled_by(result, text)
   claim if @start < @limit and starts_word(chars.at(text, @start)) { result.reach > @start }
 
   extent = ends.find(text, @start, @limit)
@@ -112,16 +110,13 @@ fn Candidate.settle(self, text: Str) -> Address {
 // Reads `https://example.com/a` or `tel:+15550100`, given the word before the colon.
 fn with_scheme(text: Str, word_start: Size, colon: Size, settings: Settings) -> Candidate? {
   require word_start <= colon, text.is_boundary(word_start), text.is_boundary(colon)
+  proved require is_first_word(text, word_start, colon)
   claim if result is some(candidate) { candidate.fits(text, word_start) }
   claim if result is some(candidate) { candidate.is_allowed(text, settings) }
-  claim if result is some(candidate) { candidate.start <= colon }
-  claim if written.has_scheme_and_path(text, word_start)
-      and colon == written.scheme_end(text, word_start) {
-    result is some(candidate) and candidate.start == word_start and candidate.limit == text.size
-  }
-
-  claim if result is some(candidate) and not appears_at(text, "://", colon) {
-    text.get(colon) == ':' and candidate.start == word_start and candidate.limit == text.size
+  claim if result is some(candidate) {
+    candidate.start <= colon and candidate.has_room(text, word_start, settings)
+  } else {
+    not written.has_scheme_and_path(text, word_start)
   }
 
   if text.get(colon) != ':' { return none }
@@ -148,14 +143,13 @@ fn with_scheme(text: Str, word_start: Size, colon: Size, settings: Settings) -> 
 // Reads `ann@example.com`, given the word before the at sign.
 fn email(text: Str, start: Size, sign: Size, settings: Settings) -> Candidate? {
   require start <= sign, text.is_boundary(start), text.is_boundary(sign)
-  proved require chars.is_run(text, start, sign, word_signs)
+  proved require chars.is_run(text, start, sign, word_signs), is_first_word(text, start, sign)
   claim if result is some(candidate) { candidate.fits(text, start) }
   claim if result is some(candidate) { candidate.is_allowed(text, settings) }
-  claim if result is some(candidate) { candidate.start == start and text.get(sign) == '@' }
-  claim every end in start..=text.size {
-    if written.is_email(text, start, end) and written.mailbox_end(text, start) == sign {
-      result is some(candidate) and end <= candidate.limit
-    }
+  claim if result is some(candidate) {
+    candidate.start == start and candidate.has_room(text, start, settings)
+  } else {
+    every end in start..=text.size { not written.is_email(text, start, end) }
   }
 
   if text.get(sign) != '@' or chars.before(text, sign) is '.' | '\'' | '&' { return none }
@@ -164,6 +158,20 @@ fn email(text: Str, start: Size, sign: Size, settings: Settings) -> Candidate? {
   size = accepted_size(name, settings)
   limit = sign + 1 + (size else name.size)
   prove if size is not none { is_allowed_host(text, sign + 1, limit, settings) }
+  prove not written.has_scheme_and_path(text, start) and written.host_end(text, start) is none
+  prove every end in start..=text.size {
+    if written.is_email(text, start, end) { end <= limit }
+  }
+
+  prove every end in start..=text.size {
+    if written.is_email(text, start, end) and written.is_accepted(text, start, end, settings) {
+      size is not none and sign < end
+    }
+  } by {
+    prove end == sign + 1 + name.size
+    prove name.bytes == text.bytes[sign + 1..end]
+  }
+
   Candidate {
     kind: :email,
     start,
@@ -178,13 +186,12 @@ fn email(text: Str, start: Size, sign: Size, settings: Settings) -> Candidate? {
 fn without_scheme(text: Str, start: Size, name_end: Size, settings: Settings) -> Candidate? {
   require start <= name_end, text.is_boundary(start), text.is_boundary(name_end)
   proved require hosts.is_name(text, start, name_end)
+  proved require if written.host_end(text, start) is some(end) { name_end == end }
   claim if result is some(candidate) { candidate.fits(text, start) }
   claim if result is some(candidate) { candidate.is_allowed(text, settings) }
   claim if result is some(candidate) { candidate.start == start }
-  claim if written.has_host_and_path(text, start)
-      and written.stands_apart(text, start)
-      and written.host_end(text, start) == name_end {
-    result is some(candidate) and candidate.limit == text.size
+  claim if written.has_host_and_path(text, start) and written.stands_apart(text, start) {
+    result is some(candidate) and candidate.has_room(text, start, settings)
   }
 
   if name_end == start { return none }
@@ -222,6 +229,7 @@ fn without_scheme(text: Str, start: Size, name_end: Size, settings: Settings) ->
 fn accepted_size(name: Str, settings: Settings) -> Size? {
   claim if result is some(size) { size > 0 and name.is_boundary(size) }
   claim if result is some(size) { settings.has_ending(name.bytes[..size]) }
+  claim if settings.has_last_label(name) { result == name.size }
   claim if result is some(size) { size == name.size or name[size] == '-' }
   claim if result is some(size) {
     every i in size..name.size { name[i] != '.' }

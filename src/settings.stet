@@ -26,14 +26,13 @@ pub type Settings {
   markers: List<Char>,
 }
   claim every scheme in @schemes { urls.is_scheme(scheme) }
+  claim @endings.size == 0 or @most_labels >= 1
   claim every marker in @markers { not rules.is_bracket(marker) }
 
 const scheme_chars = ascii_set_where(c => c.is_letter() or c.is_digit() or "+-.".has(c))
 
 pub fn Settings.new(schemes: [Text], endings: [Text], markers: [Char]) -> Settings {
-  claim if succeeds {
-    result.has_schemes(schemes) and result.has_only_endings(endings)
-  }
+  claim if succeeds { result.has_schemes(schemes) and result.has_endings(endings) }
 
   for marker in markers {
     if not can_be_marker(marker) { fail SettingError.bad_marker(marker) }
@@ -89,6 +88,8 @@ pub fn Settings.scheme_size(self, word: Str) -> Size? {
     any scheme in @schemes { word.bytes[word.size - size..].equals_no_case_ascii(scheme) }
   }
 
+  claim if @has_scheme(word) { result == word.size }
+
   @schemes
     .filter_map(scheme => {
       start = try Size.of(word.size - scheme.size)
@@ -105,9 +106,11 @@ pub fn Settings.scheme_size(self, word: Str) -> Size? {
 // Whether `host` is one or more labels and then an accepted ending.
 pub fn Settings.accepts_host(self, host: Str) -> Bool {
   claim if result { @has_ending(host) }
+  claim if @has_last_label(host) { result }
 
   var head = host
-  for _ in 0..@most_labels {
+  for labels in 0..@most_labels {
+    invariant if labels == 0 { head.size == host.size } else { not @has_last_label(host) }
     invariant head.size <= host.size and head.bytes == host.bytes[..head.size]
 
     period = head.find_last('.') else return false
@@ -124,10 +127,14 @@ pub spec fn Settings.has_schemes(self, given: [Text]) -> Bool {
     and every i in 0..given.size { @schemes[i].bytes == urls.scheme_of(given[i]) }
 }
 
-pub spec fn Settings.has_only_endings(self, given: [Text]) -> Bool {
-  every key in @endings {
+// The endings are just those that were given.
+pub spec fn Settings.has_endings(self, given: [Text]) -> Bool {
+  (every key in @endings {
     any ending in given { urls.has_key(ending.trim_prefix("."), key) }
-  }
+  })
+    and every ending in given {
+      any key in @endings { urls.has_key(ending.trim_prefix("."), key) }
+    }
 }
 
 // Whether `link` may be reported as a web or email link.
@@ -151,4 +158,14 @@ pub spec fn Settings.allows_host(self, host: [u8]) -> Bool {
 
 pub spec fn Settings.has_ending(self, host: [u8]) -> Bool {
   any key in @endings { urls.has_ending(host, key) }
+}
+
+pub spec fn Settings.has_scheme(self, name: [u8]) -> Bool {
+  any scheme in @schemes { name.equals_no_case_ascii(scheme) }
+}
+
+// What follows the host's last period is an accepted ending.
+pub spec fn Settings.has_last_label(self, host: [u8]) -> Bool {
+  period = host.find_last('.') else return false
+  any key in @endings { urls.has_key(host[period + 1..], key) }
 }

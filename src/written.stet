@@ -1,6 +1,8 @@
 // Says what an address in its usual form is, from the text alone, so that the claims about finding
 // addresses don't rest on the code that finds them. The scanner reads more forms than these.
 import ./rules
+import ./settings { Settings }
+import ./urls
 
 const alphanumerics = ascii_set_where(c => c.is_letter() or c.is_digit())
 const digits = ascii_set_where(c => c.is_digit())
@@ -18,6 +20,13 @@ pub spec fn is_address(text: Str, start: Int, end: Int) -> Bool {
     and every at in start..end {
       if text.is_boundary(at) { rules.goes_on(text, start, at) }
     }
+}
+
+// The text from `start` to `end` is an accepted address, and a link may end there.
+pub spec fn is_link(text: Str, start: Size, end: Int, settings: Settings) -> Bool {
+  is_address(text, start, end)
+    and rules.can_end_at(text, start, end)
+    and is_accepted(text, start, end, settings)
 }
 
 pub spec fn has_form(text: [u8], start: Size, end: Int) -> Bool {
@@ -43,6 +52,34 @@ pub spec fn is_email(text: [u8], start: Size, end: Int) -> Bool {
   is_host(text, sign + 1, end) and any period in sign + 1..end {
     text[period] == '.' and every i in period + 1..end { alphanumerics.has(text[i]) }
   }
+}
+
+// The address has a scheme or an ending that's accepted, and `end` is past the start of its path or
+// at the end of its email domain. Only endings of one label are counted.
+pub spec fn is_accepted(text: Str, start: Size, end: Int, settings: Settings) -> Bool {
+  opaque
+
+  if has_scheme_and_path(text, start) {
+    colon = scheme_end(text, start)
+    path_after_user(text, colon + 3) is some(path)
+      and path < end
+      and settings.has_scheme(text.bytes[start..colon])
+  } else if host_end(text, start) is some(name_end) {
+    path_after_port(text, name_end) is some(path)
+      and path < end
+      and settings.has_last_label(text.bytes[start..name_end])
+  } else {
+    sign = mailbox_end(text, start) else return false
+    sign < end <= text.size
+      and ends_name(text, end)
+      and settings.has_last_label(text.bytes[sign + 1..end])
+  }
+}
+
+// Nothing that could be more of a host's name follows `end`.
+pub spec fn ends_name(text: [u8], end: Int) -> Bool {
+  next = text.get(if text.get(end) == '.' { end + 1 } else { end }) else return true
+  not urls.is_host_byte(next)
 }
 
 pub spec fn scheme_end(text: [u8], start: Size) -> Int { run_end(text, start, alphanumerics) }

@@ -1,4 +1,4 @@
-// The claims that use `is_address` would all still hold if it were never true.
+// The claims that use `is_address` and `is_link` would all still hold if those were never true.
 
 test "an address in its usual form is one, from its first letter to its last" {
   address = each(
@@ -18,4 +18,19 @@ test "prose isn't an address" {
   text =
     each("and/or", "a.com/b c", "a.com/b)", "ann@localhost", "us.@a.com", "@a.com/b", "a.com?!")
   claim not is_address(text, 0, text.size)
+}
+
+test "an address is due a link just if its scheme or its ending is accepted" {
+  (text, is_due) = each(
+    ("HTTPS://a.net/b_(c)", true),
+    ("www.a.COM:80?b=", true),
+    ("ann@a.com", true),
+    ("ftp://a.com/b", false),
+    ("a.net/b", false),
+    ("ann@a.net", false),
+    ("a.com/b.", false),
+    ("a.com/b(c", false),
+  )
+  settings = Settings.new(schemes: ["https"], endings: ["com"], markers: [])
+  claim is_link("{text}. And", 0, text.size, settings) == is_due
 }

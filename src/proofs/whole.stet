@@ -3,26 +3,53 @@
 // all of the address, and settling its end leaves none of that out.
 part of addresses
 
-// Each address in its usual form that begins before `limit` lies within one that was found.
-pub spec fn misses_none(addresses: [Address], text: Str, limit: Int) -> Bool {
+// Each address in its usual form that begins before `limit` lies within one that was found, and
+// within its link if it's accepted.
+pub spec fn misses_none(addresses: [Address], text: Str, limit: Int, settings: Settings) -> Bool {
   every start in 0..limit {
     every end in start..=text.size {
       if written.is_address(text, start, end) {
-        any address in addresses { address.start == start and end <= address.reach }
+        any address in addresses { address.takes_in(text, start, end, settings) }
       }
     }
   }
 }
 
+spec fn Address.takes_in(self, text: Str, start: Size, end: Int, settings: Settings) -> Bool {
+  @start == start
+    and end <= @reach
+    and if written.is_link(text, start, end, settings) { @link is some(link) and end <= link.end }
+}
+
 // The candidate was read at `at`, and has room for any address that's written there.
-spec fn Candidate.has_room(self, text: Str, at: Size) -> Bool {
+spec fn Candidate.has_room(self, text: Str, at: Size, settings: Settings) -> Bool {
   every end in at..=text.size {
-    if written.is_address(text, at, end) { @start == at and end <= @limit }
+    if written.is_address(text, at, end) {
+      @start == at
+        and end <= @limit
+        and if written.is_accepted(text, at, end, settings) { @is_accepted and @body < end }
+    }
   }
 }
 
-spec fn has_no_address(text: Str, at: Size) -> Bool {
-  every end in at..=text.size { not written.is_address(text, at, end) }
+// The address goes as far as it can, but crosses no gap, and its link goes as far as it can too.
+spec fn Candidate.is_filled_by(self, address: Address, text: Str) -> Bool {
+  address.start == @start
+    and (address.reach == @limit or not rules.goes_on(text, @start, address.reach))
+    and (every i in @start..address.reach { not written.is_gap(text[i]) })
+    and every end in @body + 1..=address.reach {
+      if @is_accepted and rules.can_end_at(text, @start, end) {
+        address.link is some(link) and end <= link.end
+      }
+    }
+}
+
+// The word from `start` to `end` is the scheme, the host or the mailbox's name of any address
+// there.
+spec fn is_first_word(text: Str, start: Size, end: Size) -> Bool {
+  (if written.has_scheme_and_path(text, start) { end == written.scheme_end(text, start) })
+    and (if written.host_end(text, start) is some(host_end) { end == host_end })
+    and if written.mailbox_end(text, start) is some(sign) { end == sign }
 }
 
 // No word begins after `start` and before `end`.
@@ -31,50 +58,41 @@ spec fn is_one_word(text: Str, start: Int, end: Int) -> Bool {
 }
 
 proof fn stays_in_word(text: Str, start: Size, end: Size) {
-  require start < text.size,
-    end <= text.size,
-    text.is_boundary(start),
-    starts_word(chars.at(text, start))
-  require every i in start..end { not written.is_gap(text[i]) }
+  require start < text.size, end <= text.size, text.is_boundary(start)
+  require starts_word(chars.at(text, start)), every i in start..end { not written.is_gap(text[i]) }
   claim is_one_word(text, start, end)
 
   prove every at in start + 1..=end { not written.stands_apart(text, at) }
 }
 
-// Which reader an address's form leaves it to. `word_end` is the end of its first word.
-proof fn first_word(text: Str, start: Size, word_end: Size) {
-  require chars.is_run(text, start, word_end, word_signs)
-  require not chars.word_goes_on(text, start, word_end, word_signs)
-  claim if written.has_scheme_and_path(text, start) { word_end == written.scheme_end(text, start) }
-  claim if written.host_end(text, start) is some(end) { word_end == end }
-  claim if written.mailbox_end(text, start) is some(sign) { word_end == sign }
+proof fn first_word(text: Str, start: Size, end: Size) {
+  require chars.is_run(text, start, end, word_signs)
+  require not chars.word_goes_on(text, start, end, word_signs)
+  claim is_first_word(text, start, end)
 }
 
-proof fn address_is_whole(candidate: Candidate, address: Address, text: Str, at: Size) {
-  require candidate.has_room(text, at), candidate.reaches(address, text), address.is_part_of(text)
-  claim every end in at..=text.size {
-    if written.is_address(text, at, end) { address.start == at and end <= address.reach }
-  }
+// A step of the search, from `at` to `next`, that finds nothing.
+proof fn skip(found: [Address], text: Str, at: Size, next: Size, settings: Settings) {
+  require misses_none(found, text, at, settings), is_one_word(text, at, next)
+  require every end in at..=text.size { not written.is_address(text, at, end) }
+  claim misses_none(found, text, next, settings)
 }
 
-spec fn Candidate.reaches(self, address: Address, text: Str) -> Bool {
-  address.start == @start
-    and (address.reach == @limit or not rules.goes_on(text, @start, address.reach))
-    and every i in @start..address.reach { not written.is_gap(text[i]) }
-}
+// A step of the search that finds `address`.
+proof fn add(
+  found: [Address],
+  candidate: Candidate,
+  address: Address,
+  text: Str,
+  at: Size,
+  settings: Settings,
+) {
+  require misses_none(found, text, at, settings), is_one_word(text, at, address.reach)
+  require candidate.has_room(text, at, settings), candidate.is_filled_by(address, text)
+  require address.is_part_of(text)
+  claim misses_none(found + [address], text, address.reach, settings)
 
-// One step of the search, from `at` to `next`, which finds `address` or nothing.
-proof fn step(addresses: [Address], address: Address?, text: Str, at: Size, next: Size) {
-  require misses_none(addresses, text, at), is_one_word(text, at, next)
-  require every end in at..=text.size {
-    if written.is_address(text, at, end) {
-      address is some(found) and found.start == at and end <= found.reach
-    }
-  }
-
-  claim if address is some(found) {
-    misses_none(addresses + [found], text, next)
-  } else {
-    misses_none(addresses, text, next)
+  prove every end in at..=text.size {
+    if written.is_address(text, at, end) { address.takes_in(text, at, end, settings) }
   }
 }
