@@ -53,7 +53,6 @@ pub fn find(text: Str, settings: Settings) -> List<Address> {
 
     c = chars.at(text, at)
     if not starts_word(c) {
-      proof skip(addresses, text, at, at + c.utf8_size(), settings)
       at += c.utf8_size()
       continue
     }
@@ -71,14 +70,12 @@ pub fn find(text: Str, settings: Settings) -> List<Address> {
     if (found else without_scheme(text, at, name_end, settings)) is some(candidate) {
       address = candidate.settle(text)
       proof link_is_allowed(candidate, address, text, settings)
-      prove candidate.has_room(text, at, settings)
       proof stays_in_word(text, at, address.reach)
       proof add(addresses, candidate, address, text, at, settings)
       addresses.push(address)
       at = address.reach
     } else {
       proof stays_in_word(text, at, name_end)
-      proof skip(addresses, text, at, if c == '_' { at + 1 } else { name_end }, settings)
       at = if c == '_' { at + 1 } else { name_end }
     }
   }
@@ -157,6 +154,8 @@ fn email(text: Str, start: Size, sign: Size, settings: Settings) -> Candidate? {
   if not name.has('.') { return none }
   size = accepted_size(name, settings)
   limit = sign + 1 + (size else name.size)
+
+  // Any domain in the usual form lies within the limit, and if it's accepted it's all of `name`.
   prove if size is not none { is_allowed_host(text, sign + 1, limit, settings) }
   prove not written.has_scheme_and_path(text, start) and written.host_end(text, start) is none
   prove every end in start..=text.size {
@@ -169,7 +168,6 @@ fn email(text: Str, start: Size, sign: Size, settings: Settings) -> Candidate? {
     }
   } by {
     prove end == sign + 1 + name.size
-    prove name.bytes == text.bytes[sign + 1..end]
   }
 
   Candidate {

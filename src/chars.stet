@@ -83,7 +83,6 @@ pub fn word_end(text: Str, start: Size, signs: AsciiSet) -> Size {
 
   var end = start, previous = ' '
   while end < text.size {
-    invariant is_run(text, start, end, signs)
     invariant if end == start or text[end - 1] < 128 { Int(previous) < 128 }
 
     c = at(text, end)

@@ -76,7 +76,6 @@ fn balance(text: Str, start: Size, limit: Size) -> Extent {
     invariant rules.closes_only_its_own(text, start, at)
     invariant rules.depths(text, start, at) == (open[0], open[1], open[2])
     invariant rules.depths(text, start, end) == (0, 0, 0)
-    invariant has_no_stop(text, start, at)
     invariant has_no_end(text, start, end, at)
 
     c = chars.at(text, at)
@@ -119,8 +118,6 @@ fn trim(text: Str, start: Size, end: Size) -> Size {
 
   var at = end
   while at > start {
-    invariant has_no_end(text, start, at, end)
-
     c = chars.before(text, at)
     if role(c) is not :punctuation { break }
     at -= c.utf8_size()

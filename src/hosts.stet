@@ -92,10 +92,6 @@ fn machine_end(text: Str, start: Size) -> Size {
   }
 
   if first_end > start and text.get(first_end) == '.' {
-    prove if written.host_end(text, start) is some(host_end) {
-      written.host_end(text, first_end + 1) == host_end
-    }
-
     end = name_end(text, first_end + 1)
     if end > first_end + 1 { return without_dash(text, first_end, end) }
   }

@@ -28,7 +28,6 @@ pub fn find(text: Str, start: Size, limit: Size, settings: Settings) -> List<Pie
 
       // The marker is no bracket and the name has none, so together they make a clean link.
       proof rules.join(text, at, name, end)
-      prove end == name or rules.is_clean(text, at, end)
       if has_letter(text[name..end]) { marks.push(Piece.of(kind, text, at, end)) }
       at = end
     } else {

@@ -67,15 +67,6 @@ pub spec fn has_key(name: [u8], key: [u8]) -> Bool {
   is_utf8(name) and unicode.name_key(name) returns _ and unicode.name_key(name).bytes == key
 }
 
-// A URL that begins with a scheme's name in either case, and then a colon, has that scheme.
-pub proof fn read_scheme(url: [u8], name: [u8]) {
-  require is_scheme(name), name.size < url.size, url[name.size] == ':'
-  require url[..name.size].equals_no_case_ascii(name)
-  claim has_scheme(url) and scheme_of(url) == name
-
-  prove colon_in(url) == name.size
-}
-
 // From `end` there's at most a period and a port, before a path or the limit.
 pub spec fn ends_host(text: [u8], end: Int, limit: Int) -> Bool {
   if not (0 <= end <= limit <= text.size) { return false }
@@ -92,18 +83,4 @@ pub proof fn read_host(text: [u8], start: Size, end: Size, link_end: Size, limit
   require start < end <= link_end <= limit, ends_host(text, end, limit)
   require is_host(text[start..end]), text[end - 1] != '.'
   claim host_of(text[start..link_end]) == text[start..end] and not has_user(text[start..link_end])
-
-  link = text[start..link_end]
-  prove every i in 0..end - start { is_host_byte(link[i]) }
-  prove path_in(link) == min(text.skip(end, port_chars), link_end) - start
-  prove colon_in(link) >= end - start
-}
-
-pub proof fn read_domain(text: [u8], start: Size, sign: Size, end: Size) {
-  require start <= sign < end <= text.size,
-    text[sign] == '@',
-    every i in start..sign { text[i] != '@' }
-  claim domain_of(text[start..end]) == text[sign + 1..end]
-
-  prove text[start..end][sign - start] == '@'
 }

@@ -52,19 +52,10 @@ proof fn link_is_allowed(candidate: Candidate, address: Address, text: Str, sett
   require address.is_part_of(text)
   claim if address.link is some(link) { settings.allows(link) }
 
-  if address.link is some(link) {
+  // A scheme lies before the body, so a link always has all of it. A host lies after.
+  if address.link is some(link) and not link.has_scheme {
     extent = ends.Extent { end: link.end, reach: address.reach }
-    if link.has_scheme {
-      prove every scheme in settings.schemes {
-        if scheme.size < link.text.size
-            and link.text[scheme.size] == ':'
-            and link.text.bytes[..scheme.size].equals_no_case_ascii(scheme) {
-          settings.allows_scheme(link.text)
-        }
-      } by {
-        urls.read_scheme(link.text, scheme)
-      }
-    } else if link.kind == :web {
+    if link.kind == :web {
       prove every end in link.start..=candidate.limit {
         if is_allowed_site(text, link.start, end, candidate.limit, settings) {
           settings.allows(link)
@@ -75,7 +66,6 @@ proof fn link_is_allowed(candidate: Candidate, address: Address, text: Str, sett
       }
     } else {
       keeps_name(text, link.start, candidate.limit, extent, candidate.body + 1, candidate.limit)
-      urls.read_domain(text, link.start, candidate.body, link.end)
     }
   }
 }
@@ -95,12 +85,6 @@ proof fn keeps_name(
   require extent.is_whole(text, start, limit), rules.depths(text, start, extent.end) == (0, 0, 0)
   claim end <= extent.end and urls.is_host(text.bytes[name..end])
 
-  prove every i in name..end { urls.is_host_byte(text[i]) }
-
-  if extent.end < end {
-    prove end <= extent.reach
-    rules.pass_bytes(text, start, extent.end, end)
-    prove name <= end - chars.before(text, end).utf8_size()
-    prove rules.can_end_at(text, start, end)
-  }
+  // Otherwise the name's end would be a later place to end, since a name has no brackets.
+  if extent.end < end { rules.pass_bytes(text, start, extent.end, end) }
 }

@@ -61,21 +61,12 @@ proof fn stays_in_word(text: Str, start: Size, end: Size) {
   require start < text.size, end <= text.size, text.is_boundary(start)
   require starts_word(chars.at(text, start)), every i in start..end { not written.is_gap(text[i]) }
   claim is_one_word(text, start, end)
-
-  prove every at in start + 1..=end { not written.stands_apart(text, at) }
 }
 
 proof fn first_word(text: Str, start: Size, end: Size) {
   require chars.is_run(text, start, end, word_signs)
   require not chars.word_goes_on(text, start, end, word_signs)
   claim is_first_word(text, start, end)
-}
-
-// A step of the search, from `at` to `next`, that finds nothing.
-proof fn skip(found: [Address], text: Str, at: Size, next: Size, settings: Settings) {
-  require misses_none(found, text, at, settings), is_one_word(text, at, next)
-  require every end in at..=text.size { not written.is_address(text, at, end) }
-  claim misses_none(found, text, next, settings)
 }
 
 // A step of the search that finds `address`.
@@ -91,8 +82,4 @@ proof fn add(
   require candidate.has_room(text, at, settings), candidate.is_filled_by(address, text)
   require address.is_part_of(text)
   claim misses_none(found + [address], text, address.reach, settings)
-
-  prove every end in at..=text.size {
-    if written.is_address(text, at, end) { address.takes_in(text, at, end, settings) }
-  }
 }
