@@ -26,6 +26,8 @@ const units: List<(Text, Int)> = [
   ("#", 0),
   ("あa", 0),
   ("1:1", 0),
+  ("1.:1", 0),
+  ("a.b.?(", 0),
   ("a.b/(", 0),
   ("a.b?(", 0),
   ("tel:(", 0),

@@ -32,6 +32,8 @@ expect show("a@b.com,c@d.org/e@f.de") == "⟦email a@b.com⟧,⟦email c@d.org�
 expect show("'sales'+x@example.com") == "'sales'+x@⟦web example.com⟧"
 expect show("the dogs'@example.com") == "the dogs'@⟦web example.com⟧"
 expect show("you&@example.com") == "you&@⟦web example.com⟧"
+expect show("田中.太郎@example.com") == "⟦email 田中.太郎@example.com⟧"
+expect show("ann@.example.com") == "ann@.⟦web example.com⟧"
 expect show("Write to us.@example.com") == "Write to us.@⟦web example.com⟧"
 
 test "where mailto isn't accepted, the address after it still is" {

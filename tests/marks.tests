@@ -58,6 +58,8 @@ test "nor inside an address that isn't accepted" {
   text = each(
     "ftp://example.com/#top",
     "https://\{host}/@ann",
+    "https://\{host}/a-#top",
+    "https://*.example.com/a,@ann",
     "example.net/@ann",
     "10.0.0.1/#top",
     "localhost:3000/#top",

@@ -92,6 +92,8 @@ test "a scheme with nothing to lead to is plain" {
   expect show(text) == text
 }
 
+expect show("https://.example.com") == "https://.example.com"
+
 test "the web's schemes need slashes and a host" {
   scheme = each("http", "https", "ws", "wss", "ftp", "FTP")
   scanner = Scanner.new(schemes: [scheme], endings: [])
