@@ -10,6 +10,8 @@
   leave the first `@` plain.
 - Is `example.com.#news` one address? We read it as a link, a period and a hashtag, since that's
   likelier in prose. The same goes for a colon there.
+- Is `https://i❤.ws/a-#top` one address, though its host has a sign that no name may have? We say no.
+  The link ends at that sign, and `#top` is a hashtag, unless it comes right after a slash.
 
 ## Rules that must always hold
 1. The pieces, joined in order, are exactly my text. None overlaps another, and each one's offsets
