@@ -107,6 +107,15 @@ test "any other scheme needs neither" {
   expect show(address, Scanner.new(schemes: [scheme], endings: [])) == "⟦web {address}⟧"
 }
 
+test "a query can come right after a scheme" {
+  scanner = Scanner.new(schemes: ["magnet", "mailto"], endings: ["com"])
+  (kind, address) = each(
+    ("web", "magnet:?xt=urn:btih:c12f&dn=a,@ann"),
+    ("email", "mailto:?to=ann@a.com&subject=Hi"),
+  )
+  expect show("Try {address}.", scanner) == "Try ⟦{kind} {address}⟧."
+}
+
 test "an accepted scheme doesn't count as the end of a longer name" {
   text = each("x", "X", "0", "9", "a-1") + each("https://a.b", "tel://5", "tel:5")
   expect show(text) == text
