@@ -34,7 +34,7 @@ Where a link ends:
 
 Web addresses:
 - `http`, `https`, `ws`, `wss` and `ftp` need `//` and a host, and `file` needs `//`. Any other
-  accepted scheme also works without slashes, as in `tel:+15550100`.
+  accepted scheme also works without slashes, as in `tel:+15550100` and `magnet:?xt=a`.
 - An address without a path ends with its host or port, as in `example.com,and` and `example.com's`.
 - A host may end with a period before a port, a path or a query, as in `example.com.:8080/a`.
 - Without a scheme, a host's last labels have to be an accepted ending. So `com` doesn't link any part

@@ -104,7 +104,8 @@ fn Candidate.settle(self, text: Str) -> Address {
   Address { start: @start, reach: extent.reach, link }
 }
 
-// Reads `https://example.com/a` or `tel:+15550100`, given the word before the colon.
+// Reads `https://example.com/a`, `tel:+15550100` or `magnet:?xt=a`, given the word before the
+// colon.
 fn with_scheme(text: Str, word_start: Size, colon: Size, settings: Settings) -> Candidate? {
   require word_start <= colon, text.is_boundary(word_start), text.is_boundary(colon)
   proved require is_first_word(text, word_start, colon)
@@ -133,7 +134,8 @@ fn with_scheme(text: Str, word_start: Size, colon: Size, settings: Settings) -> 
 
   // Prose is full of colons, so without slashes only a whole, accepted scheme shows an address.
   if scheme_size != colon - word_start or schemes_with_slashes.has(scheme) { return none }
-  if not ends.continues_link(chars.at(text, colon + 1)) { return none }
+  first = if text.get(colon + 1) == '?' { colon + 2 } else { colon + 1 }
+  if not ends.continues_link(chars.at(text, first)) { return none }
   Candidate { kind, start, body: colon + 1, limit: text.size, has_scheme: true, is_accepted: true }
 }
 

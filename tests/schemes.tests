@@ -124,7 +124,7 @@ test "an accepted scheme doesn't count as the end of a longer name" {
 expect show("Tel:.@ann, tel:,#a") == "Tel:.⟦mention @ann⟧, tel:,⟦hashtag #a⟧"
 
 test "a scheme's name used as a label is plain" {
-  text = each("Tel: 555", "tel:(", "tel:...", "hotel:5", "ho-tel:5")
+  text = each("Tel: 555", "tel:(", "tel:...", "Tel:? 555", "tel:??5", "hotel:5", "ho-tel:5")
   expect show(text) == text
 }
 
