@@ -76,6 +76,15 @@ test "nor in the path of an odd address, past the end of its link" {
   expect show("ann@a.com/@b w/@c") == "⟦email ann@a.com⟧/@b w/⟦mention @c⟧"
 }
 
+test "nor anywhere else in an address that goes on past its link" {
+  (link, rest) = each(
+    ("https://en.wikipedia.org/wiki/", "€#History"),
+    ("https://i", "❤.ws/a-#top"),
+    ("https://example.com", "?~a=1,@ann"),
+  )
+  expect show("{link}{rest} #b") == "⟦web {link}⟧{rest} ⟦hashtag #b⟧"
+}
+
 test "an address wins over a name that would overlap it" {
   expect show("@ann@example.com") == "@⟦email ann@example.com⟧"
   expect show("#example.com/#top") == "#⟦web example.com/#top⟧"
