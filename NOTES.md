@@ -10,8 +10,9 @@
   leave the first `@` plain.
 - Is `example.com.#news` one address? We read it as a link, a period and a hashtag, since that's
   likelier in prose. The same goes for a colon there.
-- Is `https://i❤.ws/a-#top` one address, though its host has a sign that no name may have? We say no.
-  The link ends at that sign, and `#top` is a hashtag, unless it comes right after a slash.
+- Should a link take in a symbol, as in `https://i❤.ws/a` or `https://a.org/wiki/€#History`? We end
+  the link there, so a click goes to `https://i`, and leave the rest of the address without marks.
+  The price is that `#tag` is plain in `a.com/b😀#tag`.
 
 ## Rules that must always hold
 1. The pieces, joined in order, are exactly my text. None overlaps another, and each one's offsets
@@ -26,6 +27,9 @@
 Where a link ends:
 - It stops at a space, `"`, `<`, `>`, a backtick, a backslash, an emoji, and at brackets, quotes and
   most other signs outside ASCII. It also stops at an invisible character, unless that joins letters.
+- An address goes on past its link at a symbol or a backslash in its path, and where an odd host, port
+  or query leads on, as in `a.com:port/b` and `a.com?~b`. That part has no marks, up to a space, `"`,
+  `<`, `>`, a backtick or punctuation outside ASCII. Another address in it is still a link.
 - `. , : ; ! ? ' ’ * ~ | ^ –` may be inside it, but are left out at its end. `/ - _ = + #` are kept.
 - If it comes right after a single quote, it ends at the closing one.
 - After a bracket that never closes, the rest of the address is plain, and has no marks.

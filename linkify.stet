@@ -76,16 +76,25 @@ fn find_links(text: Str, settings: Settings) -> List<Piece> {
   found = addresses.find(text, settings)
   var links = List<Piece>(), done = 0
   for index, address in found {
-    invariant done == if index == 0 { 0 } else { found[index - 1].reach }
-    invariant pieces.are_in_order(links, text, 0, done)
+    invariant text.is_boundary(done) and every i in 0..index { found[i].reach <= done }
+    invariant pieces.are_in_order(
+      links,
+      text,
+      0,
+      if index == 0 { 0 } else { found[index - 1].reach },
+    )
     invariant every link in links { rules.is_clean(text, link.start, link.end) }
     invariant are_allowed(links, settings)
     invariant marks_avoid(links, found)
     invariant has_links_of(links, found[..index])
 
-    links.append(marks.find(text, done, address.start, settings))
+    links.append(marks.find(text, min(done, address.start), address.start, settings))
     if address.link is some(link) { links.push(link) }
-    done = address.reach
+
+    // A tail may hold other addresses, and is read only once.
+    if address.reach >= done {
+      done = address.tail_end(text, found.get(index + 1)?.start else text.size)
+    }
   }
 
   links.append(marks.find(text, done, text.size, settings))

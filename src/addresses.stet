@@ -12,8 +12,9 @@ import ./urls
 import ./written
 
 // A stretch of text that has the shape of an address. It has a `link` if the caller accepts it.
-// Either way, nothing else is reported between `start` and `reach`.
-pub data Address { start: Size, reach: Size, link: Piece? }
+// Either way, nothing else is reported between `start` and `reach`. It `ends_at_host` if no path or
+// query was read.
+pub data Address { start: Size, reach: Size, link: Piece?, ends_at_host: Bool }
 
 // An address whose end isn't settled yet. It can't go past `limit`, and it's only a link if it goes
 // past `body`, where its scheme or its mailbox's name ends.
@@ -101,7 +102,22 @@ fn Candidate.settle(self, text: Str) -> Address {
     none
   }
 
-  Address { start: @start, reach: extent.reach, link }
+  Address { start: @start, reach: extent.reach, link, ends_at_host: extent.reach == @limit }
+}
+
+// Returns where a mark may next begin. An address can go on past its `reach`, as
+// `https://a.org/€#top` does. `next` is the start of the next address, or the end of the text.
+pub fn Address.tail_end(self, text: Str, next: Size) -> Size {
+  require @reach <= next, text.is_boundary(@reach), text.is_boundary(next)
+  claim @reach <= result and text.is_boundary(result)
+
+  has_tail = if @ends_at_host {
+    ends.leads_to_path(text[@reach..next])
+  } else {
+    ends.is_odd_sign(chars.at(text, @reach))
+  }
+
+  if has_tail { ends.tail_end(text, @reach) } else { @reach }
 }
 
 // Reads `https://example.com/a`, `tel:+15550100` or `magnet:?xt=a`, given the word before the

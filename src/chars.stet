@@ -46,6 +46,17 @@ pub fn is_word(c: Char) -> Bool {
   }
 }
 
+// Whether `c` is an emoji or another sign outside ASCII, such as `€` or `²`, that isn't the
+// punctuation of a sentence.
+pub fn is_symbol(c: Char) -> Bool {
+  if Int(c) < 128 { return false }
+  match unicode.category(c) {
+    :math_symbol | :currency_symbol | :modifier_symbol | :other_symbol => true
+    :other_number | :enclosing_mark | :connector_punctuation => true
+    else => c is '\u{fe0e}' | '\u{fe0f}'  // These choose whether a sign is drawn as an emoji.
+  }
+}
+
 // Whether `c` is one of the signs outside ASCII that some language writes inside a word: the middle
 // dots of Catalan and Japanese, Hebrew's geresh and gershayim, Tibetan's tsheg, and the invisible
 // joiners of Persian and the Indic scripts.

@@ -127,6 +127,44 @@ fn trim(text: Str, start: Size, end: Size) -> Size {
   at
 }
 
+// Whether `c` stops a link, though an address may well go on past it.
+pub fn is_odd_sign(c: Char) -> Bool { c == '\\' or chars.is_symbol(c) }
+
+// Returns where an address ends if it goes on from `start`, past its link.
+pub fn tail_end(text: Str, start: Size) -> Size {
+  require text.is_boundary(start)
+  claim start <= result and text.is_boundary(result)
+
+  var at = start
+  while at < text.size {
+    c = chars.at(text, at)
+    if role(c) == :stop and not is_odd_sign(c) { break }
+    at += c.utf8_size()
+  }
+
+  at
+}
+
+// Whether `rest` is more of an odd host and then a path, as `❤.ws/a` and `:port/a` are, or a query
+// that begins with punctuation. `rest` runs from the end of a host up to the next address.
+pub fn leads_to_path(rest: Str) -> Bool {
+  var is_query = false
+  for c in rest.chars {
+    is_letter = chars.is_word(c) and not chars.is_unspaced(c)
+    if c == '/' or (is_query and (is_letter or c == '=')) { return true }
+    if c == '?' { is_query = true }
+    goes_on = if is_query {
+      role(c) == :punctuation
+    } else {
+      is_letter or chars.is_symbol(c) or c is '.' | '-' | '_' | ':' | '%' | '{' | '}'
+    }
+
+    if not goes_on { return false }
+  }
+
+  is_query
+}
+
 spec fn has_no_stop(text: Str, start: Int, end: Int) -> Bool {
   every at in start..end {
     if text.is_boundary(at) { role(chars.at(text, at)) != :stop }

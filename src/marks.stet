@@ -48,7 +48,7 @@ fn kind_of(marker: Char, settings: Settings) -> Kind? {
 
 // A marker has to begin a word. It doesn't in `C#m`, `##heading`, `&#x27;`, `color=#fff` or `\@a`.
 fn can_follow(marker: Char, previous: Char, touches_address: Bool) -> Bool {
-  // An odd address, such as `https://i❤.ws/#top`, may go on after the place where its link ended.
+  // An address may go on even past a sentence's punctuation, as `https://a.jp/京（b）/#top` does.
   if touches_address and previous == '/' { return false }
   if is_in_name(previous) { return chars.is_unspaced(previous) }
   previous != marker and previous is not '&' | '=' | '\\'

@@ -13,6 +13,9 @@ const units: List<(Text, Int)> = [
   ("(a.com/b)", 1),
   ("a.com+", 1),
   ("a.com-b,", 1),
+  ("a.com❤", 1),
+  ("a.com/❤", 1),
+  ("a.com??", 1),
   ("@a,", 1),
   ("-๑", 0),
   ("a", 0),

@@ -85,6 +85,24 @@ test "nor anywhere else in an address that goes on past its link" {
   expect show("{link}{rest} #b") == "⟦web {link}⟧{rest} ⟦hashtag #b⟧"
 }
 
+expect show("https://a.jp/京（b）/#top") == "⟦web https://a.jp/京⟧（b）/#top"
+
+test "an address past another's link is still a link" {
+  expect show("a.com/b😀https://c.com,@ann") == "⟦web a.com/b⟧😀⟦web https://c.com⟧,@ann"
+}
+
+test "a mark is found in the prose that touches a path" {
+  (link, rest) = each(("a.com/b", ""), ("a.com/", "€"), ("https://i", "❤.ws/a"))
+  prose = rest + each("。", "，请问", "—", "…", "」", "（", "\"", ">", "\u{200b}", "\u{a0}")
+  expect show("{link}{prose}@ann") == "⟦web {link}⟧{prose}⟦mention @ann⟧"
+}
+
+test "and in the prose that touches a host" {
+  (kind, address) = each(("web", "a.com"), ("email", "ann@a.com"))
+  prose = each("😀", "👉ok:", "?!", "??", "?😀", ",and/or,", "和A/B测试", "??请问", ":10am,")
+  expect show("{address}{prose}@ann") == "⟦{kind} {address}⟧{prose}⟦mention @ann⟧"
+}
+
 test "an address wins over a name that would overlap it" {
   expect show("@ann@example.com") == "@⟦email ann@example.com⟧"
   expect show("#example.com/#top") == "#⟦web example.com/#top⟧"
