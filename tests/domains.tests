@@ -28,6 +28,11 @@ test "no part of a longer host is a link, since it would lead somewhere else" {
   expect show(text) == text
 }
 
+test "a label that begins or ends with a sign doesn't split its host" {
+  address = each("ann-.tumblr.com", "https://www.ann-.example.com/a", "s1._domainkey.example.com")
+  expect show("At {address}.") == "At ⟦web {address}⟧."
+}
+
 test "nothing is a link inside an address that isn't accepted" {
   text = each("ftp://example.com", "example.net/?to=example.com", "localhost:80/?to=example.com")
   expect show(text) == text
