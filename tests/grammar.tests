@@ -56,3 +56,17 @@ test "nor does a query that begins with punctuation" {
   query = each("?", "*", "~", ".", ",", ":", ";", "!", "'") + each("a", "=", "b.com")
   expect_no_marks(scanner, each("https://a.com", "a.com:80") + "?{query}" + each(",@ann", "-#top"))
 }
+
+// Browsers and the DNS allow `-` and `_` anywhere in a label.
+fn any_label() -> Text {
+  each("", "-", "_", "--") + each("b", "com", "é-1") + each("", "-", "_-")
+}
+
+test "a link has all of its host or none, wherever the host's signs are" {
+  scanner = Scanner.new(schemes: ["https"], endings: ["com"])
+  labels = each("a", "a-", "a_") + ".{any_label()}.{any_label()}"
+  expect show("https://{labels}.net/c.", scanner) == "⟦web https://{labels}.net/c⟧."
+  expect show("{labels}.com.", scanner) == "⟦web {labels}.com⟧."
+  expect show("ann@{labels}.com.", scanner) == "⟦email ann@{labels}.com⟧."
+  expect show("{labels}.net ann@{labels}.net", scanner) == "{labels}.net ann@{labels}.net"
+}
