@@ -40,6 +40,8 @@ Web addresses:
 - `http`, `https`, `ws`, `wss` and `ftp` need `//` and a host, and `file` needs `//`. Any other
   accepted scheme also works without slashes, as in `tel:+15550100` and `magnet:?xt=a`.
 - An address without a path ends with its host or port, as in `example.com,and` and `example.com's`.
+- A host's labels may begin or end with `-` or `_`, as in `ann-.tumblr.com`, except for the last. Without
+  a scheme, signs before the first label are left to the prose, as in `_example.com_`.
 - A host may end with a period before a port, a path or a query, as in `example.com.:8080/a`.
 - Without a scheme, a host's last labels have to be an accepted ending. So `com` doesn't link any part
   of `example.com.au`, though it does link `example.com` in `example.com-style`.

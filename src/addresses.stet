@@ -246,7 +246,10 @@ fn accepted_size(name: Str, settings: Settings) -> Size? {
   claim if result is some(size) { size > 0 and name.is_boundary(size) }
   claim if result is some(size) { settings.has_ending(name.bytes[..size]) }
   claim if settings.has_last_label(name) { result == name.size }
-  claim if result is some(size) { size == name.size or name[size] == '-' }
+  claim if result is some(size) {
+    size == name.size or (name[size] == '-' and name[size - 1] != '.')
+  }
+
   claim if result is some(size) {
     every i in size..name.size { name[i] != '.' }
   }
@@ -254,7 +257,7 @@ fn accepted_size(name: Str, settings: Settings) -> Size? {
   if settings.accepts_host(name) { return name.size }
   period = try name.find_last('.')
   hyphen = period + try name[period..].find('-')
-  if settings.accepts_host(name[..hyphen]) { hyphen } else { none }
+  if hyphen > period + 1 and settings.accepts_host(name[..hyphen]) { hyphen } else { none }
 }
 
 // Whether a path, a query or a fragment follows a host.

@@ -40,12 +40,15 @@ pub fn name_end(text: Str, start: Size) -> Size {
   claim if written.host_end(text, start) is some(end) { result == end }
 
   var end = label_end(text, start)
-  while end > start and text.get(end) == '.' {
+  while end > start {
     invariant is_name(text, start, end)
     invariant end == start or ends_label(text, end)
 
-    next = label_end(text, end + 1)
-    if next == end + 1 { break }
+    label = next_label(text, end) else break
+    next = label_end(text, label)
+
+    // Only the last label has to begin with a letter or a digit, so `a.com.--Ann` is just `a.com`.
+    if text[label - 1] != '.' and next_label(text, next) is none { break }
     end = next
   }
 
@@ -55,6 +58,17 @@ pub fn name_end(text: Str, start: Size) -> Size {
       and written.is_in_host(text, end))
 
   end
+}
+
+// Returns where the first letter or digit of the next label is, given where the last one of this
+// label ends. Signs may stand on either side of the period, as in `ann-.a.com` and `s1._key.a.com`.
+fn next_label(text: Str, end: Size) -> Size? {
+  require text.is_boundary(end)
+
+  period = text.skip(end, label_signs)
+  if text.get(period) != '.' { return none }
+  label = text.skip(period + 1, label_signs)
+  if chars.is_word(chars.at(text, label)) { label } else { none }
 }
 
 // Reads `:8080`, but not the `:10` of `example.com:10am`. A name may end with a period before it.
@@ -91,9 +105,11 @@ fn machine_end(text: Str, start: Size) -> Size {
     first_end += c.utf8_size()
   }
 
-  if first_end > start and text.get(first_end) == '.' {
-    end = name_end(text, first_end + 1)
-    if end > first_end + 1 { return without_dash(text, first_end, end) }
+  if first_end > start and next_label(text, first_end) is some(label) {
+    end = name_end(text, label)
+    if label == first_end + 1 or text[label..end].has('.') {
+      return without_dash(text, first_end, end)
+    }
   }
 
   name_end(text, start)
@@ -112,7 +128,7 @@ fn without_dash(text: Str, start: Size, end: Size) -> Size {
   if label.find_bytes("--") is some(dash) { start + period + 1 + dash } else { end }
 }
 
-// A label begins and ends with a letter or a digit.
+// Reads a label from its first letter or digit to its last.
 fn label_end(text: Str, start: Size) -> Size {
   require text.is_boundary(start)
   claim start <= result and text.is_boundary(result)
@@ -134,7 +150,7 @@ pub spec fn is_name(text: Str, start: Int, end: Int) -> Bool {
       }
     })
     and every i in start..end {
-      if text[i] == '.' { i + 1 < end and text[i + 1] is not '.' | '-' }
+      if text[i] == '.' { i + 1 < end and text[i + 1] != '.' }
     }
 }
 

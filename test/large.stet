@@ -21,6 +21,8 @@ const units: List<(Text, Int)> = [
   ("a", 0),
   ("a.", 0),
   ("a-", 0),
+  ("a._", 0),
+  ("あ_._", 0),
   ("a+", 0),
   ("a:", 0),
   ("a@", 0),

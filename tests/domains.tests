@@ -33,6 +33,12 @@ test "a label that begins or ends with a sign doesn't split its host" {
   expect show("At {address}.") == "At ⟦web {address}⟧."
 }
 
+test "signs before a last word, or with no word after them, are prose" {
+  rest = each(".--Ann", "._Next_", "._", "_.", "-. Next", "_...so", ".-")
+  address = each("example.com", "https://example.com", "https://localhost")
+  expect show(address + rest) == "⟦web {address}⟧{rest}"
+}
+
 test "nothing is a link inside an address that isn't accepted" {
   text = each("ftp://example.com", "example.net/?to=example.com", "localhost:80/?to=example.com")
   expect show(text) == text
