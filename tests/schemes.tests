@@ -40,6 +40,11 @@ test "a user's name and password can have any of their signs" {
   expect show(address) == "⟦web {address}⟧"
 }
 
+test "they can have letters outside ASCII too, and a password can have commas and brackets" {
+  address = each("https://ann:p,w@example.com/a", "ssh://ann:pw,@localhost", "https://jürgen@a.de")
+  expect show(address) == "⟦web {address}⟧"
+}
+
 test "an address without a path ends with its host" {
   rest = each(
     ",and",
