@@ -7,7 +7,8 @@ const label_signs = ascii_set("-_")
 const digits = ascii_set("0123456789")
 const ipv6_chars = ascii_set("0123456789abcdefABCDEF:.")
 
-// A URL's user name may also have commas and brackets, but in prose those come after an address.
+// A URL's user name may also have commas and brackets, but in prose those come after a host or a
+// port. So only a password can have them.
 const user_chars = ascii_set_where(c => c.is_letter() or c.is_digit() or "-._~%!$&'*+;=:@".has(c))
 
 // Reads what follows `://` in `ann:secret@example.com:8080`, or in `[::1]`.
@@ -16,7 +17,7 @@ pub fn authority_end(text: Str, start: Size) -> Size {
   claim start <= result and text.is_boundary(result)
   claim if written.path_after_user(text, start) is some(path) { result == path }
 
-  user = text.bytes[start..text.skip(start, user_chars)]
+  user = text.bytes[start..user_end(text, start)]
   if user.find_last('@') is some(sign) {
     host = start + sign + 1
     end = machine_end(text, host)
@@ -25,6 +26,41 @@ pub fn authority_end(text: Str, start: Size) -> Size {
 
   end = machine_end(text, start)
   if end > start { port_end(text, end) } else { start }
+}
+
+// Reads as far as a user's name and password could go. They end at the last at sign in that.
+fn user_end(text: Str, start: Size) -> Size {
+  require text.is_boundary(start)
+
+  name = name_end(text, start)
+  sign = if text.get(name) == ':' { password_end(text, name) } else { name }
+
+  // A mention may touch a host in a script without spaces, as in `https://例子.中国@张三`.
+  has_user = text.get(sign) == '@' and not chars.is_unspaced(chars.before(text, name))
+  text.skip(if has_user { sign } else { start }, user_chars)
+}
+
+// Reads a colon and a password, up to its first at sign.
+fn password_end(text: Str, colon: Size) -> Size {
+  require text.get(colon) == ':'
+  claim colon < result and text.is_boundary(result)
+  claim every i in colon..result { text[i] is not '/' | '?' | '#' }
+
+  is_port = port_end(text, colon) > colon
+  var end = colon + 1
+  while end < text.size and text[end] != '@' {
+    c = chars.at(text, end)
+    is_in_password = if c is ',' | '(' | ')' {
+      end > colon + 1 and not is_port
+    } else {
+      user_chars.has(text[end]) or (chars.is_word(c) and not chars.is_unspaced(c))
+    }
+
+    if not is_in_password { break }
+    end += c.utf8_size()
+  }
+
+  end
 }
 
 // Reads labels with single periods between them, such as `www.example.com` or `10.0.0.1`.

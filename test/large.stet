@@ -37,6 +37,7 @@ const units: List<(Text, Int)> = [
   ("a.b?(", 0),
   ("tel:(", 0),
   ("x://a;", 0),
+  ("x://a:é,", 0),
   ("x://[", 0),
   ("x://あa", 0),
 ]

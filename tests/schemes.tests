@@ -45,6 +45,21 @@ test "they can have letters outside ASCII too, and a password can have commas an
   expect show(address) == "⟦web {address}⟧"
 }
 
+test "a host or a port doesn't become a user's name for the prose after it" {
+  (address, prose) = each(
+    ("https://a.com", ","),
+    ("https://a.com", ":("),
+    ("https://a.com", ":请联系"),
+    ("https://a.com:80", ","),
+    ("https://ann:pw@a.com", ","),
+    ("https://пример.рф", "..."),
+  )
+  expect show("{address}{prose}@bob") == "⟦web {address}⟧{prose}⟦mention @bob⟧"
+  expect show("{address}{prose}bob@b.com") == "⟦web {address}⟧{prose}⟦email bob@b.com⟧"
+}
+
+expect show("https://例子.中国@张三") == "⟦web https://例子.中国⟧⟦mention @张三⟧"
+
 test "an address without a path ends with its host" {
   rest = each(
     ",and",
