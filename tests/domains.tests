@@ -71,6 +71,24 @@ test "an ending may be given in either case, and with its period" {
   expect show("a.net a.com", scanner) == "⟦web a.net⟧ a.com"
 }
 
+test "an ending matches another spelling only if a browser reads it as the same domain" {
+  (ending, written, is_same): (Text, Text, Bool) = each(
+    ("strasse.de", "straße.de", false),
+    ("straße.de", "STRASSE.DE", false),
+    ("press", "preß", false),
+    ("νέος.gr", "νέοσ.gr", false),
+    ("io", "İO", false),
+    ("io", "ıo", false),
+    ("straße.de", "STRAẞE.DE", true),
+    ("münchen.de", "MU\u{308}NCHEN.DE", true),
+    ("mu\u{308}nchen.de", "münchen.de", true),
+    ("ελ", "ΕΛ", true),
+  )
+  address = each("www.", "ann@www.") + written
+  pieces = Scanner.new(schemes: [], endings: [ending]).scan(address)
+  expect pieces.any(piece => piece.url() is not none) == is_same
+}
+
 test "an ending that could never match is refused" {
   ending: Text = each("", ".", "com.", "co..uk", "*.com", "com ")
   expect Scanner.new(schemes: [], endings: [ending]) fails :bad_ending(_)
