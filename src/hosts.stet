@@ -1,5 +1,6 @@
 // Reads the part of an address that names a machine. Each function returns where its part ends,
 // which is `start` if the part isn't there.
+import unicode
 import ./chars
 import ./written
 
@@ -106,6 +107,10 @@ fn next_label(text: Str, end: Size) -> Size? {
   label = text.skip(period + 1, label_signs)
   if chars.is_word(chars.at(text, label)) { label } else { none }
 }
+
+// Returns the form in which names are compared. Case isn't folded, since that turns `ß` into `ss`
+// and `ς` into `σ`, and a browser reads those as different domains.
+pub fn name_key(name: Str) -> Text { unicode.lower_simple(unicode.nfd(name)) }
 
 // Reads `:8080`, but not the `:10` of `example.com:10am`. A name may end with a period before it.
 pub fn port_end(text: Str, start: Size) -> Size {

@@ -64,7 +64,7 @@ fn read_ending(given: Str) -> Text {
 
   name = given.trim_prefix(".")
   if name.is_empty() or hosts.name_end(name, 0) < name.size { fail SettingError.bad_ending(given) }
-  unicode.name_key(name)
+  hosts.name_key(name)
 }
 
 // A bracket would be left unbalanced in its link, and an underscore is part of a name.
@@ -114,7 +114,7 @@ pub fn Settings.accepts_host(self, host: Str) -> Bool {
     invariant head.size <= host.size and head.bytes == host.bytes[..head.size]
 
     period = head.find_last('.') else return false
-    if @endings.has(unicode.name_key(host[period + 1..])) { return true }
+    if @endings.has(hosts.name_key(host[period + 1..])) { return true }
     head = host[..period]
   }
 

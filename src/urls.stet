@@ -1,6 +1,6 @@
 // The terms in which the claims about where a click goes are written. They read a URL as a browser
-// does, and use none of the scanner's own code.
-import unicode
+// does, and use none of the scanner's own code but `hosts.name_key`.
+import ./hosts
 
 // What comes before the first colon, in lowercase.
 pub spec fn scheme_of(url: [u8]) -> [u8] {
@@ -64,7 +64,7 @@ pub spec fn has_ending(host: [u8], key: [u8]) -> Bool {
 }
 
 pub spec fn has_key(name: [u8], key: [u8]) -> Bool {
-  is_utf8(name) and unicode.name_key(name) returns _ and unicode.name_key(name).bytes == key
+  is_utf8(name) and hosts.name_key(name) returns _ and hosts.name_key(name).bytes == key
 }
 
 // From `end` there's at most a period and a port, before a path or the limit.
