@@ -39,8 +39,9 @@ Where a link ends:
 Web addresses:
 - `http`, `https`, `ws`, `wss` and `ftp` need `//` and a host, and `file` needs `//`. Any other
   accepted scheme also works without slashes, as in `tel:+15550100` and `magnet:?xt=a`.
-- A user's name and password may have letters outside ASCII, except in scripts without spaces. A password
-  may have commas and round brackets too, unless it begins with one or looks like a port.
+- A user's name and password may have letters outside ASCII, except in scripts without spaces. After
+  its first character a password may have commas and round brackets too. One that begins like a port
+  may have none of these.
 - An address without a path ends with its host or port, as in `example.com,and` and `example.com's`.
 - A host's labels may begin or end with `-` or `_`, as in `ann-.tumblr.com`, except for the last. Without
   a scheme, signs before the first label are left to the prose, as in `_example.com_`.

@@ -47,17 +47,14 @@ fn password_end(text: Str, colon: Size) -> Size {
   claim colon < result and text.is_boundary(result)
   claim every i in colon..result { text[i] is not '/' | '?' | '#' }
 
+  // After what may be a port, commas, brackets and other scripts are prose.
   is_port = port_end(text, colon) > colon
   var end = colon + 1
   while end < text.size and text[end] != '@' {
     c = chars.at(text, end)
-    is_in_password = if c is ',' | '(' | ')' {
-      end > colon + 1 and not is_port
-    } else {
-      user_chars.has(text[end]) or (chars.is_word(c) and not chars.is_unspaced(c))
-    }
-
-    if not is_in_password { break }
+    is_letter = chars.is_word(c) and not chars.is_unspaced(c)
+    is_inner_sign = c is ',' | '(' | ')' and end > colon + 1
+    if not user_chars.has(text[end]) and (is_port or not (is_letter or is_inner_sign)) { break }
     end += c.utf8_size()
   }
 

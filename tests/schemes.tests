@@ -51,6 +51,7 @@ test "a host or a port doesn't become a user's name for the prose after it" {
     ("https://a.com", ":("),
     ("https://a.com", ":请联系"),
     ("https://a.com:80", ","),
+    ("https://a.com:80", "...привет!"),
     ("https://ann:pw@a.com", ","),
     ("https://пример.рф", "..."),
   )
