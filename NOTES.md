@@ -4,12 +4,29 @@
 - Do the accepted endings also limit an address that has a scheme? We say no, so that
   `http://localhost:3000` is a link. They limit `example.com` and `ann@example.com`.
 - Is an address whose scheme or ending isn't accepted still an address? We say yes. It stays plain,
-  and nothing is reported inside it, so `ftp://example.com/#top` has no hashtag.
-- What about a bracket that opens in an address and never closes? We end the link before it.
+  and nothing is reported inside it, so `ftp://example.com/#top` has no hashtag. But without `//`, only
+  an accepted scheme shows an address, so otherwise `sms:1?body=a,@ann` has a mention.
+- Should `example.com` be a link if `https` isn't an accepted scheme, or `ann@example.com` if `mailto`
+  isn't? We say yes, and `url()` adds that scheme.
+- What about a bracket that opens in an address and never closes? We end the link before it. A second
+  address that touches it is lost, as in `a.com/b(c.com is better)`.
 - Is `@ann@example.com` or `@example.com` a mention? We let the address win, as in every overlap, and
-  leave the first `@` plain.
+  leave the first `@` plain. The exception is a host that isn't accepted: `@a.lee/@b.lee` is two
+  mentions. A caller's marker has no such exception, so `$BRK.A/$BRK.B` is plain. Should it?
 - Is `example.com.#news` one address? We read it as a link, a period and a hashtag, since that's
-  likelier in prose. The same goes for a colon there.
+  likelier in prose. The same goes for `https://example.com.#news`, a colon there, and `?!`.
+- Does punctuation outside ASCII end an address? We say yes, since prose without spaces would lose
+  its marks otherwise. So `a.jp/東京（都）#概要` and `a.jp/娘。#概要` have a hashtag, though both can be
+  real addresses.
+- Is `https://example.com...@ann` a link and a mention? We read it as a browser does, as one link to
+  the host `ann`, and likewise with `.`, `!`, `;` or `:` there. So `https://bank.com@evil.net` is a
+  link to evil.net too. We could end the link at a host that's followed by punctuation, or refuse
+  every link that has a user's name.
+- Should we link part of a name that might be longer? We do, so `o’brien@a.com` mails `brien`,
+  `col·legi.cat` leads to `legi.cat`, and `www.日本語abc.jp` leads to `abc.jp`. Reading on would spoil
+  `d’ann@a.com`, `a.com·b.com` and `a.com和b.com`.
+- Are `"ann"@a.net`, `ann!@a.net`, `ann-@localhost`, `localhost/#top`, `[::1]/#top` and `i❤.ws/#top`
+  addresses? We read them as prose, like `Thanks!@ann.lee`, so each has a mark.
 - Should a link take in a symbol, as in `https://i❤.ws/a` or `https://a.org/wiki/€#History`? We end
   the link there, so a click goes to `https://i`, and leave the rest of the address without marks.
   The price is that `#tag` is plain in `a.com/b😀#tag`.
@@ -38,18 +55,20 @@ Where a link ends:
 
 Web addresses:
 - `http`, `https`, `ws`, `wss` and `ftp` need `//` and a host, and `file` needs `//`. Any other
-  accepted scheme also works without slashes, as in `tel:+15550100` and `magnet:?xt=a`.
+  accepted scheme also works without slashes, as in `tel:+15550100` and `magnet:?xt=a`. What follows
+  its `:` or `:?` can't be punctuation, so `*Tel:*555` is plain, and so is `tel:*67`.
 - A user's name and password may have letters outside ASCII, except in scripts without spaces. After
   its first character a password may have commas and round brackets too. One that begins like a port
   may have none of these.
 - An address without a path ends with its host or port, as in `example.com,and` and `example.com's`.
-- A host's labels may begin or end with `-` or `_`, as in `ann-.tumblr.com`, except for the last. Without
-  a scheme, signs before the first label are left to the prose, as in `_example.com_`.
+- A host's labels may begin or end with `-` or `_`, as in `ann-.tumblr.com`, except for the last.
+  Without a scheme, signs before the first label are left to the prose, as in `_example.com_`.
 - A host may end with a period before a port, a path or a query, as in `example.com.:8080/a`.
 - Without a scheme, a host's last labels have to be an accepted ending. So `com` doesn't link any part
   of `example.com.au`, though it does link `example.com` in `example.com-style`.
 - Without a scheme, an IP address isn't a link, and nor is a name after a slash, as in `src/main.rs`.
-- Endings ignore case, but `рф` and `xn--p1ai` are different endings.
+- Endings ignore case, but `рф` and `xn--p1ai` are different endings, and so are `straße.de` and
+  `strasse.de`.
 
 Email addresses:
 - A mailbox's name has letters, digits and `_ . + - ' % &`. Quoted names and IP addresses aren't read.
