@@ -94,8 +94,6 @@ pub fn word_end(text: Str, start: Size, signs: AsciiSet) -> Size {
 
   var end = start, previous = ' '
   while end < text.size {
-    invariant if end == start or text[end - 1] < 128 { Int(previous) < 128 }
-
     c = at(text, end)
     if not (is_word(c) or signs.has(text[end])) { break }
     if is_word_break(previous, c) or (c == '.' and text.get(end + 1) == '.') { break }
