@@ -5,7 +5,7 @@
   `http://localhost:3000` is a link. They limit `example.com` and `ann@example.com`.
 - Is an address whose scheme or ending isn't accepted still an address? We say yes. It stays plain,
   and nothing is reported inside it, so `ftp://example.com/#top` has no hashtag. But without `//`, only
-  an accepted scheme shows an address, so otherwise `sms:1?body=a,@ann` has a mention.
+  an accepted scheme shows an address, so otherwise `sms:+1555?body=a,@ann` has a mention.
 - Should `example.com` be a link if `https` isn't an accepted scheme, or `ann@example.com` if `mailto`
   isn't? We say yes, and `url()` adds that scheme.
 - What about a bracket that opens in an address and never closes? We end the link before it. A second
