@@ -6,6 +6,10 @@ pub fn usual_scanner() -> Scanner {
   ])
 }
 
+pub fn scanner_with(markers: [Char]) -> Scanner {
+  Scanner.new(schemes: ["http", "https", "ssh"], endings: ["com", "org", "net"], markers)
+}
+
 // Returns `text` with each link written as ⟦kind link⟧.
 pub fn show(text: Str, scanner: Scanner = usual_scanner()) -> Text {
   scanner.scan(text)

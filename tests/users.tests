@@ -1,0 +1,35 @@
+// An address with a user's name, such as `https://bank.com@evil.net`, can hide where it leads.
+import ./helpers { scanner_with, show }
+
+test "an http or https address with a user's name is plain, and the prose after it is still read" {
+  pieces = scanner_with(['$']).scan("Pay at https://bank.com@evil.net/login#top, @ann.")
+  expect pieces.map(piece => (piece.kind, piece.start, piece.end))
+    == [(:plain, 0, 44), (:mention, 44, 48), (:plain, 48, 49)]
+}
+
+test "so is one with a password, or with a name that's empty or looks like prose" {
+  text =
+    each("https://example.com...@ann", "HTTP://ann:pw@example.com:80/a", "https://@example.com")
+  expect show(text, scanner_with(['$'])) == text
+}
+
+test "another scheme may have a user's name, and a path, a query or a fragment an at sign" {
+  address = each(
+    "ssh://git@example.com/a.git",
+    "https://example.com/@ann",
+    "https://example.com?to=ann@example.org",
+    "https://example.com#ann@example.org",
+  )
+  expect show(address, scanner_with(['$'])) == "⟦web {address}⟧"
+}
+
+test "an at sign after the end of an address doesn't give it a user's name" {
+  (before, address, after) = each(
+    ("", "https://example.com", ","),
+    ("'", "https://example.com", "'"),
+    ("'", "https://example.com:80", "'..."),
+    ("(", "https://example.com:port", ")"),
+  )
+  expect show("{before}{address}{after}@ann", scanner_with(['$']))
+    == "{before}⟦web {address}⟧{after}⟦mention @ann⟧"
+}
