@@ -25,6 +25,15 @@ pub proof fn clicks_use_given_schemes(
   }
 }
 
+// A click on an `http` or `https` link goes to the host that's written right after its `://`.
+pub proof fn clicks_go_to_shown_hosts(scanner: Scanner, text: Str) {
+  claim every piece in scanner.scan(text) {
+    if piece.has_scheme and piece.url() returns some(url) and urls.is_http(url) {
+      urls.shows_host(url)
+    }
+  }
+}
+
 // Without a scheme, the host that a browser or a mail program reads in a link has an ending that
 // the caller gave. `url` only puts `https://` or `mailto:` before it, as its own claims say.
 pub proof fn clicks_use_given_endings(

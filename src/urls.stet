@@ -22,6 +22,17 @@ pub spec fn is_scheme(name: [u8]) -> Bool {
     and every byte in name { byte is 'a'..='z' | '0'..='9' | '+' | '-' | '.' }
 }
 
+pub spec fn is_http(url: [u8]) -> Bool { scheme_of(url) == "http" or scheme_of(url) == "https" }
+
+// The host comes right after `://`. No user's name stands there, and nor does another slash, which
+// a browser would skip.
+pub spec fn shows_host(url: [u8]) -> Bool {
+  opaque
+
+  colon = colon_in(url)
+  appears_at(url, "://", colon) and path_in(url[colon + 3..]) > 0 and not has_user(url[colon + 3..])
+}
+
 // The host in what follows `https://`, without its port or a final period.
 pub spec fn host_of(rest: [u8]) -> [u8] {
   opaque

@@ -86,6 +86,10 @@ fn expect_accepted(link: Piece) {
   text = unicode.lower(link.text)
   if link.has_scheme {
     expect text.cut(':').0 is "https" | "mailto" | "tel"
+    if text.strip_prefix("https:") is some(rest) {
+      authority = rest.trim_prefix("//").cut_in(ascii_set("/?#")).0
+      expect rest.starts_with("//") and not authority.is_empty() and not authority.has('@')
+    }
   } else {
     host = text.cut_in(ascii_set(":/?#")).0.trim_suffix(".")
     expect host.ends_with(".com") or host.ends_with(".co.uk")

@@ -33,3 +33,24 @@ test "an at sign after the end of an address doesn't give it a user's name" {
   expect show("{before}{address}{after}@ann", scanner_with(['$']))
     == "{before}⟦web {address}⟧{after}⟦mention @ann⟧"
 }
+
+test "an http or https address with any user's name is as plain as one with a refused scheme" {
+  scheme = each("http", "https", "HTTPS", "see-https", "ftp")
+  user = each(
+    "",
+    "bank.com",
+    "bank.com...",
+    "jürgen",
+    "ann@bank.com",
+    "$a;b.com",
+    ":",
+    "bank.com:80",
+    "ann:p,w",
+    "ann:p(w)",
+    "ann:p(w",
+    "ann:é,$a",
+  )
+  rest = each("evil.net", "[::1]:80") + each("", "/#top", "?to=a.com,@ann", "/€#top")
+  address = "{scheme}://{user}@{rest}"
+  expect show("@a {address} #b", scanner_with(['$'])) == "⟦mention @a⟧ {address} ⟦hashtag #b⟧"
+}
