@@ -18,10 +18,6 @@
 - Does punctuation outside ASCII end an address? We say yes, since prose without spaces would lose
   its marks otherwise. So `a.jp/東京（都）#概要` and `a.jp/娘。#概要` have a hashtag, though both can be
   real addresses.
-- Is `https://example.com...@ann` a link and a mention? We read it as a browser does, as one link to
-  the host `ann`, and likewise with `.`, `!`, `;` or `:` there. So `https://bank.com@evil.net` is a
-  link to evil.net too. We could end the link at a host that's followed by punctuation, or refuse
-  every link that has a user's name.
 - Should we link part of a name that might be longer? We do, so `o’brien@a.com` mails `brien`,
   `col·legi.cat` leads to `legi.cat`, and `www.日本語abc.jp` leads to `abc.jp`. Reading on would spoil
   `d’ann@a.com`, `a.com·b.com` and `a.com和b.com`.
@@ -39,6 +35,8 @@
 4. A mention or hashtag is never reported inside a web or email address.
 5. Nothing becomes a web or email link unless I accepted its scheme or its ending.
 6. No message can crash or hang my viewer, however it's written.
+7. An `http` or `https` link never has a user's name, so a click goes to the host that's written right
+   after its `://`.
 
 ## Other rules
 Where a link ends:
@@ -57,6 +55,9 @@ Web addresses:
 - `http`, `https`, `ws`, `wss` and `ftp` need `//` and a host, and `file` needs `//`. Any other
   accepted scheme also works without slashes, as in `tel:+15550100` and `magnet:?xt=a`. What follows
   its `:` or `:?` can't be punctuation, so `*Tel:*555` is plain, and so is `tel:*67`.
+- An `http` or `https` address with a user's name is plain even if the name looks like prose, as in
+  `https://example.com...@ann`. An at sign after the address's end isn't part of it, so
+  `https://example.com,@ann` and `'https://example.com'@ann` each have a link and a mention.
 - A user's name and password may have letters outside ASCII, except in scripts without spaces. After
   its first character a password may have commas and round brackets too. One that begins like a port
   may have none of these.

@@ -28,7 +28,7 @@ pub proof fn clicks_use_given_schemes(
 // A click on an `http` or `https` link goes to the host that's written right after its `://`.
 pub proof fn clicks_go_to_shown_hosts(scanner: Scanner, text: Str) {
   claim every piece in scanner.scan(text) {
-    if piece.has_scheme and piece.url() returns some(url) and urls.is_http(url) {
+    if piece.has_scheme and piece.url() returns some(url) and urls.is_http(urls.scheme_of(url)) {
       urls.shows_host(url)
     }
   }

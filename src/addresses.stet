@@ -17,7 +17,8 @@ import ./written
 pub data Address { start: Size, reach: Size, link: Piece?, ends_at_host: Bool }
 
 // An address whose end isn't settled yet. It can't go past `limit`, and it's only a link if it goes
-// past `body`, where its scheme or its mailbox's name ends.
+// past `body`, where its scheme or its mailbox's name ends. If it `refuses_user`, it's also only a
+// link if it has no user's name.
 type Candidate {
   kind: Kind,
   start: Size,
@@ -25,6 +26,7 @@ type Candidate {
   limit: Size,
   has_scheme: Bool,
   is_accepted: Bool,
+  refuses_user: Bool = false,
 }
 
 // The signs that a scheme or a mailbox's name can have in it. The standard for mail allows more,
@@ -95,7 +97,11 @@ fn Candidate.settle(self, text: Str) -> Address {
   claim if @start < @limit and starts_word(chars.at(text, @start)) { result.reach > @start }
 
   extent = ends.find(text, @start, @limit)
-  is_link = @is_accepted and extent.end > @body
+
+  // A quote or a bracket can end the address before an at sign, as in `'https://a.com'@ann`.
+  is_link = @is_accepted
+    and extent.end > @body
+    and not (@refuses_user and hosts.has_user(text.bytes[@body..extent.reach]))
   link = if is_link {
     Piece { ..Piece.of(@kind, text, @start, extent.end), has_scheme: @has_scheme }
   } else {
@@ -145,7 +151,10 @@ fn with_scheme(text: Str, word_start: Size, colon: Size, settings: Settings) -> 
     has_host = host_end > body
     limit = if has_host and not has_path(text, host_end) { host_end } else { text.size }
     is_accepted = scheme_size is not none and (has_host or not schemes_with_hosts.has(scheme))
-    return Candidate { kind, start, body, limit, has_scheme: true, is_accepted }
+
+    // `https://bank.com@evil.net` reads as one host, and leads to another.
+    refuses_user = scheme is "http" | "https"
+    return Candidate { kind, start, body, limit, has_scheme: true, is_accepted, refuses_user }
   }
 
   // Prose is full of colons, so without slashes only a whole, accepted scheme shows an address.
@@ -281,6 +290,11 @@ spec fn Candidate.fits(self, text: Str, at: Int) -> Bool {
     and @kind is :web | :email
     and text.is_boundary(@start)
     and text.is_boundary(@limit)
+}
+
+// A user's name that the candidate refuses lies before `end`.
+spec fn Candidate.has_refused_user(self, text: Str, end: Int) -> Bool {
+  @refuses_user and @body <= end <= text.size and urls.has_user(text.bytes[@body..end])
 }
 
 // The address is a stretch of `text`, and its link is a clean first part of that.

@@ -2,11 +2,13 @@
 // which is `start` if the part isn't there.
 import unicode
 import ./chars
+import ./urls
 import ./written
 
 const label_signs = ascii_set("-_")
 const digits = ascii_set("0123456789")
 const ipv6_chars = ascii_set("0123456789abcdefABCDEF:.")
+const user_ends = ascii_set("@/\\?#")
 
 // A URL's user name may also have commas and brackets, but in prose those come after a host or a
 // port. So only a password can have them.
@@ -17,6 +19,7 @@ pub fn authority_end(text: Str, start: Size) -> Size {
   require text.is_boundary(start)
   claim start <= result and text.is_boundary(result)
   claim if written.path_after_user(text, start) is some(path) { result == path }
+  claim if result > start { text[start] is not '/' | '\\' | '?' | '#' }
 
   user = text.bytes[start..user_end(text, start)]
   if user.find_last('@') is some(sign) {
@@ -29,9 +32,17 @@ pub fn authority_end(text: Str, start: Size) -> Size {
   if end > start { port_end(text, end) } else { start }
 }
 
+// Whether `rest`, which follows an address's `://`, has a user's name or a password.
+pub fn has_user(rest: [u8]) -> Bool {
+  claim result == urls.has_user(rest)
+
+  rest.find_in(user_ends) is some(end) and rest[end] == '@'
+}
+
 // Reads as far as a user's name and password could go. They end at the last at sign in that.
 fn user_end(text: Str, start: Size) -> Size {
   require text.is_boundary(start)
+  claim if result > start { text[start] is not '/' | '\\' | '?' | '#' }
 
   name = name_end(text, start)
   sign = if text.get(name) == ':' { password_end(text, name) } else { name }
@@ -127,6 +138,7 @@ fn machine_end(text: Str, start: Size) -> Size {
   require text.is_boundary(start)
   claim start <= result and text.is_boundary(result)
   claim if written.host_end(text, start) is some(end) { result == end }
+  claim if result > start { text[start] is not '/' | '\\' | '?' | '#' }
 
   if text.get(start) == '[' {
     end = text.skip(start + 1, ipv6_chars)

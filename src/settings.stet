@@ -140,7 +140,8 @@ pub spec fn Settings.has_endings(self, given: [Text]) -> Bool {
 // Whether `link` may be reported as a web or email link.
 pub spec fn Settings.allows(self, link: Piece) -> Bool {
   if link.has_scheme {
-    @allows_scheme(link.text) and if urls.is_http(link.text) { urls.shows_host(link.text) }
+    @allows_scheme(link.text)
+      and if urls.is_http(urls.scheme_of(link.text)) { urls.shows_host(link.text) }
   } else if link.kind == :web {
     not urls.has_user(link.text) and @allows_host(urls.host_of(link.text))
   } else {

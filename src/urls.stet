@@ -22,7 +22,7 @@ pub spec fn is_scheme(name: [u8]) -> Bool {
     and every byte in name { byte is 'a'..='z' | '0'..='9' | '+' | '-' | '.' }
 }
 
-pub spec fn is_http(url: [u8]) -> Bool { scheme_of(url) == "http" or scheme_of(url) == "https" }
+pub spec fn is_http(scheme: [u8]) -> Bool { scheme == "http" or scheme == "https" }
 
 // The host comes right after `://`. No user's name stands there, and nor does another slash, which
 // a browser would skip.

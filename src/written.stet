@@ -55,7 +55,8 @@ pub spec fn is_email(text: [u8], start: Size, end: Int) -> Bool {
 }
 
 // The address has a scheme or an ending that's accepted, and `end` is past the start of its path or
-// at the end of its email domain. Only endings of one label are counted.
+// at the end of its email domain. Only endings of one label are counted. An `http` or `https`
+// address also has to go without a user's name.
 pub spec fn is_accepted(text: Str, start: Size, end: Int, settings: Settings) -> Bool {
   opaque
 
@@ -64,6 +65,9 @@ pub spec fn is_accepted(text: Str, start: Size, end: Int, settings: Settings) ->
     path_after_user(text, colon + 3) is some(path)
       and path < end
       and settings.has_scheme(text.bytes[start..colon])
+      and if urls.is_http(text.bytes[start..colon].lower_ascii()) {
+        every i in colon + 3..path { text[i] != '@' }
+      }
   } else if host_end(text, start) is some(name_end) {
     path_after_port(text, name_end) is some(path)
       and path < end

@@ -20,17 +20,20 @@ test "prose isn't an address" {
   claim not is_address(text, 0, text.size)
 }
 
-test "an address is due a link just if its scheme or its ending is accepted" {
+test "an address is due a link just if it's accepted, and has no refused user's name" {
   (text, is_due) = each(
     ("HTTPS://a.net/b_(c)", true),
     ("www.a.COM:80?b=", true),
     ("ann@a.com", true),
+    ("ssh://ann@a.com/b", true),
+    ("https://a.com/@b", true),
+    ("HTTPS://ann@a.com/b", false),
     ("ftp://a.com/b", false),
     ("a.net/b", false),
     ("ann@a.net", false),
     ("a.com/b.", false),
     ("a.com/b(c", false),
   )
-  settings = Settings.new(schemes: ["https"], endings: ["com"], markers: [])
+  settings = Settings.new(schemes: ["https", "ssh"], endings: ["com"], markers: [])
   claim is_link("{text}. And", 0, text.size, settings) == is_due
 }

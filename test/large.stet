@@ -36,6 +36,7 @@ const units: List<(Text, Int)> = [
   ("a.b/(", 0),
   ("a.b?(", 0),
   ("tel:(", 0),
+  ("https://a@b,", 0),
   ("x://a;", 0),
   ("x://a:é,", 0),
   ("x://[", 0),

@@ -24,7 +24,7 @@ test "no part of an email address with another ending is a link" {
 }
 
 test "an at sign inside a web address doesn't make an email address" {
-  address = each("https://ann@example.com", "example.com/ann@example.org", "a.com?to=ann@b.org")
+  address = each("ssh://ann@example.com", "example.com/ann@example.org", "a.com?to=ann@b.org")
   expect show(address) == "⟦web {address}⟧"
 }
 

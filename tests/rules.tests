@@ -4,7 +4,9 @@ import random
 import unicode
 
 fn scanner() -> Scanner {
-  Scanner.new(schemes: ["https", "mailto", "tel"], endings: ["com", "co.uk"], markers: ['$', '€'])
+  Scanner.new(schemes: ["https", "mailto", "tel", "ssh"], endings: ["com", "co.uk"], markers: [
+    '$', '€',
+  ])
 }
 
 // Random characters seldom make a link, so texts are made of these.
@@ -85,7 +87,7 @@ fn expect_clean(link: Str) {
 fn expect_accepted(link: Piece) {
   text = unicode.lower(link.text)
   if link.has_scheme {
-    expect text.cut(':').0 is "https" | "mailto" | "tel"
+    expect text.cut(':').0 is "https" | "mailto" | "tel" | "ssh"
     if text.strip_prefix("https:") is some(rest) {
       authority = rest.trim_prefix("//").cut_in(ascii_set("/?#")).0
       expect rest.starts_with("//") and not authority.is_empty() and not authority.has('@')
@@ -113,8 +115,13 @@ test "the rules hold for long runs of fragments" (seed: u64) {
 }
 
 // The tests below build a message from links that they know, so they can tell what must be found.
-const origins: List<Text> = ["https://a.net", "https://ann:pw@[::1]:80", "www.a.com", "京.co.uk:80"]
-const refused_origins: List<Text> = ["ftp://a.com", "ftp://ann@a.com", "a.net", "localhost:80"]
+const origins: List<Text> = [
+  "https://a.net", "https://[::1]:80", "ssh://ann:pw@[::1]:80", "www.a.com", "京.co.uk:80",
+]
+
+const refused_origins: List<Text> = [
+  "ftp://a.com", "ftp://ann@a.com", "https://ann:pw@[::1]:80", "a.net", "localhost:80",
+]
 
 const path_parts: List<Text> = [
   "/", "a", "@ann", "#top", "$a", "?a", ".a", ",a", "'s", "(a)", "[(@b),#c]", "京", "b@c.com",

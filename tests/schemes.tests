@@ -12,8 +12,9 @@ test "every part of an address is kept" {
     "http://10.0.0.1:80/a",
     "http://[::1]",
     "http://[2001:db8::1]:80/a",
-    "https://ann:p%40ss!@example.com:8080/a?b=c&d[]=e#f",
-    "https://ann@example.com:secret@example.org",
+    "ssh://ann:p%40ss!@example.com:8080/a?b=c&d[]=e#f",
+    "https://example.com:8080/a?b=c&d[]=e#f",
+    "ssh://ann@example.com:secret@example.org",
     "http://[0123:4567:89ab:cdef:ABCD:EF::]:56789",
     "http://[::ffff:10.0.0.1]:1234",
     "https://example.com:/a",
@@ -36,12 +37,12 @@ test "every part of an address is kept" {
 
 test "a user's name and password can have any of their signs" {
   sign = each("-", ".", "_", "~", "%", "!", "$", "&", "'", "*", "+", ";", "=", ":", "@")
-  address = "https://ann:[REDACTED]@example.com"
+  address = "ssh://ann:[REDACTED]@example.com"
   expect show(address) == "⟦web {address}⟧"
 }
 
 test "they can have letters outside ASCII too, and a password can have commas and brackets" {
-  address = each("https://ann:p,w@example.com/a", "ssh://ann:pw,@localhost", "https://jürgen@a.de")
+  address = each("ssh://ann:p,w@example.com/a", "ssh://ann:pw,@localhost", "ssh://jürgen@a.de")
   expect show(address) == "⟦web {address}⟧"
 }
 
@@ -52,7 +53,7 @@ test "a host or a port doesn't become a user's name for the prose after it" {
     ("https://a.com", ":请联系"),
     ("https://a.com:80", ","),
     ("https://a.com:80", "...привет!"),
-    ("https://ann:pw@a.com", ","),
+    ("ssh://ann:pw@a.com", ","),
     ("https://пример.рф", "..."),
   )
   expect show("{address}{prose}@bob") == "⟦web {address}⟧{prose}⟦mention @bob⟧"

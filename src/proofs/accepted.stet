@@ -12,6 +12,7 @@ spec fn Candidate.is_allowed(self, text: Str, settings: Settings) -> Bool {
       colon < @body
         and text[colon] == ':'
         and text.bytes[@start..colon].equals_no_case_ascii(scheme)
+        and if urls.is_http(scheme) { @needs_host(text, colon) }
     }
   } else if @kind == :web {
     any end in @start..=@limit { is_allowed_site(text, @start, end, @limit, settings) }
@@ -20,6 +21,15 @@ spec fn Candidate.is_allowed(self, text: Str, settings: Settings) -> Bool {
       and text[@body] == '@'
       and every i in @start..@body { text[i] != '@' }
   }
+}
+
+// The body follows `://`, and begins with a host or with a user's name that will be refused.
+spec fn Candidate.needs_host(self, text: Str, colon: Int) -> Bool {
+  @refuses_user
+    and appears_at(text, "://", colon)
+    and @body == colon + 3
+    and text.get(@body) is some(first)
+    and first is not '/' | '\\' | '?' | '#'
 }
 
 spec fn is_allowed_host(text: Str, start: Int, end: Int, settings: Settings) -> Bool {
@@ -43,6 +53,7 @@ spec fn Candidate.settles_as(self, address: Address, text: Str) -> Bool {
       and link.has_scheme == @has_scheme
       and link.start == @start
       and @body < link.end <= address.reach <= @limit
+      and not @has_refused_user(text, link.end)
       and ends.Extent { end: link.end, reach: address.reach }.is_whole(text, @start, @limit)
   }
 }
