@@ -1,0 +1,69 @@
+// Phones turn `'` into `’` as one types, and that mustn't change who gets the mail.
+import linkify { Scanner }
+import unicode
+import ./helpers { scanner_with, show, usual_scanner }
+
+fn urls(text: Str, scanner: Scanner = usual_scanner()) -> List<Text> {
+  scanner.scan(text).filter_map(piece => piece.url())
+}
+
+test "mail goes to the same mailbox with either apostrophe, wherever it stands between letters" {
+  name = each("", "sean.", "_1+", "d'", "r&d-")
+    + each("o", "É", "e\u{301}", "कि")
+    + "'"
+    + each("brien", "é", "я.1", "a'b")
+  address = name + each("@a.com", "@a.xyz")
+  (before, after) = each(("", "."), ("‘", "’"), ("(", "’s)"), ("请联系：", "了"), ("mailto:", ""))
+  scanner = scanner_with([])
+  curly = address.replace("'", "’")
+  expected = if address.ends_with(".com") { "⟦email {curly}⟧" } else { curly }
+  expect show(before + curly + after, scanner) == before + expected + after
+  expect urls(before + curly + after, scanner) == urls(address, scanner)
+}
+
+test "any letter keeps a curly apostrophe in a mailbox's name, unless its script has no spaces" {
+  scanner = scanner_with([])
+  category = each("Lu", "Ll", "Lt", "Lm", "Lo")
+  for code in u32(0)..0x20000 {
+    c = Char.of(code) else continue
+    if unicode.category(c).label != category or unicode.is_default_ignorable(c) { continue }
+    has_no_spaces = c == 'ー'
+      or unicode.script(c) is :han | :hiragana | :katakana | :hangul | :thai | :lao | :khmer
+        | :myanmar
+    for (left, right) in [("{c}", "é"), ("é", "{c}")] {
+      expect show("{left}’{right}@a.com", scanner)
+        == if has_no_spaces {
+          "{left}’⟦email {right}@a.com⟧"
+        } else {
+          "⟦email {left}’{right}@a.com⟧"
+        }
+    }
+  }
+}
+
+test "without a letter on each side it's a quote" {
+  (left, right) = each(
+    ("", "a"),
+    ("1", "a"),
+    ("a", "1"),
+    ("a_", "a"),
+    ("a", "_a"),
+    ("a.", "a"),
+    ("a’", "a"),
+    ("1\u{301}", "a"),
+    ("か\u{3099}", "a"),
+  )
+  expect show("{left}’{right}@a.com") == "{left}’⟦email {right}@a.com⟧"
+}
+
+test "it doesn't join a word to any other kind of address" {
+  (before, shown) = each(("l", "l"), ("#l", "⟦hashtag #l⟧"), ("a.com", "⟦web a.com⟧"))
+  address = each("b.com", "b.com/c", "https://b.com", "tel:5")
+  expect show("{before}’{address}") == "{shown}’⟦web {address}⟧"
+  expect show("{before}’ftp://b.com/#top") == "{shown}’ftp://b.com/#top"
+}
+
+test "any other link keeps it in its URL" {
+  expect urls("mailto:o’brien@a.com a.com/Moore’s_law")
+    == ["mailto:o’brien@a.com", "https://a.com/Moore’s_law"]
+}
