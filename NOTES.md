@@ -18,9 +18,8 @@
 - Does punctuation outside ASCII end an address? We say yes, since prose without spaces would lose
   its marks otherwise. So `a.jp/東京（都）#概要` and `a.jp/娘。#概要` have a hashtag, though both can be
   real addresses.
-- Should we link part of a name that might be longer? We do, so `o’brien@a.com` mails `brien`,
-  `col·legi.cat` leads to `legi.cat`, and `www.日本語abc.jp` leads to `abc.jp`. Reading on would spoil
-  `d’ann@a.com`, `a.com·b.com` and `a.com和b.com`.
+- Should we link part of a name that might be longer? We do, so `col·legi.cat` leads to `legi.cat`,
+  and `www.日本語abc.jp` leads to `abc.jp`. Reading on would spoil `a.com·b.com` and `a.com和b.com`.
 - Are `"ann"@a.net`, `ann!@a.net`, `ann-@localhost`, `localhost/#top`, `[::1]/#top` and `i❤.ws/#top`
   addresses? We read them as prose, like `Thanks!@ann.lee`, so each has a mark.
 - Should a link take in a symbol, as in `https://i❤.ws/a` or `https://a.org/wiki/€#History`? We end
@@ -73,8 +72,10 @@ Web addresses:
 
 Email addresses:
 - A mailbox's name has letters, digits and `_ . + - ' % &`. Quoted names and IP addresses aren't read.
-- A `mailto:` link has the kind `email`. If that scheme isn't accepted, the address after it is still
-  a link.
+- It also has each `’` that has a letter on each side, unless either letter is of a script without
+  spaces. A letter's accents count as part of it. So `d’ann@a.com` is one address.
+- A `mailto:` link has the kind `email`, and its `url()` keeps any `’`. If that scheme isn't accepted,
+  the address after it is still a link, and is read like any other without a scheme.
 
 Mentions, hashtags and marked names:
 - A name has letters of any script, digits and `_`, and needs a letter, so `#1` and `$5` are plain.

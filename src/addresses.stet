@@ -47,10 +47,11 @@ pub fn find(text: Str, settings: Settings) -> List<Address> {
 
   claim misses_none(result, text, text.size, settings)
 
-  var addresses = List<Address>(), at = 0, word_end = 0
+  var addresses = List<Address>(), at = 0, word_end = 0, mailbox_end = 0
   while at < text.size {
     invariant text.is_boundary(at) and are_in_order(addresses, text, at)
     invariant misses_none(addresses, text, at, settings) and is_one_word(text, at - 1, word_end)
+    invariant is_one_word(text, at - 1, mailbox_end)
 
     decreases text.size - at
 
@@ -66,7 +67,14 @@ pub fn find(text: Str, settings: Settings) -> List<Address> {
       word_end = chars.word_end(text, at, word_signs)
       proof stays_in_word(text, at, word_end)
       proof first_word(text, at, word_end)
-      found = with_scheme(text, at, word_end, settings) else email(text, at, word_end, settings)
+      found = with_scheme(text, at, word_end, settings)
+
+      // Likewise a mailbox's name may hold several words, as `o’brien` does.
+      if found is none and at >= mailbox_end {
+        mailbox_end = past_apostrophes(text, word_end)
+        proof stays_in_word(text, at, mailbox_end)
+        found = email(text, at, mailbox_end, settings)
+      }
     }
 
     name_end = hosts.name_end(text, at)
@@ -164,10 +172,28 @@ fn with_scheme(text: Str, word_start: Size, colon: Size, settings: Settings) -> 
   Candidate { kind, start, body: colon + 1, limit: text.size, has_scheme: true, is_accepted: true }
 }
 
-// Reads `ann@example.com`, given the word before the at sign.
+// Returns where a mailbox's name ends, given where its first word does. Phones turn `'` into `’`.
+fn past_apostrophes(text: Str, word_end: Size) -> Size {
+  require text.is_boundary(word_end)
+  claim word_end <= result and text.is_boundary(result)
+  claim result == word_end or text[word_end] >= 128
+  claim every i in word_end..result { text[i] != '@' and not written.is_gap(text[i]) }
+
+  var end = word_end
+  while chars.is_curly_apostrophe(text, end) {
+    decreases text.size - end
+
+    end = chars.word_end(text, end + '’'.utf8_size(), word_signs)
+  }
+
+  end
+}
+
+// Reads `ann@example.com`, given the name before the at sign.
 fn email(text: Str, start: Size, sign: Size, settings: Settings) -> Candidate? {
   require start <= sign, text.is_boundary(start), text.is_boundary(sign)
-  proved require chars.is_run(text, start, sign, word_signs), is_first_word(text, start, sign)
+  proved require every i in start..sign { text[i] != '@' }
+  proved require is_first_word(text, start, sign)
   claim if result is some(candidate) { candidate.fits(text, start) }
   claim if result is some(candidate) { candidate.is_allowed(text, settings) }
   claim if result is some(candidate) {

@@ -83,6 +83,26 @@ pub fn is_unspaced(c: Char) -> Bool {
       | :myanmar
 }
 
+// Whether there's a `’` at `offset` with a letter on each side. Next to a script without spaces
+// it's a closing quote, as in `‘京’ann`.
+pub fn is_curly_apostrophe(text: Str, offset: Size) -> Bool {
+  require text.is_boundary(offset)
+  claim if result { at(text, offset) == '’' }
+
+  if at(text, offset) != '’' { return false }
+
+  // The letter before it may have accents.
+  var head = text[..offset], left = ' '
+  while head.next_back() is some(c) {
+    left = c
+    if unicode.category(c) is not :nonspacing_mark | :spacing_mark { break }
+  }
+
+  is_spaced_letter(left) and is_spaced_letter(at(text, offset + '’'.utf8_size()))
+}
+
+fn is_spaced_letter(c: Char) -> Bool { unicode.is_letter(c) and not is_unspaced(c) }
+
 // Returns the end of the word at `start`, which may have `signs` in it. Two periods end it, since
 // they're an ellipsis.
 pub fn word_end(text: Str, start: Size, signs: AsciiSet) -> Size {

@@ -11,8 +11,8 @@ pub data Piece { kind: Kind, start: Size, end: Size, text: Str, has_scheme: Bool
 // A mailbox's name may also have `%` and `&`, which mean something else in a URL.
 const mailto_chars = ascii_set_where(c => c.is_letter() or c.is_digit() or "@._+-'".has(c))
 
-// Returns where a web or email link leads. If it has no scheme, it's given `https://` or `mailto:`.
-// This isn't escaped for HTML.
+// Returns where a web or email link leads. If it has no scheme, it's given `https://` or `mailto:`,
+// and a mailbox's `’` becomes the `'` that it stands for. This isn't escaped for HTML.
 pub fn Piece.url(self) -> Text? {
   claim (result is not none) == (@kind is :web | :email)
   claim if result is some(url) {
@@ -22,7 +22,7 @@ pub fn Piece.url(self) -> Text? {
       } else if @kind == :web {
         "https://".bytes + @text.bytes
       } else {
-        "mailto:".bytes + @text.bytes.percent_encoded(mailto_chars, false)
+        "mailto:".bytes + @text.bytes.replace("’", "'").percent_encoded(mailto_chars, false)
       }
   }
 
@@ -32,14 +32,14 @@ pub fn Piece.url(self) -> Text? {
 
   // An address without a scheme can't name a second recipient, or set a header.
   claim if result is some(url) and not @has_scheme and @kind == :email {
-    url.bytes[7..].percent_decoded(false) == some(@text.bytes)
+    url.bytes[7..].percent_decoded(false) == some(@text.bytes.replace("’", "'"))
       and every byte in url.bytes { byte is not ',' | ';' | '?' | '&' | '#' }
   }
 
   match @kind {
     :web | :email if @has_scheme => "{@text}"
     :web => "https://{@text}"
-    :email => "mailto:{@text.percent_encode(mailto_chars)}"
+    :email => "mailto:{@text.replace("’", "'").percent_encode(mailto_chars)}"
     :plain | :mention | :hashtag | :marked(_) => none
   }
 }

@@ -26,6 +26,10 @@ const units: List<(Text, Int)> = [
   ("a+", 0),
   ("a:", 0),
   ("a@", 0),
+  ("a’", 0),
+  ("e\u{301}’", 0),
+  ("a.com’", 1),
+  ("o’b@a.com,", 1),
   ("_", 0),
   ("(", 0),
   ("#", 0),
