@@ -1,5 +1,5 @@
 import linkify { Kind, Scanner }
-import ./helpers { show }
+import ./helpers { scanner_with, show }
 
 expect show("@ann, see #news.") == "⟦mention @ann⟧, see ⟦hashtag #news⟧."
 expect show("(@ann's \"#a\")") == "(⟦mention @ann⟧'s \"⟦hashtag #a⟧\")"
@@ -123,3 +123,12 @@ test "a marker has to be a sign, and not a bracket" {
     expect Scanner.new(schemes: [], endings: [], markers: [marker]) fails :bad_marker(_)
   }
 }
+
+test "names with periods keep their marks around a slash" {
+  pieces = scanner_with(['$']).scan("$BRK.B/$SPY #Node.js/#React")
+  expect pieces.filter(piece => piece.kind != :plain).map(piece => (piece.kind, piece.text))
+    == [(:marked('$'), "$BRK.B"), (:marked('$'), "$SPY"), (:hashtag, "#Node"), (:hashtag, "#React")]
+}
+
+expect show("$example.com/#top", scanner_with(['$'])) == "$⟦web example.com/#top⟧"
+expect show("*a.xyz/#top*", scanner_with(['*'])) == "*a.xyz/#top*"
