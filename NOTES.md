@@ -11,8 +11,7 @@
 - What about a bracket that opens in an address and never closes? We end the link before it. A second
   address that touches it is lost, as in `a.com/b(c.com is better)`.
 - Is `@ann@example.com` or `@example.com` a mention? We let the address win, as in every overlap, and
-  leave the first `@` plain. The exception is a host that isn't accepted: `@a.lee/@b.lee` is two
-  mentions. A caller's marker has no such exception, so `$BRK.A/$BRK.B` is plain. Should it?
+  leave the first `@` plain. The exception is a host that isn't accepted, as under "Other rules".
 - Is `example.com.#news` one address? We read it as a link, a period and a hashtag, since that's
   likelier in prose. The same goes for `https://example.com.#news`, a colon there, and `?!`.
 - Does punctuation outside ASCII end an address? We say yes, since prose without spaces would lose
@@ -82,4 +81,9 @@ Mentions, hashtags and marked names:
 - A mention or a marked name may have single periods and hyphens inside it. A hashtag may not.
 - A marker doesn't count after a letter, a digit, `_`, `&`, `=`, a backslash or itself, though it may
   touch a script without spaces. Nor does it count after a slash, if it's joined to an address.
+- Where a marker begins a mark, what follows it isn't a web address without a scheme unless its ending
+  is accepted. So `@a.lee/@b.lee`, `$BRK.B/$SPY` and `#Node.js/#React` have two marks each. After `@`
+  that holds even where no mention begins, so `@10.30/@ann` has one.
+- An address in its usual form (README.md) has no marks even if the sign before it is a caller's
+  marker, so `*a.xyz/#top*` is plain. With `*` as a marker, `*a_b.xyz/#top*` has two marks.
 - A caller's marker has to be a punctuation mark or a symbol, and not a bracket or `_`.

@@ -5,6 +5,7 @@ part proofs/accepted, proofs/whole
 import ./chars
 import ./ends
 import ./hosts
+import ./names { Prose }
 import ./pieces { Kind, Piece }
 import ./rules
 import ./settings { Settings }
@@ -47,16 +48,17 @@ pub fn find(text: Str, settings: Settings) -> List<Address> {
 
   claim misses_none(result, text, text.size, settings)
 
-  var addresses = List<Address>(), at = 0, word_end = 0, mailbox_end = 0
+  var addresses = List<Address>(), at = 0, word_end = 0, mailbox_end = 0, prose = Prose.new()
   while at < text.size {
     invariant text.is_boundary(at) and are_in_order(addresses, text, at)
     invariant misses_none(addresses, text, at, settings) and is_one_word(text, at - 1, word_end)
-    invariant is_one_word(text, at - 1, mailbox_end)
+    invariant is_one_word(text, at - 1, mailbox_end) and prose.is_before(text, at)
 
     decreases text.size - at
 
     c = chars.at(text, at)
     if not starts_word(c) {
+      if c.is_space() { prose.pass_space() }
       at += c.utf8_size()
       continue
     }
@@ -78,12 +80,17 @@ pub fn find(text: Str, settings: Settings) -> List<Address> {
     }
 
     name_end = hosts.name_end(text, at)
-    if (found else without_scheme(text, at, name_end, settings)) is some(candidate) {
+    if found is none and without_scheme(text, at, name_end, settings) is some(site) {
+      if site.is_accepted or not prose.has_name(text, at, name_end, settings) { found = site }
+    }
+
+    if found is some(candidate) {
       address = candidate.settle(text)
       proof link_is_allowed(candidate, address, text, settings)
       proof stays_in_word(text, at, address.reach)
       proof add(addresses, candidate, address, text, at, settings)
       addresses.push(address)
+      prose.pass_address(text, address)
       at = address.reach
     } else {
       proof stays_in_word(text, at, name_end)
@@ -251,11 +258,9 @@ fn without_scheme(text: Str, start: Size, name_end: Size, settings: Settings) ->
   if not name.has('.') and host_end == name_end { return none }
 
   // After a slash it's the name of a file, such as `src/main.rs`.
-  previous = chars.before(text, start)
-  is_file = previous is '/' | '\\'
+  is_file = chars.before(text, start) is '/' | '\\'
   if has_path(text, host_end) {
     is_accepted = not is_file and settings.accepts_host(name)
-    if previous == '@' and not is_accepted { return none }  // It's a name, as in `@a.lee/@b.lee`.
     prove if is_accepted { is_allowed_site(text, start, name_end, text.size, settings) }
     return Candidate {
       kind: :web,

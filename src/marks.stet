@@ -38,6 +38,22 @@ pub fn find(text: Str, start: Size, limit: Size, settings: Settings) -> List<Pie
   marks
 }
 
+// Whether a marker just before `start` begins a mark, whose name can't go past `limit`.
+pub fn is_name(
+  text: Str,
+  start: Size,
+  limit: Size,
+  touches_address: Bool,
+  settings: Settings,
+) -> Bool {
+  require 0 < start <= limit, text.is_boundary(start), text.is_boundary(limit)
+
+  marker = chars.before(text, start)
+  kind = kind_of(marker, settings) else return false
+  can_follow(marker, chars.before(text, start - marker.utf8_size()), touches_address)
+    and has_letter(text[start..name_end(text, start, limit, kind)])
+}
+
 fn kind_of(marker: Char, settings: Settings) -> Kind? {
   match marker {
     '@' => :mention

@@ -17,6 +17,10 @@ const units: List<(Text, Int)> = [
   ("a.com/❤", 1),
   ("a.com??", 1),
   ("@a,", 1),
+  ("#a.b/", 1),
+  ("(-a.b/)", 1),
+  ("#1.2/ ", 0),
+  ("a.com:-b.c/)", 1),
   ("-๑", 0),
   ("a", 0),
   ("a.", 0),

@@ -40,6 +40,8 @@ test "nor does one begin a mark where another address goes on past its link" {
   expect show(link + rest + address, scanner_with(['$'])) == "⟦web {link}⟧{rest}{address}"
 }
 
+expect show("a.com:€b.xyz/?to=d.com", scanner_with(['€'])) == "⟦web a.com⟧:€b.xyz/?to=d.com"
+
 test "an address in its usual form has no marks, though the sign before it is a marker" {
   marker = each('*', '~', '\'', '"', '`')
   before = each("", "See ", "(", "<[~")
