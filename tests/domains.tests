@@ -89,6 +89,28 @@ test "an ending matches another spelling only if a browser reads it as the same 
   expect pieces.any(piece => piece.url() is not none) == is_same
 }
 
+test "a hyphen in an ending is neither dropped nor taken for an underscore" {
+  scanner = Scanner.new(schemes: [], endings: ["mybank.com", "my-shop.com"])
+  link = each("login.mybank.com", "login.my-shop.com")
+  plain =
+    each("login.my-bank.com", "ann@login.my-bank.com", "login.myshop.com", "login.my_shop.com")
+  expect show("{link} {plain}", scanner) == "⟦web {link}⟧ {plain}"
+}
+
+test "an ending matches no spelling that adds, drops or changes a character, apart from case" {
+  parts = "-_.0123456789abcdefghijklmnopqrstuvwxyzéßяａ".chars.map(c => "{c}") + ["", "--"]
+  for given in parts {
+    scanner = Scanner.new(schemes: [], endings: ["my{given}bank.com"])
+    for written in parts {
+      host = "login.my{written}bank.com"
+      for address in [host, "ann@{host}", host.upper_ascii()] {
+        is_link = scanner.scan(address).any(piece => piece.url() is not none)
+        expect (given, address, is_link) == (given, address, written == given)
+      }
+    }
+  }
+}
+
 test "an ending that could never match is refused" {
   ending: Text = each("", ".", "com.", "co..uk", "*.com", "com ")
   expect Scanner.new(schemes: [], endings: [ending]) fails :bad_ending(_)
