@@ -35,6 +35,8 @@
 6. No message can crash or hang my viewer, however it's written.
 7. An `http` or `https` link never has a user's name, so a click goes to the host that's written right
    after its `://`.
+8. Without a scheme, a host is a link only if it has an ending that I gave, apart from case and how
+   its accents are encoded.
 
 ## Other rules
 Where a link ends:

@@ -1,6 +1,6 @@
 // Laws that run from what a caller gives `Scanner.new` to where a click goes.
+import unicode
 import ./linkify { Scanner }
-import ./src/hosts
 import ./src/urls
 
 // A click leads to a scheme that the caller gave, or else to the `https` or `mailto` that's added
@@ -61,6 +61,6 @@ pub proof fn clicks_use_given_endings(
 
 spec fn has_given_ending(host: [u8], endings: [Text]) -> Bool {
   urls.is_host(host) and any given in endings {
-    urls.has_ending(host, hosts.name_key(given.trim_prefix(".")))
+    urls.has_ending(host, unicode.lower_simple(unicode.nfd(given.trim_prefix("."))))
   }
 }

@@ -118,7 +118,11 @@ fn next_label(text: Str, end: Size) -> Size? {
 
 // Returns the form in which names are compared. Case isn't folded, since that turns `ß` into `ss`
 // and `ς` into `σ`, and a browser reads those as different domains.
-pub fn name_key(name: Str) -> Text { unicode.lower_simple(unicode.nfd(name)) }
+pub fn name_key(name: Str) -> Text {
+  claim urls.has_key(name, result)
+
+  unicode.lower_simple(unicode.nfd(name))
+}
 
 // Reads `:8080`, but not the `:10` of `example.com:10am`. A name may end with a period before it.
 pub fn port_end(text: Str, start: Size) -> Size {

@@ -1,6 +1,6 @@
 // The terms in which the claims about where a click goes are written. They read a URL as a browser
-// does, and use none of the scanner's own code but `hosts.name_key`.
-import ./hosts
+// does, and use none of the scanner's own code.
+import unicode
 
 // What comes before the first colon, in lowercase.
 pub spec fn scheme_of(url: [u8]) -> [u8] {
@@ -67,15 +67,20 @@ pub spec fn is_host_byte(byte: u8) -> Bool {
   byte >= 128 or byte.is_letter() or byte.is_digit() or byte is '.' | '-' | '_'
 }
 
-// The host's last labels, whole and in any case, are the ending whose `name_key` is `key`.
+// The host's last labels, whole and in any case, are the ending whose key is `key`.
 pub spec fn has_ending(host: [u8], key: [u8]) -> Bool {
   opaque
 
   any period in 0..host.size { host[period] == '.' and has_key(host[period + 1..], key) }
 }
 
+// Two endings are the same if they have the same key, which leaves out only case and how accents
+// are encoded. This mustn't call `hosts.name_key`, or a slip there would change the claims too.
 pub spec fn has_key(name: [u8], key: [u8]) -> Bool {
-  is_utf8(name) and hosts.name_key(name) returns _ and hosts.name_key(name).bytes == key
+  is_utf8(name)
+    and unicode.nfd(name) returns _
+    and unicode.lower_simple(unicode.nfd(name)) returns _
+    and unicode.lower_simple(unicode.nfd(name)).bytes == key
 }
 
 // From `end` there's at most a period and a port, before a path or the limit.
