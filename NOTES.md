@@ -1,36 +1,14 @@
 # Notes
 
 ## Open questions about the spec
-- Do the accepted endings also limit an address that has a scheme? We say no, so that
-  `http://localhost:3000` is a link. They limit `example.com` and `ann@example.com`.
-- Is an address whose scheme or ending isn't accepted still an address? We say yes. It stays plain,
-  and nothing is reported inside it, so `ftp://example.com/#top` has no hashtag. But without `//`, only
-  an accepted scheme shows an address, so otherwise `sms:+1555?body=a,@ann` has a mention.
-- Should `example.com` be a link if `https` isn't an accepted scheme, or `ann@example.com` if `mailto`
-  isn't? We say yes, and `url()` adds that scheme.
-- What about a bracket that opens in an address and never closes? We end the link before it. A second
-  address that touches it is lost, as in `a.com/b(c.com is better)`.
-- Is `@ann@example.com` or `@example.com` a mention? We let the address win, as in every overlap, and
-  leave the first `@` plain. The exception is a host that isn't accepted, as under "Other rules".
-- Is `example.com.#news` one address? We read it as a link, a period and a hashtag, since that's
-  likelier in prose. The same goes for `https://example.com.#news`, a colon there, and `?!`.
-- Does punctuation outside ASCII end an address? We say yes, since prose without spaces would lose
-  its marks otherwise. So `a.jp/東京（都）#概要` and `a.jp/娘。#概要` have a hashtag, though both can be
-  real addresses.
-- Should we link part of a name that might be longer? We do, so `col·legi.cat` leads to `legi.cat`,
-  and `www.日本語abc.jp` leads to `abc.jp`. Reading on would spoil `a.com·b.com` and `a.com和b.com`.
-- Are `"ann"@a.net`, `ann!@a.net`, `ann-@localhost`, `localhost/#top`, `[::1]/#top` and `i❤.ws/#top`
-  addresses? We read them as prose, like `Thanks!@ann.lee`, so each has a mark.
-- Should a link take in a symbol, as in `https://i❤.ws/a` or `https://a.org/wiki/€#History`? We end
-  the link there, so a click goes to `https://i`, and leave the rest of the address without marks.
-  The price is that `#tag` is plain in `a.com/b😀#tag`.
+None.
 
 ## Rules that must always hold
 1. The pieces, joined in order, are exactly my text. None overlaps another, and each one's offsets
    say where it is.
 2. A closing bracket is part of a link only if it opened inside that link.
 3. A link never swallows the period, comma or quote that follows it.
-4. A mention or hashtag is never reported inside a web or email address.
+4. No mention, hashtag or marked name is reported inside a web or email address, even a refused one.
 5. Nothing becomes a web or email link unless I accepted its scheme or its ending.
 6. No message can crash or hang my viewer, however it's written.
 7. An `http` or `https` link never has a user's name, so a click goes to the host that's written right
@@ -39,15 +17,33 @@
    its accents are encoded.
 
 ## Other rules
+What counts as an address:
+- The accepted endings limit `example.com` and `ann@example.com`, but not an address that has a scheme,
+  so `http://localhost:3000` is a link.
+- `example.com` is a link even if `https` isn't an accepted scheme, and `ann@example.com` even if
+  `mailto` isn't. `url()` adds that scheme.
+- An address whose scheme or ending isn't accepted is still an address. It stays plain, and nothing is
+  reported inside it, so `ftp://example.com/#top` has no hashtag. But without `//`, only an accepted
+  scheme shows an address, so otherwise `sms:+1555?body=a,@ann` has a mention.
+- `"ann"@a.net`, `ann!@a.net`, `ann-@localhost`, `localhost/#top`, `[::1]/#top` and `i❤.ws/#top` are
+  prose, like `Thanks!@ann.lee`, so each has a mark.
+- Part of a name that might be longer is still a link, so `col·legi.cat` leads to `legi.cat`, and
+  `www.日本語abc.jp` leads to `abc.jp`. Reading on would spoil `a.com·b.com` and `a.com和b.com`.
+
 Where a link ends:
 - It stops at a space, `"`, `<`, `>`, a backtick, a backslash, an emoji, and at brackets, quotes and
   most other signs outside ASCII. It also stops at an invisible character, unless that joins letters.
+- Punctuation outside ASCII ends the address too, or prose without spaces would lose its marks. So
+  `a.jp/東京（都）#概要` and `a.jp/娘。#概要` have a hashtag.
+- A symbol ends only the link. So a click on `https://i❤.ws/a` goes to `https://i`, and `#tag` is plain
+  in `a.com/b😀#tag`.
 - An address goes on past its link at a symbol or a backslash in its path, and where an odd host, port
   or query leads on, as in `a.com:port/b` and `a.com?~b`. That part has no marks, up to a space, `"`,
   `<`, `>`, a backtick or punctuation outside ASCII. Another address in it is still a link.
 - `. , : ; ! ? ' ’ * ~ | ^ –` may be inside it, but are left out at its end. `/ - _ = + #` are kept.
 - If it comes right after a single quote, it ends at the closing one.
-- After a bracket that never closes, the rest of the address is plain, and has no marks.
+- It ends before a bracket that never closes. The rest of the address is plain, and has no marks. A
+  second address that touches the bracket is lost, as in `a.com/b(c.com is better)`.
 - A path takes in letters of any script, so Chinese or Japanese prose that touches it becomes part of
   it. A host or a mailbox's name ends where such a script meets ASCII.
 
@@ -64,7 +60,9 @@ Web addresses:
 - An address without a path ends with its host or port, as in `example.com,and` and `example.com's`.
 - A host's labels may begin or end with `-` or `_`, as in `ann-.tumblr.com`, except for the last.
   Without a scheme, signs before the first label are left to the prose, as in `_example.com_`.
-- A host may end with a period before a port, a path or a query, as in `example.com.:8080/a`.
+- A host may end with a period before a port, a path or a query, as in `example.com.:8080/a`. But
+  `example.com.#news` is a link, a period and a hashtag. The same goes for `https://example.com.#news`,
+  a colon there, and `?!`.
 - Without a scheme, a host's last labels have to be an accepted ending. So `com` doesn't link any part
   of `example.com.au`, though it does link `example.com` in `example.com-style`.
 - Without a scheme, an IP address isn't a link, and nor is a name after a slash, as in `src/main.rs`.
@@ -83,9 +81,10 @@ Mentions, hashtags and marked names:
 - A mention or a marked name may have single periods and hyphens inside it. A hashtag may not.
 - A marker doesn't count after a letter, a digit, `_`, `&`, `=`, a backslash or itself, though it may
   touch a script without spaces. Nor does it count after a slash, if it's joined to an address.
-- Where a marker begins a mark, what follows it isn't a web address without a scheme unless its ending
-  is accepted. So `@a.lee/@b.lee`, `$BRK.B/$SPY` and `#Node.js/#React` have two marks each. After `@`
-  that holds even where no mention begins, so `@10.30/@ann` has one.
+- An address wins every overlap, so the first `@` is plain in `@ann@example.com` and `@example.com`.
+- But where a marker begins a mark, what follows it isn't a web address without a scheme unless its
+  ending is accepted. So `@a.lee/@b.lee`, `$BRK.B/$SPY` and `#Node.js/#React` have two marks each. After
+  `@` that holds even where no mention begins, so `@10.30/@ann` has one.
 - An address in its usual form (README.md) has no marks even if the sign before it is a caller's
   marker, so `*a.xyz/#top*` is plain. With `*` as a marker, `*a_b.xyz/#top*` has two marks.
 - A caller's marker has to be a punctuation mark or a symbol, and not a bracket or `_`.
