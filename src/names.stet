@@ -27,20 +27,22 @@ pub fn Prose.pass_address(edit self, text: Str, address: Address) {
   @touches_address = true
 }
 
-// Whether the host from `start` to `end`, which has a path, is really the name of a mark.
+// Whether the refused host from `start` to `end`, which has a path, is really the name of a mark.
 pub fn Prose.has_name(edit self, text: Str, start: Size, end: Size, settings: Settings) -> Bool {
   require start <= end, text.is_boundary(start), text.is_boundary(end)
   proved require @is_before(text, start)
   claim @is_before(text, start)
   claim if result { not is_written_site(text, start, end) }
 
-  // If it's a name, the last address may go on through it, as in `a.com:€b.xyz/c`.
+  if chars.before(text, start) == '@' { return true }
+  if start == 0 or not marks.is_name(text, start, end, @touches_address, settings) { return false }
+
+  // If `/` is a marker, a host with an accepted ending may have been refused as a file's name.
+  if is_usual_site(text, start, end) or settings.accepts_host(text[start..end]) { return false }
+
+  // No mark begins here if the last address would go on through it, as in `a.com:€b.xyz/c`.
   @pass_tail(text, text.size)
-  is_marked = chars.before(text, start) == '@'
-    or (@start < start
-      and marks.is_name(text, start, end, @touches_address, settings)
-      and not is_usual_site(text, start, end))
-  is_marked and not settings.accepts_host(text[start..end])
+  @start < start
 }
 
 fn Prose.pass_tail(edit self, text: Str, next: Size) {

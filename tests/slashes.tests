@@ -16,7 +16,7 @@ test "a slash between marks hides none that a space would show" {
 }
 
 test "a mark is found in the prose that touches a word or another address" {
-  before = each("请看", "a.com,", "a.com/€。", "(ftp://a.com/b)")
+  before = each("请看", "a.com,", "a.com/€。", "(ftp://a.com/b)", "(a.com😀b.xyz/c)")
   expect marks("{before}$BRK.B/USD", '$') == ["$BRK.B"]
 }
 
@@ -25,6 +25,8 @@ test "a host with an accepted ending is still a link after a marker" {
   address = each("a.com", "a.com:80") + each("/#top", "?a,@b", "#top")
   expect show("{marker}{address}", scanner_with([marker])) == "{marker}⟦web {address}⟧"
 }
+
+expect show("/a.com/#top", scanner_with(['/'])) == "/a.com/#top"
 
 test "where a marker begins no mark, what follows is still an address" {
   marker = each("#", "$")
