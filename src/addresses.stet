@@ -169,6 +169,11 @@ fn with_scheme(text: Str, word_start: Size, colon: Size, settings: Settings) -> 
 
     // `https://bank.com@evil.net` reads as one host, and leads to another.
     refuses_user = scheme is "http" | "https"
+    prove refuses_user == urls.is_http(text.bytes[start..colon].lower_ascii())
+    prove if written.path_after_user(text, body) is some(path) {
+      urls.has_user(text.bytes[body..text.size]) == any i in body..path { text[i] == '@' }
+    }
+
     return Candidate { kind, start, body, limit, has_scheme: true, is_accepted, refuses_user }
   }
 
