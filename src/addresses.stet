@@ -52,7 +52,7 @@ pub fn find(text: Str, settings: Settings) -> List<Address> {
   while at < text.size {
     invariant text.is_boundary(at) and are_in_order(addresses, text, at)
     invariant misses_none(addresses, text, at, settings) and is_one_word(text, at - 1, word_end)
-    invariant is_one_word(text, at - 1, mailbox_end) and prose.is_before(text, at)
+    invariant is_one_word(text, at - 1, mailbox_end)
 
     decreases text.size - at
 
@@ -81,7 +81,9 @@ pub fn find(text: Str, settings: Settings) -> List<Address> {
 
     name_end = hosts.name_end(text, at)
     if found is none and without_scheme(text, at, name_end, settings) is some(site) {
-      if site.is_accepted or not prose.has_name(text, at, name_end, settings) { found = site }
+      if site.is_accepted or not prose.has_name(text, at, name_end, addresses, settings) {
+        found = site
+      }
     }
 
     if found is some(candidate) {
@@ -90,7 +92,7 @@ pub fn find(text: Str, settings: Settings) -> List<Address> {
       proof stays_in_word(text, at, address.reach)
       proof add(addresses, candidate, address, text, at, settings)
       addresses.push(address)
-      prose.pass_address(text, address)
+      prose.pass_address()
       at = address.reach
     } else {
       proof stays_in_word(text, at, name_end)

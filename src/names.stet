@@ -10,28 +10,27 @@ const opening_signs = ascii_set("([\{'*~")
 const gaps = ascii_set_where(c => c <= ' ' or "\"<>`".has(c))
 
 // Follows the search for addresses, to know where marks will be looked for. None begins before
-// `start`. `last` is the latest address, until its tail has been read.
-pub type Prose { start: Size = 0, last: Address? = none, touches_address: Bool = false }
+// `start`, which allows for the tails of the first `tails_read` addresses.
+pub type Prose { start: Size = 0, tails_read: Size = 0, touches_address: Bool = false }
 
 pub fn Prose.new() -> Prose { Prose {} }
 
 pub fn Prose.pass_space(edit self) { @touches_address = false }
 
-pub fn Prose.pass_address(edit self, text: Str, address: Address) {
-  from address
-
-  proved require @is_before(text, address.start)
-
-  @pass_tail(text, address.start)
-  @last = address
-  @touches_address = true
-}
+pub fn Prose.pass_address(edit self) { @touches_address = true }
 
 // Whether the refused host from `start` to `end`, which has a path, is really the name of a mark.
-pub fn Prose.has_name(edit self, text: Str, start: Size, end: Size, settings: Settings) -> Bool {
+// `found` has the addresses before it.
+pub fn Prose.has_name(
+  edit self,
+  text: Str,
+  start: Size,
+  end: Size,
+  found: [Address],
+  settings: Settings,
+) -> Bool {
   require start <= end, text.is_boundary(start), text.is_boundary(end)
-  proved require @is_before(text, start)
-  claim @is_before(text, start)
+  proved require addresses.are_in_order(found, text, start)
   claim if result { not is_written_site(text, start, end) }
 
   if chars.before(text, start) == '@' { return true }
@@ -40,15 +39,20 @@ pub fn Prose.has_name(edit self, text: Str, start: Size, end: Size, settings: Se
   // If `/` is a marker, a host with an accepted ending may have been refused as a file's name.
   if is_usual_site(text, start, end) or settings.accepts_host(text[start..end]) { return false }
 
-  // No mark begins here if the last address would go on through it, as in `a.com:€b.xyz/c`.
-  @pass_tail(text, text.size)
+  // No mark begins here if an earlier address would go on through it, as in `a.com:€b.xyz/c`.
+  @pass_tails(text, found)
   @start < start
 }
 
-fn Prose.pass_tail(edit self, text: Str, next: Size) {
-  proved require @is_before(text, next)
+fn Prose.pass_tails(edit self, text: Str, found: [Address]) {
+  proved require addresses.are_in_order(found, text, text.size)
 
-  if @last.take() is some(last) and last.reach >= @start { @start = last.tail_end(text, next) }
+  for index in @tails_read..found.size {
+    next = found.get(index + 1)?.start else text.size
+    if found[index].reach >= @start { @start = found[index].tail_end(text, next) }
+  }
+
+  @tails_read = found.size
 }
 
 // Whether a host and its path are in the usual form. A marker before that, such as the `*` in
@@ -76,12 +80,6 @@ fn is_usual_site(text: Str, start: Size, end: Size) -> Bool {
 
 fn is_alphanumeric(text: Str, at: Int) -> Bool {
   text.get(at) is some(byte) and (byte.is_letter() or byte.is_digit())
-}
-
-// The search has come to `at`, which is past the last address.
-pub spec fn Prose.is_before(self, text: Str, at: Int) -> Bool {
-  text.is_boundary(at)
-    and if @last is some(last) { last.reach <= at and text.is_boundary(last.reach) }
 }
 
 pub spec fn is_written_site(text: Str, start: Size, end: Size) -> Bool {
