@@ -50,6 +50,7 @@ pub fn find(text: Str, settings: Settings) -> List<Address> {
 
   var addresses = List<Address>(), at = 0, word_end = 0, mailbox_end = 0, prose = Prose.new()
   while at < text.size {
+    // Every address so far lies behind the search.
     invariant text.is_boundary(at) and are_in_order(addresses, text, at)
     invariant misses_none(addresses, text, at, settings) and is_one_word(text, at - 1, word_end)
     invariant is_one_word(text, at - 1, mailbox_end)
