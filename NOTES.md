@@ -1,7 +1,12 @@
 # Notes
 
 ## Open questions about the spec
-None.
+- Should a label be refused if it holds a link, though it has none of the three signs of an address?
+  That takes an ending that begins with a digit, as in `[bank.4u](https://evil.net)` with `4u`
+  accepted. The signs alone would make that a labelled link, against rule 9, so it's refused.
+- Should labels be judged as they're drawn? Each is judged alone, and in the order of its bytes. So
+  `[bank.](evil.net)[com](evil.net)` is two links that together read `bank.com`, and invisible controls
+  of direction can move a label's final period to its middle. For now README.md warns of both.
 
 ## Rules that must always hold
 1. The pieces, joined in order, are exactly my text. None overlaps another, and each one's offsets
@@ -15,6 +20,8 @@ None.
    after its `://`.
 8. Without a scheme, a host is a link only if it has an ending that I gave, apart from case and how
    its accents are encoded.
+9. A link whose label shows a web or email address never goes to any other host or mailbox.
+10. With chat formatting on, nothing inside code is a link or a mark.
 
 ## Other rules
 What counts as an address:
@@ -88,3 +95,26 @@ Mentions, hashtags and marked names:
 - An address in its usual form (README.md) has no marks even if the sign before it is a caller's
   marker, so `*a.xyz/#top*` is plain. With `*` as a marker, `*a_b.xyz/#top*` has two marks.
 - A caller's marker has to be a punctuation mark or a symbol, and not a bracket or `_`.
+
+Code, with chat formatting on:
+- From left to right, a run of backticks opens code, and the next run of exactly the same length closes
+  it. Code is one piece, with its backticks.
+- A run of one or two has to close on its own line, which ends at a line feed or a carriage return. A
+  longer run may close on any later line too.
+- A run that doesn't close is plain, and the search goes on after it.
+- If the backtick is one of a caller's markers, it still marks a name wherever it isn't part of code.
+
+Labelled links, with chat formatting on:
+- Outside code, `[label](address)` is one link if, with the setting off, one web or email link fills the
+  round brackets exactly, and the `[` isn't part of another link. No mark is reported inside it.
+- The label needs a letter or a digit, of any script. An accent or an invisible letter isn't enough.
+- It has no line feed, carriage return or backtick. Its round and curly brackets pair up, each kind by
+  itself, and it has no other bracket. Those are the ones that can't be markers: `[ ] < > « » ‹ ›`, and
+  all that Unicode calls opening or closing punctuation, such as `（`, `「` and `„`.
+- A label that could pass for an address has to be exactly the address, byte for byte. It could if it
+  has any of these signs, whatever schemes and endings are accepted:
+  - an at sign;
+  - a colon that's followed, in the label, by anything but an ASCII space;
+  - a period that's followed, in the label, by anything but an ASCII space, an ASCII digit or a period.
+- So does a label that has a web or email link in it with the setting off.
+- Where a condition fails, the brackets are read as they are with the setting off.
