@@ -7,6 +7,7 @@ pub module
 must not panic
 
 import ./src/addresses { Address }
+import ./src/code
 import ./src/marks
 import ./src/pieces
 import ./src/rules
@@ -18,17 +19,22 @@ pub type Piece = pieces.Piece
 pub type SettingError = settings.SettingError
 
 // Holds what counts as a link. Make one, and use it for any number of texts.
-pub type Scanner { settings: Settings }
+pub type Scanner { settings: Settings, chat_formatting: Bool }
 
 // `schemes` are names such as "https" and "mailto". `endings` are domain endings such as "com" and
 // "co.uk", and an address without a scheme needs one of them. Case is ignored in both.
 // `markers` are signs such as '$' that mark a name, in addition to '@' and '#'.
-pub fn Scanner.new(schemes: [Text], endings: [Text], markers: [Char] = []) -> Scanner
-    fails SettingError {
+// With `chat_formatting`, code between backticks is read too.
+pub fn Scanner.new(
+  schemes: [Text],
+  endings: [Text],
+  markers: [Char] = [],
+  chat_formatting: Bool = false,
+) -> Scanner fails SettingError {
   claim if succeeds { result.settings.has_schemes(schemes) }
   claim if succeeds { result.settings.has_endings(endings) }
 
-  Scanner { settings: Settings.new(schemes, endings, markers) }
+  Scanner { settings: Settings.new(schemes, endings, markers), chat_formatting }
 }
 
 // Cuts `text` into plain pieces and links, in order. The pieces borrow from it.
@@ -42,14 +48,15 @@ pub fn Scanner.scan(self, text: Str) -> List<Piece> {
   // A closing bracket is in a link only if it opened inside that link, and no link ends with a sign
   // of the sentence.
   claim every piece in result {
-    piece.kind == :plain or rules.is_clean(text, piece.start, piece.end)
+    piece.kind is :plain | :code or rules.is_clean(text, piece.start, piece.end)
   }
 
   // Nothing is a web or email link unless the settings accept it. proved.stet carries this on to
   // `url`.
   claim are_allowed(result, @settings)
 
-  // An address in its usual form that the settings accept is a link, and none of it is left out.
+  // An address in its usual form that the settings accept is a link, and none of it is left out,
+  // unless it's in code.
   claim links_all_written(result, text, @settings)
 
   // No mark overlaps an address in its usual form, even one that isn't accepted.
@@ -59,7 +66,11 @@ pub fn Scanner.scan(self, text: Str) -> List<Piece> {
   claim marks_avoid(result, addresses.find(text, @settings))
   claim has_links_of(result, addresses.find(text, @settings))
 
-  pieces.fill_gaps(text, find_links(text, @settings))
+  links = find_links(text, @settings)
+  if not @chat_formatting { return pieces.fill_gaps(text, links) }
+
+  // Code is laid over the links, so that it can't change how the text around it is read.
+  pieces.fill_gaps(text, pieces.overlay(code.find(text), links))
 }
 
 // Addresses win every overlap, because marks are only looked for in the gaps between them.
@@ -112,7 +123,8 @@ spec fn links_all_written(reported: [Piece], text: Str, settings: Settings) -> B
     every end in start..=text.size {
       if written.is_link(text, start, end, settings) {
         any piece in reported {
-          piece.kind is :web | :email and piece.start == start and end <= piece.end
+          piece.holds(start, end)
+            and (piece.is_formatted() or (piece.kind is :web | :email and piece.start == start))
         }
       }
     }
@@ -141,6 +153,9 @@ spec fn marks_avoid(reported: [Piece], found: [Address]) -> Bool {
 
 spec fn has_links_of(reported: [Piece], found: [Address]) -> Bool {
   every address in found {
-    if address.link is some(link) { reported.has(link) }
+    if address.link is some(link) {
+      reported.has(link)
+        or any piece in reported { piece.is_formatted() and piece.holds(link.start, link.end) }
+    }
   }
 }

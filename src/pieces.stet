@@ -2,7 +2,8 @@
 import ./urls
 
 // `marked` is a name after one of the caller's own marker characters, and holds that character.
-pub type Kind = plain | web | email | mention | hashtag | marked(Char)
+// `code` only comes with chat formatting.
+pub type Kind = plain | web | email | mention | hashtag | marked(Char) | code
 
 // `start` and `end` are byte offsets in the scanned text, and `text` borrows the part between them.
 // `has_scheme` is true of `https://example.com`, and not of `example.com`.
@@ -40,7 +41,7 @@ pub fn Piece.url(self) -> Text? {
     :web | :email if @has_scheme => "{@text}"
     :web => "https://{@text}"
     :email => "mailto:{@text.replace("’", "'").percent_encode(mailto_chars)}"
-    :plain | :mention | :hashtag | :marked(_) => none
+    :plain | :mention | :hashtag | :marked(_) | :code => none
   }
 }
 
@@ -50,8 +51,30 @@ pub fn Piece.name(self) -> Str? {
     :mention => @text.strip_prefix("@")
     :hashtag => @text.strip_prefix("#")
     :marked(marker) => @text.slice(marker.utf8_size(), @text.size)
-    :plain | :web | :email => none
+    :plain | :web | :email | :code => none
   }
+}
+
+// Returns what a viewer should show, which leaves out the backticks around code. This isn't escaped
+// for HTML.
+pub fn Piece.shown_text(self) -> Str {
+  if @kind == :code { @text.trim_chars("`") } else { @text }
+}
+
+// Returns all of `upper`, and those of `lower` that overlap none of them, in order.
+pub fn overlay(upper: [Piece], lower: [Piece]) -> List<Piece> {
+  var merged = List<Piece>(), next = 0
+  for piece in lower {
+    while next < upper.size and upper[next].end <= piece.start {
+      merged.push(upper[next])
+      next += 1
+    }
+
+    if next == upper.size or piece.end <= upper[next].start { merged.push(piece) }
+  }
+
+  merged.extend(upper[next..])
+  merged
 }
 
 // Returns the links, with a plain piece for each gap around them.
@@ -80,6 +103,11 @@ internal fn Piece.of(kind: Kind, text: Str, start: Size, end: Size) -> Piece {
 
   Piece { kind, start, end, text: text[start..end] }
 }
+
+// Only chat formatting makes such a piece.
+pub spec fn Piece.is_formatted(self) -> Bool { @kind == :code }
+
+pub spec fn Piece.holds(self, start: Int, end: Int) -> Bool { @start <= start and end <= @end }
 
 // The piece isn't empty, and its text is what lies between its offsets.
 internal spec fn Piece.is_part_of(self, text: Str) -> Bool {

@@ -10,6 +10,10 @@ pub fn scanner_with(markers: [Char]) -> Scanner {
   Scanner.new(schemes: ["http", "https", "ssh"], endings: ["com", "org", "net"], markers)
 }
 
+pub fn chat_scanner(is_on: Bool = true, markers: [Char] = ['$']) -> Scanner {
+  Scanner.new(["http", "https", "mailto"], ["com", "org", "net"], markers, chat_formatting: is_on)
+}
+
 // Returns `text` with each link written as ⟦kind link⟧.
 pub fn show(text: Str, scanner: Scanner = usual_scanner()) -> Text {
   scanner.scan(text)
