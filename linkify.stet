@@ -8,6 +8,7 @@ must not panic
 
 import ./src/addresses { Address }
 import ./src/code
+import ./src/labels
 import ./src/marks
 import ./src/pieces
 import ./src/rules
@@ -24,7 +25,7 @@ pub type Scanner { settings: Settings, chat_formatting: Bool }
 // `schemes` are names such as "https" and "mailto". `endings` are domain endings such as "com" and
 // "co.uk", and an address without a scheme needs one of them. Case is ignored in both.
 // `markers` are signs such as '$' that mark a name, in addition to '@' and '#'.
-// With `chat_formatting`, code between backticks is read too.
+// With `chat_formatting`, code between backticks and `[label](address)` are read too.
 pub fn Scanner.new(
   schemes: [Text],
   endings: [Text],
@@ -56,7 +57,7 @@ pub fn Scanner.scan(self, text: Str) -> List<Piece> {
   claim are_allowed(result, @settings)
 
   // An address in its usual form that the settings accept is a link, and none of it is left out,
-  // unless it's in code.
+  // unless it's in code. A labelled link counts as the link of the addresses in it.
   claim links_all_written(result, text, @settings)
 
   // No mark overlaps an address in its usual form, even one that isn't accepted.
@@ -69,8 +70,9 @@ pub fn Scanner.scan(self, text: Str) -> List<Piece> {
   links = find_links(text, @settings)
   if not @chat_formatting { return pieces.fill_gaps(text, links) }
 
-  // Code is laid over the links, so that it can't change how the text around it is read.
-  pieces.fill_gaps(text, pieces.overlay(code.find(text), links))
+  // Formatting is laid over the links, so that it can't change how the text around it is read.
+  labelled = pieces.overlay(labels.find(text, links), links)
+  pieces.fill_gaps(text, pieces.overlay(code.find(text), labelled))
 }
 
 // Addresses win every overlap, because marks are only looked for in the gaps between them.

@@ -9,9 +9,10 @@ pub proof fn clicks_use_given_schemes(
   schemes: [Text],
   endings: [Text],
   markers: [Char],
+  chat_formatting: Bool,
   text: Str,
 ) {
-  claim if Scanner.new(schemes, endings, markers) returns scanner {
+  claim if Scanner.new(schemes, endings, markers, chat_formatting) returns scanner {
     every piece in scanner.scan(text) {
       if piece.url() returns some(url) {
         urls.has_scheme(url)
@@ -34,26 +35,29 @@ pub proof fn clicks_go_to_shown_hosts(scanner: Scanner, text: Str) {
   }
 }
 
-// Without a scheme, the host that a browser or a mail program reads in a link has an ending that
-// the caller gave. `url` only puts `https://` or `mailto:` before it, as its own claims say.
+// Without a scheme, the host that a browser or a mail program reads in a link's address has an
+// ending that the caller gave. `url` only puts `https://` or `mailto:` before it, as its own claims
+// say.
 pub proof fn clicks_use_given_endings(
   schemes: [Text],
   endings: [Text],
   markers: [Char],
+  chat_formatting: Bool,
   text: Str,
 ) {
-  claim if Scanner.new(schemes, endings, markers) returns scanner {
+  claim if Scanner.new(schemes, endings, markers, chat_formatting) returns scanner {
     every piece in scanner.scan(text) {
       if piece.kind == :web and not piece.has_scheme {
-        not urls.has_user(piece.text) and has_given_ending(urls.host_of(piece.text), endings)
+        not urls.has_user(piece.address())
+          and has_given_ending(urls.host_of(piece.address()), endings)
       }
     }
   }
 
-  claim if Scanner.new(schemes, endings, markers) returns scanner {
+  claim if Scanner.new(schemes, endings, markers, chat_formatting) returns scanner {
     every piece in scanner.scan(text) {
       if piece.kind == :email and not piece.has_scheme {
-        has_given_ending(urls.domain_of(piece.text), endings)
+        has_given_ending(urls.domain_of(piece.address()), endings)
       }
     }
   }

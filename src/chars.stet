@@ -57,6 +57,12 @@ pub fn is_symbol(c: Char) -> Bool {
   }
 }
 
+// Whether `c` is an opening or closing bracket of any kind.
+pub fn is_bracket(c: Char) -> Bool {
+  c is '(' | ')' | '[' | ']' | '{' | '}' | '<' | '>' | '«' | '»' | '‹' | '›'
+    or unicode.category(c) is :open_punctuation | :close_punctuation
+}
+
 // Whether `c` is one of the signs outside ASCII that some language writes inside a word: the middle
 // dots of Catalan and Japanese, Hebrew's geresh and gershayim, Tibetan's tsheg, and the invisible
 // joiners of Persian and the Indic scripts.

@@ -6,8 +6,16 @@ import ./urls
 pub type Kind = plain | web | email | mention | hashtag | marked(Char) | code
 
 // `start` and `end` are byte offsets in the scanned text, and `text` borrows the part between them.
-// `has_scheme` is true of `https://example.com`, and not of `example.com`.
-pub data Piece { kind: Kind, start: Size, end: Size, text: Str, has_scheme: Bool = false }
+// `has_scheme` is true of `https://example.com`, and not of `example.com`. `has_label` is true of a
+// link that's written as `[label](address)`.
+pub data Piece {
+  kind: Kind,
+  start: Size,
+  end: Size,
+  text: Str,
+  has_scheme: Bool = false,
+  has_label: Bool = false,
+}
 
 // A mailbox's name may also have `%` and `&`, which mean something else in a URL.
 const mailto_chars = ascii_set_where(c => c.is_letter() or c.is_digit() or "@._+-'".has(c))
@@ -19,11 +27,11 @@ pub fn Piece.url(self) -> Text? {
   claim if result is some(url) {
     url.bytes
       == if @has_scheme {
-        @text.bytes
+        @address().bytes
       } else if @kind == :web {
-        "https://".bytes + @text.bytes
+        "https://".bytes + @address().bytes
       } else {
-        "mailto:".bytes + @text.bytes.replace("’", "'").percent_encoded(mailto_chars, false)
+        "mailto:".bytes + @address().bytes.replace("’", "'").percent_encoded(mailto_chars, false)
       }
   }
 
@@ -33,15 +41,24 @@ pub fn Piece.url(self) -> Text? {
 
   // An address without a scheme can't name a second recipient, or set a header.
   claim if result is some(url) and not @has_scheme and @kind == :email {
-    url.bytes[7..].percent_decoded(false) == some(@text.bytes.replace("’", "'"))
+    url.bytes[7..].percent_decoded(false) == some(@address().bytes.replace("’", "'"))
       and every byte in url.bytes { byte is not ',' | ';' | '?' | '&' | '#' }
   }
 
   match @kind {
-    :web | :email if @has_scheme => "{@text}"
-    :web => "https://{@text}"
-    :email => "mailto:{@text.replace("’", "'").percent_encode(mailto_chars)}"
+    :web | :email if @has_scheme => "{@address()}"
+    :web => "https://{@address()}"
+    :email => "mailto:{@address().replace("’", "'").percent_encode(mailto_chars)}"
     :plain | :mention | :hashtag | :marked(_) | :code => none
+  }
+}
+
+// Returns a link's address as it was written, without any label and the brackets around it.
+pub fn Piece.address(self) -> Str {
+  if @has_label and @text.cut(']').1 is some(rest) {
+    rest.trim_prefix("(").trim_suffix(")")
+  } else {
+    @text
   }
 }
 
@@ -55,9 +72,10 @@ pub fn Piece.name(self) -> Str? {
   }
 }
 
-// Returns what a viewer should show, which leaves out the backticks around code. This isn't escaped
-// for HTML.
+// Returns what a viewer should show: a link's label, the code between its backticks, or else the
+// piece's own text. This isn't escaped for HTML.
 pub fn Piece.shown_text(self) -> Str {
+  if @has_label { return @text.cut(']').0.trim_prefix("[") }
   if @kind == :code { @text.trim_chars("`") } else { @text }
 }
 
@@ -105,7 +123,7 @@ internal fn Piece.of(kind: Kind, text: Str, start: Size, end: Size) -> Piece {
 }
 
 // Only chat formatting makes such a piece.
-pub spec fn Piece.is_formatted(self) -> Bool { @kind == :code }
+pub spec fn Piece.is_formatted(self) -> Bool { @kind == :code or @has_label }
 
 pub spec fn Piece.holds(self, start: Int, end: Int) -> Bool { @start <= start and end <= @end }
 

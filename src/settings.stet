@@ -1,5 +1,6 @@
 // Holds what a caller accepts, in the form that the scanner compares.
 import unicode
+import ./chars
 import ./hosts
 import ./pieces { Piece }
 import ./rules
@@ -69,9 +70,7 @@ fn read_ending(given: Str) -> Text {
 
 // A bracket would be left unbalanced in its link, and an underscore is part of a name.
 fn can_be_marker(c: Char) -> Bool {
-  is_bracket = c is '(' | ')' | '[' | ']' | '{' | '}' | '<' | '>' | '«' | '»' | '‹' | '›'
-    or unicode.category(c) is :open_punctuation | :close_punctuation
-  unicode.is_punctuation_or_symbol(c) and not is_bracket and c != '_'
+  unicode.is_punctuation_or_symbol(c) and not chars.is_bracket(c) and c != '_'
 }
 
 pub fn Settings.has_marker(self, c: Char) -> Bool {
@@ -139,13 +138,14 @@ pub spec fn Settings.has_endings(self, given: [Text]) -> Bool {
 
 // Whether `link` may be reported as a web or email link.
 pub spec fn Settings.allows(self, link: Piece) -> Bool {
+  address = link.address()
   if link.has_scheme {
-    @allows_scheme(link.text)
-      and if urls.is_http(urls.scheme_of(link.text)) { urls.shows_host(link.text) }
+    @allows_scheme(address)
+      and if urls.is_http(urls.scheme_of(address)) { urls.shows_host(address) }
   } else if link.kind == :web {
-    not urls.has_user(link.text) and @allows_host(urls.host_of(link.text))
+    not urls.has_user(address) and @allows_host(urls.host_of(address))
   } else {
-    @allows_host(urls.domain_of(link.text))
+    @allows_host(urls.domain_of(address))
   }
 }
 
