@@ -1,0 +1,136 @@
+// Compares chat formatting with a slow model that follows the ticket's words, on generated texts.
+import linkify { Kind, Piece }
+import random
+import ./helpers { chat_scanner }
+
+// All that a viewer can learn of a piece that isn't plain.
+type Seen { start: Size, end: Size, kind: Kind, shown: Text, url: Text?, has_scheme: Bool }
+
+fn seen(piece: Piece) -> Seen {
+  Seen {
+    start: piece.start,
+    end: piece.end,
+    kind: piece.kind,
+    shown: piece.shown_text(),
+    url: piece.url(),
+    has_scheme: piece.has_scheme,
+  }
+}
+
+fn model_code(text: Str) -> List<Seen> {
+  var runs = List<(Size, Size)>()
+  for at, byte in text.bytes {
+    if byte == '`' and text.get(at - 1) != '`' { runs.push((at, text.skip(at, "`"))) }
+  }
+
+  var found = List<Seen>()
+  for (start, body) in runs {
+    if found.any(code => start < code.end) { continue }
+    (closer, end) =
+      runs.first_where(run => run.0 > start and run.1 - run.0 == body - start) else continue
+    shown = text[body..closer]
+    if body - start >= 3 or not (shown.has('\n') or shown.has('\r')) {
+      found.push(Seen { start, end, kind: :code, shown, url: none, has_scheme: false })
+    }
+  }
+
+  found
+}
+
+// This only knows the characters that the fragments have.
+fn model_allows(label: Str, address: Str) -> Bool {
+  chars = label.char_list()
+  pairs_up = [("(", ")"), ("\{", "}")].all(((opener, closer)) => {
+    label.count(opener) == label.count(closer)
+      and List
+        .filled_by(label.size, end => label.first_bytes(end))
+        .all(head => { head.count(opener) >= head.count(closer) })
+  })
+
+  could_pass = label.has('@')
+    or label.split(':').list()[1..].any(rest => not rest.is_empty() and rest[0] != ' ')
+    or label.contains("::")
+    or label.split('.').list()[1..].any(rest => not rest.is_empty() and not " 1".has(rest[0]))
+
+  chars.any(c => c is 'a'..='z' | '1' | '京')
+    and not chars.any(c => c is '\n' | '\r' | '`' | '[' | ']' | '>' | '（')
+    and pairs_up
+    and (not could_pass or label == address)
+}
+
+fn model(text: Str, markers: [Char]) -> List<Seen> {
+  bare = chat_scanner(is_on: false, markers).scan(text).filter(piece => piece.kind != :plain)
+  var found = model_code(text)
+  for link in bare.filter(piece => piece.kind is :web | :email) {
+    for start, byte in text.bytes[..link.start] {
+      if byte != '[' or text.get(link.end) != ')' { continue }
+      label = text[start + 1..link.start].strip_suffix("](") else continue
+      is_free = not bare.any(other => other.start <= start < other.end)
+        and not found.any(code => code.kind == :code and code.start <= start < code.end)
+      if is_free and model_allows(label, link.text) {
+        found.push(Seen { ..seen(link), start, end: link.end + 1, shown: label })
+      }
+    }
+  }
+
+  outside =
+    bare.filter(piece => found.all(over => piece.end <= over.start or over.end <= piece.start))
+  (found + outside.map(piece => seen(piece))).sorted_by(piece => piece.start)
+}
+
+fn expect_model(text: Str, markers: [Char] = ['$']) {
+  pieces = chat_scanner(markers: markers).scan(text)
+  expect pieces.map(piece => piece.text).join("") == text
+  expect pieces.filter(piece => piece.kind != :plain).map(piece => seen(piece))
+    == model(text, markers)
+}
+
+const label_parts: List<Text> = [
+  "a",
+  "1",
+  "京",
+  " ",
+  ".",
+  ":",
+  "@",
+  "#a",
+  "(",
+  ")",
+  "\{",
+  "}",
+  "[",
+  "]",
+  ">",
+  "（",
+  "`",
+  "\n",
+  "a.com",
+]
+
+const message_parts: List<Text> = label_parts + [
+  "[", "[a", "[a.com", "](", "](a.com)", "](b@a.com)", "](https://a.com/(b))", "](a.xyz/b)", "`",
+  "``", "```", "\r", "https://", "a.com/", "$a", "\\",
+]
+
+test "every label of three parts is read as the model says" {
+  for a in label_parts {
+    for b in label_parts {
+      for c in label_parts { expect_model("[{a}{b}{c}](a.com)") }
+    }
+  }
+}
+
+test "so is every short run of backticks, letters and lines" {
+  for number in 0..3.pow(9) {
+    expect_model(List.filled_by(9, i => ["`", "a", "\n"][number / 3.pow(i) % 3]).join(""))
+  }
+}
+
+test "so are long messages, even if the backtick is a marker" (seed: u64) {
+  var rng = random.new(seed), text = ""
+  for _ in 0..300 { text.add(message_parts[rng.below(message_parts.size)]) }
+  for line in [text[..]] + text.lines() {
+    expect_model(line)
+    expect_model(line, ['`'])
+  }
+}
