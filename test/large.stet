@@ -51,18 +51,54 @@ const units: List<(Text, Int)> = [
   ("x://あa", 0),
 ]
 
-fn main() -> u8 {
-  scanner = Scanner.new(schemes: ["https", "tel"], endings: ["com", "co.uk"], markers: ['-'])
-  for (unit, links_in_unit) in units {
-    repeats = text_size / unit.size
-    text = unit.repeat(repeats)
-    began = Clock.monotonic()
-    links = scanner.scan(text).count(piece => piece.kind != :plain)
-    elapsed = Clock.monotonic() - began
+// These are for chat formatting, and code counts as a link.
+const chat_units: List<(Text, Int)> = [
+  ("Run `ls @a`, or see [the #docs](a.com/b).\n", 2),
+  ("`a` ", 1),
+  ("`a\n", 0),
+  ("`a``b\n", 0),
+  ("```\n@a\n``` ", 1),
+  ("[", 0),
+  ("[a](", 0),
+  ("[a](a.com)", 1),
+  ("](a.com)", 1),
+  ("a](a.com)", 1),
+  ("[a.com](a.com)", 1),
+  ("[#a,#b](a.com)", 1),
+  ("[(a](a.com) ", 1),
+]
 
-    Console.print("{elapsed.ms()} ms, {links} links: {unit}")
-    if links != repeats * links_in_unit or elapsed > time_limit { return 1 }
+fn scanner(chat_formatting: Bool) -> Scanner {
+  Scanner.new(schemes: ["https", "tel"], endings: ["com", "co.uk"], markers: ['-'], chat_formatting)
+}
+
+fn passes(scanner: Scanner, name: Str, text: Str, expected_links: Int) -> Bool {
+  began = Clock.monotonic()
+  links = scanner.scan(text).count(piece => piece.kind != :plain)
+  elapsed = Clock.monotonic() - began
+
+  Console.print("{elapsed.ms()} ms, {links} links: {name.replace("\n", "\\n")}")
+  links == expected_links and elapsed <= time_limit
+}
+
+// No run closes, and each is of a new size. Searching on from every one would take time that grows
+// only as the size to the power 1.5, so it takes a longer text, with many runs to read, to show.
+fn unclosed_runs() -> Text {
+  List.filled_by(4000, i => "`".repeat(i + 3) + " ").join("") + "`\n".repeat(text_size)
+}
+
+fn main() -> u8 {
+  for (chat_formatting, its_units) in [(false, units), (true, units + chat_units)] {
+    for (unit, links_in_unit) in its_units {
+      repeats = text_size / unit.size
+      if not passes(scanner(chat_formatting), unit, unit.repeat(repeats), repeats * links_in_unit) {
+        return 1
+      }
+    }
   }
 
+  chat = scanner(chat_formatting: true)
+  if not passes(chat, "runs of every size", unclosed_runs(), 0) { return 1 }
+  if not passes(chat, "one long label", "[{"#a ".repeat(text_size / 3)}](a.com)", 1) { return 1 }
   0
 }
