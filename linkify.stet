@@ -8,6 +8,7 @@ must not panic
 
 import ./src/addresses { Address }
 import ./src/code
+import ./src/formatting
 import ./src/labels
 import ./src/marks
 import ./src/pieces
@@ -67,19 +68,67 @@ pub fn Scanner.scan(self, text: Str) -> List<Piece> {
   claim marks_avoid(result, addresses.find(text, @settings))
   claim has_links_of(result, addresses.find(text, @settings))
 
+  // Chat formatting adds code and labelled links, and changes nothing outside them.
+  claim only_adds_formatting(result, text, find_links(text, @settings))
+  claim if @chat_formatting {
+    formatting.misses_no_code(result, text, text.size)
+  } else {
+    every piece in result { not piece.is_formatted() }
+  }
+
   links = find_links(text, @settings)
   if not @chat_formatting { return pieces.fill_gaps(text, links) }
+  reported = with_formatting(text, links)
+  all = pieces.fill_gaps(text, reported)
+  prove only_adds_formatting(all, text, links)
+  proof stay_allowed(all, text, links, @settings)
+  proof still_link_all_written(all, text, links, @settings)
+  prove formatting.misses_no_code(all, text, text.size) by {
+    prove formatting.misses_no_code(reported, text, text.size)
+    prove every piece in reported { all.has(piece) }
+  }
 
-  // Formatting is laid over the links, so that it can't change how the text around it is read.
-  labelled = pieces.overlay(labels.find(text, links), links)
-  pieces.fill_gaps(text, pieces.overlay(code.find(text), labelled))
+  all
+}
+
+// Formatting is laid over the links, so that it can't change how the text around it is read.
+fn with_formatting(text: Str, links: [Piece]) -> List<Piece> {
+  proved require pieces.are_in_order(links, text, 0, text.size)
+  proved require every link in links { labels.is_bare(link, text) }
+  claim pieces.are_in_order(result, text, 0, text.size)
+  claim only_adds_formatting(result, text, links)
+  claim formatting.misses_no_code(result, text, text.size)
+
+  labelled = labels.find(text, links)
+  snippets = code.find(text)
+  outside_code = pieces.overlay(text, labelled, links)
+  reported = pieces.overlay(text, snippets, outside_code)
+
+  // Code begins and ends with a backtick, so it has all or none of whatever has no backtick.
+  prove every over in snippets { text[over.start] == '`' and text[over.end - 1] == '`' }
+  prove every piece in labelled {
+    reported.has(piece)
+      or any over in reported { over.kind == :code and over.holds(piece.start, piece.end) }
+  }
+
+  prove every link in links {
+    if outside_code.has(link) { is_kept_or_displaced(link, reported) }
+  }
+
+  prove every link in links {
+    every piece in labelled {
+      if piece.overlaps(link) { is_kept_or_displaced(link, reported) }
+    }
+  }
+
+  reported
 }
 
 // Addresses win every overlap, because marks are only looked for in the gaps between them.
 fn find_links(text: Str, settings: Settings) -> List<Piece> {
   from text
   claim pieces.are_in_order(result, text, 0, text.size)
-  claim every link in result { rules.is_clean(text, link.start, link.end) }
+  claim every link in result { labels.is_bare(link, text) }
   claim are_allowed(result, settings)
   claim links_all_written(result, text, settings)
   claim marks_avoid_written(result, text)
@@ -96,7 +145,7 @@ fn find_links(text: Str, settings: Settings) -> List<Piece> {
       0,
       if index == 0 { 0 } else { found[index - 1].reach },
     )
-    invariant every link in links { rules.is_clean(text, link.start, link.end) }
+    invariant every link in links { labels.is_bare(link, text) }
     invariant are_allowed(links, settings)
     invariant marks_avoid(links, found)
     invariant has_links_of(links, found[..index])
@@ -112,6 +161,30 @@ fn find_links(text: Str, settings: Settings) -> List<Piece> {
 
   links.append(marks.find(text, done, text.size, settings))
   links
+}
+
+// Each piece that isn't plain is one of `links`, code, or one of `links` with a label. Only those
+// last two displace a link or a mark, and they take in the whole of a link.
+spec fn only_adds_formatting(reported: [Piece], text: Str, links: [Piece]) -> Bool {
+  opaque
+
+  (every piece in reported {
+    if piece.has_label {
+      labels.is_sound(piece, text, links)
+    } else if piece.kind == :code {
+      formatting.is_code(text, piece.start, piece.end)
+    } else {
+      piece.kind == :plain or links.has(piece)
+    }
+  }) and every link in links { is_kept_or_displaced(link, reported) }
+}
+
+spec fn is_kept_or_displaced(link: Piece, reported: [Piece]) -> Bool {
+  reported.has(link) or any piece in reported {
+    piece.is_formatted()
+      and piece.overlaps(link)
+      and if link.kind is :web | :email { piece.holds(link.start, link.end) }
+  }
 }
 
 spec fn are_allowed(reported: [Piece], settings: Settings) -> Bool {
@@ -160,4 +233,30 @@ spec fn has_links_of(reported: [Piece], found: [Address]) -> Bool {
         or any piece in reported { piece.is_formatted() and piece.holds(link.start, link.end) }
     }
   }
+}
+
+// A labelled link has the address of a link that was allowed.
+proof fn stay_allowed(reported: [Piece], text: Str, links: [Piece], settings: Settings) {
+  require only_adds_formatting(reported, text, links), are_allowed(links, settings)
+  require every link in links { not link.has_label }
+  claim are_allowed(reported, settings)
+
+  prove every piece in reported {
+    every link in links {
+      if formatting.is_labelled(piece, link, text)
+          and not link.has_label
+          and settings.allows(link) {
+        settings.allows(piece)
+      }
+    }
+  }
+}
+
+proof fn still_link_all_written(reported: [Piece], text: Str, links: [Piece], settings: Settings) {
+  require every link in links {
+    not link.is_formatted() and is_kept_or_displaced(link, reported)
+  }
+
+  require links_all_written(links, text, settings)
+  claim links_all_written(reported, text, settings)
 }

@@ -1,6 +1,8 @@
 // Laws that run from what a caller gives `Scanner.new` to where a click goes.
 import unicode
 import ./linkify { Scanner }
+import ./src/formatting
+import ./src/settings { Settings }
 import ./src/urls
 
 // A click leads to a scheme that the caller gave, or else to the `https` or `mailto` that's added
@@ -60,6 +62,52 @@ pub proof fn clicks_use_given_endings(
         has_given_ending(urls.domain_of(piece.address()), endings)
       }
     }
+  }
+
+  prove every settings: Settings {
+    every host: [u8] {
+      if settings.has_endings(endings) and settings.allows_host(host) {
+        has_given_ending(host, endings)
+      }
+    }
+  } by {
+    is_given(settings, host, endings)
+  }
+}
+
+proof fn is_given(settings: Settings, host: [u8], endings: [Text]) {
+  require settings.has_endings(endings), settings.allows_host(host)
+  claim has_given_ending(host, endings)
+}
+
+// A label with an at sign, with `://` or with a period before a letter is the very address that the
+// link leads to. Here any character outside ASCII counts as a letter.
+pub proof fn clicks_go_where_labels_say(scanner: Scanner, text: Str) {
+  claim every piece in scanner.scan(text) {
+    if piece.has_label and shows_address(piece.shown_text()) {
+      piece.address() == piece.shown_text()
+    }
+  }
+}
+
+// Code shows just what's between its backticks.
+pub proof fn code_shows_its_inside(scanner: Scanner, text: Str) {
+  claim every piece in scanner.scan(text) {
+    if piece.kind == :code { formatting.shows_inside(piece, text) }
+  }
+
+  prove every piece in scanner.scan(text) {
+    if piece.kind == :code { formatting.shows_inside(piece, text) }
+  } by {
+    formatting.trims_to_inside(piece, text)
+  }
+}
+
+spec fn shows_address(label: [u8]) -> Bool {
+  any i in 0..label.size {
+    label[i] == '@'
+      or appears_at(label, "://", i)
+      or (label[i] == '.' and label.get(i + 1) is some(next) and (next.is_letter() or next >= 128))
   }
 }
 

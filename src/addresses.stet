@@ -4,6 +4,7 @@ part proofs/accepted, proofs/whole
 
 import ./chars
 import ./ends
+import ./formatting
 import ./hosts
 import ./names { Prose }
 import ./pieces { Kind, Piece }
@@ -345,6 +346,8 @@ spec fn Address.is_part_of(self, text: Str) -> Bool {
       link.is_part_of(text)
         and link.start == @start
         and link.end <= @reach
+        and not link.has_label
+        and formatting.has_no_backtick(text, link.start, link.end)
         and rules.is_clean(text, link.start, link.end)
     }
 }

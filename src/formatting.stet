@@ -26,8 +26,24 @@ pub spec fn is_code(text: [u8], start: Int, end: Int) -> Bool {
     and every earlier in start..end { not can_close(text, start, earlier) }
 }
 
+// The piece shows what's left without its opening run, and as many bytes at its end.
+pub spec fn shows_inside(piece: Piece, text: Str) -> Bool {
+  if not piece.is_part_of(text) { return false }
+  size = text.skip(piece.start, "`") - piece.start
+  piece.start + size < piece.end - size
+    and piece.shown_text().bytes == text.bytes[piece.start + size..piece.end - size]
+}
+
+pub proof fn trims_to_inside(piece: Piece, text: Str) {
+  require piece.kind == :code, not piece.has_label, piece.is_part_of(text)
+  require can_close(text, piece.start, piece.end)
+  claim shows_inside(piece, text)
+}
+
 // Each run before `limit` that could be closed opens code, or is inside some.
 pub spec fn misses_no_code(reported: [Piece], text: [u8], limit: Int) -> Bool {
+  opaque
+
   every start in 0..limit {
     every end in start..=text.size {
       if can_close(text, start, end) {
@@ -35,4 +51,36 @@ pub spec fn misses_no_code(reported: [Piece], text: [u8], limit: Int) -> Bool {
       }
     }
   }
+}
+
+// `piece` is `link` in round brackets, after a label in square ones, and leads where `link` does.
+pub spec fn is_labelled(piece: Piece, link: Piece, text: Str) -> Bool {
+  link.kind is :web | :email
+    and piece.has_label
+    and piece.kind == link.kind
+    and piece.has_scheme == link.has_scheme
+    and piece.start + 3 < link.start < link.end
+    and piece.end == link.end + 1
+    and piece.is_part_of(text)
+    and text[piece.start] == '['
+    and appears_at(text, "](", link.start - 2)
+    and text[link.end] == ')'
+    and piece.shown_text().bytes == text.bytes[piece.start + 1..link.start - 2]
+    and piece.address().bytes == link.text.bytes
+}
+
+// The label is the address itself, or else it has none of the signs of one.
+pub spec fn has_honest_label(piece: Piece) -> Bool {
+  piece.shown_text() == piece.address() or not has_address_sign(piece.shown_text())
+}
+
+pub spec fn has_address_sign(label: [u8]) -> Bool {
+  label.has('@') or any i in 1..label.size {
+    (label[i - 1] == ':' and label[i] != ' ')
+      or (label[i - 1] == '.' and label[i] != ' ' and label[i] != '.' and not label[i].is_digit())
+  }
+}
+
+pub spec fn has_no_backtick(text: [u8], start: Int, end: Int) -> Bool {
+  every i in start..end { text.get(i) != '`' }
 }

@@ -12,7 +12,9 @@ pub fn find(text: Str, start: Size, limit: Size, settings: Settings) -> List<Pie
   require start <= limit, text.is_boundary(start), text.is_boundary(limit)
   claim pieces.are_in_order(result, text, start, limit)
   claim every mark in result { rules.is_clean(text, mark.start, mark.end) }
-  claim every mark in result { mark.kind is :mention | :hashtag | :marked(_) }
+  claim every mark in result {
+    mark.kind is :mention | :hashtag | :marked(_) and not mark.has_label
+  }
 
   var marks = List<Piece>(), at = start, touches_address = start > 0
   while at < limit {

@@ -80,10 +80,41 @@ pub fn Piece.shown_text(self) -> Str {
 }
 
 // Returns all of `upper`, and those of `lower` that overlap none of them, in order.
-pub fn overlay(upper: [Piece], lower: [Piece]) -> List<Piece> {
+pub fn overlay(text: Str, upper: [Piece], lower: [Piece]) -> List<Piece> {
+  proved require are_in_order(upper, text, 0, text.size), are_in_order(lower, text, 0, text.size)
+  claim are_in_order(result, text, 0, text.size)
+  claim every piece in result { upper.has(piece) or lower.has(piece) }
+  claim every piece in upper { result.has(piece) }
+  claim every piece in lower {
+    result.has(piece) or any over in upper { over.overlaps(piece) }
+  }
+
   var merged = List<Piece>(), next = 0
-  for piece in lower {
+  for index, piece in lower {
+    invariant 0 <= next <= upper.size and are_in_order(merged, text, 0, text.size)
+    invariant if merged.last() is some(last) {
+      (next == upper.size or last.end <= upper[next].start)
+        and (index == lower.size or last.end <= lower[index].start)
+    }
+
+    invariant every kept in merged { upper.has(kept) or lower.has(kept) }
+    invariant every i in 0..next { merged.has(upper[i]) }
+    invariant every i in 0..index {
+      merged.has(lower[i]) or any over in upper { over.overlaps(lower[i]) }
+    }
+
     while next < upper.size and upper[next].end <= piece.start {
+      invariant 0 <= next <= upper.size and are_in_order(merged, text, 0, text.size)
+      invariant if merged.last() is some(last) {
+        (next == upper.size or last.end <= upper[next].start) and last.end <= piece.start
+      }
+
+      invariant every kept in merged { upper.has(kept) or lower.has(kept) }
+      invariant every i in 0..next { merged.has(upper[i]) }
+      invariant every i in 0..index {
+        merged.has(lower[i]) or any over in upper { over.overlaps(lower[i]) }
+      }
+
       merged.push(upper[next])
       next += 1
     }
@@ -99,7 +130,10 @@ pub fn overlay(upper: [Piece], lower: [Piece]) -> List<Piece> {
 pub fn fill_gaps(text: Str, links: [Piece]) -> List<Piece> {
   proved require are_in_order(links, text, 0, text.size)
   claim covers(result, text, text.size)
-  claim every piece in result { piece.kind == :plain or links.has(piece) }
+  claim every piece in result {
+    (piece.kind == :plain and not piece.has_label) or links.has(piece)
+  }
+
   claim every link in links { result.has(link) }
 
   var pieces = List<Piece>(), done = 0
@@ -127,6 +161,8 @@ pub spec fn Piece.is_formatted(self) -> Bool { @kind == :code or @has_label }
 
 pub spec fn Piece.holds(self, start: Int, end: Int) -> Bool { @start <= start and end <= @end }
 
+pub spec fn Piece.overlaps(self, other: Piece) -> Bool { @start < other.end and other.start < @end }
+
 // The piece isn't empty, and its text is what lies between its offsets.
 internal spec fn Piece.is_part_of(self, text: Str) -> Bool {
   @start < @end
@@ -140,6 +176,14 @@ pub spec fn are_in_order(pieces: [Piece], text: Str, start: Int, limit: Int) -> 
   (every piece in pieces {
     piece.is_part_of(text) and start <= piece.start and piece.end <= limit
   }) and every i in 1..pieces.size { pieces[i - 1].end <= pieces[i].start }
+}
+
+// So each ends before all that come later.
+pub proof fn are_apart(pieces: [Piece], text: Str) {
+  require are_in_order(pieces, text, 0, text.size)
+  claim every i in 0..pieces.size {
+    every j in 0..i { pieces[j].end <= pieces[i].start }
+  }
 }
 
 // Joined in order, the pieces are `text` up to `end`, and each begins where the one before it ends.

@@ -96,6 +96,19 @@ pub proof fn pass_char(text: Str, start: Size, at: Size) {
   prove depths(text, start, at + 1) == depths(text, start, at)
 }
 
+// Nor does a pair of brackets, at `start` and `end`, unbalance what's between them.
+pub proof fn enclose(text: Str, start: Size, end: Size) {
+  require start < end < text.size, is_balanced(text, start + 1, end)
+  require (text[start], text[end]) is ('(', ')') | ('[', ']')
+  claim is_balanced(text, start, end + 1)
+
+  prove every at in start + 1..=end {
+    (round, square, curly) = depths(text, start + 1, at)
+    depths(text, start, at)
+      == (round + step(text[start], '(', ')'), square + step(text[start], '[', ']'), curly)
+  }
+}
+
 // Two balanced stretches that touch are balanced together.
 pub proof fn join(text: Str, start: Size, middle: Size, end: Size) {
   require start <= middle <= end <= text.size
