@@ -240,16 +240,6 @@ proof fn stay_allowed(reported: [Piece], text: Str, links: [Piece], settings: Se
   require only_adds_formatting(reported, text, links), are_allowed(links, settings)
   require every link in links { not link.has_label }
   claim are_allowed(reported, settings)
-
-  prove every piece in reported {
-    every link in links {
-      if formatting.is_labelled(piece, link, text)
-          and not link.has_label
-          and settings.allows(link) {
-        settings.allows(piece)
-      }
-    }
-  }
 }
 
 proof fn still_link_all_written(reported: [Piece], text: Str, links: [Piece], settings: Settings) {

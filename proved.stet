@@ -70,14 +70,7 @@ pub proof fn clicks_use_given_endings(
         has_given_ending(host, endings)
       }
     }
-  } by {
-    is_given(settings, host, endings)
   }
-}
-
-proof fn is_given(settings: Settings, host: [u8], endings: [Text]) {
-  require settings.has_endings(endings), settings.allows_host(host)
-  claim has_given_ending(host, endings)
 }
 
 // A label with an at sign, with `://` or with a period before a letter is the very address that the

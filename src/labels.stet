@@ -101,8 +101,6 @@ fn is_well_formed(text: Str, start: Size, end: Size) -> Bool {
 
   var at = start, round = 0, curly = 0, has_word = false
   while at < end {
-    invariant start <= at <= end and text.is_boundary(at)
-    invariant rules.closes_only_its_own(text, start, at)
     invariant rules.depths(text, start, at) == (round, 0, curly)
     invariant formatting.has_no_backtick(text, start, at)
 

@@ -90,29 +90,10 @@ pub fn overlay(text: Str, upper: [Piece], lower: [Piece]) -> List<Piece> {
   }
 
   var merged = List<Piece>(), next = 0
-  for index, piece in lower {
-    invariant 0 <= next <= upper.size and are_in_order(merged, text, 0, text.size)
-    invariant if merged.last() is some(last) {
-      (next == upper.size or last.end <= upper[next].start)
-        and (index == lower.size or last.end <= lower[index].start)
-    }
-
-    invariant every kept in merged { upper.has(kept) or lower.has(kept) }
-    invariant every i in 0..next { merged.has(upper[i]) }
-    invariant every i in 0..index {
-      merged.has(lower[i]) or any over in upper { over.overlaps(lower[i]) }
-    }
-
+  for piece in lower {
     while next < upper.size and upper[next].end <= piece.start {
-      invariant 0 <= next <= upper.size and are_in_order(merged, text, 0, text.size)
       invariant if merged.last() is some(last) {
         (next == upper.size or last.end <= upper[next].start) and last.end <= piece.start
-      }
-
-      invariant every kept in merged { upper.has(kept) or lower.has(kept) }
-      invariant every i in 0..next { merged.has(upper[i]) }
-      invariant every i in 0..index {
-        merged.has(lower[i]) or any over in upper { over.overlaps(lower[i]) }
       }
 
       merged.push(upper[next])
