@@ -35,6 +35,7 @@ pub fn Scanner.new(
 ) -> Scanner fails SettingError {
   claim if succeeds { result.settings.has_schemes(schemes) }
   claim if succeeds { result.settings.has_endings(endings) }
+  claim if succeeds { result.chat_formatting == chat_formatting }
 
   Scanner { settings: Settings.new(schemes, endings, markers), chat_formatting }
 }
@@ -80,6 +81,8 @@ pub fn Scanner.scan(self, text: Str) -> List<Piece> {
   if not @chat_formatting { return pieces.fill_gaps(text, links) }
   reported = with_formatting(text, links)
   all = pieces.fill_gaps(text, reported)
+
+  // What holds of the links still does once they're formatted and the gaps are filled.
   prove only_adds_formatting(all, text, links)
   proof stay_allowed(all, text, links, @settings)
   proof still_link_all_written(all, text, links, @settings)
@@ -101,8 +104,8 @@ fn with_formatting(text: Str, links: [Piece]) -> List<Piece> {
 
   labelled = labels.find(text, links)
   snippets = code.find(text)
-  outside_code = pieces.overlay(text, labelled, links)
-  reported = pieces.overlay(text, snippets, outside_code)
+  with_labels = pieces.overlay(text, labelled, links)
+  reported = pieces.overlay(text, snippets, with_labels)
 
   // Code begins and ends with a backtick, so it has all or none of whatever has no backtick.
   prove every over in snippets { text[over.start] == '`' and text[over.end - 1] == '`' }
@@ -112,7 +115,7 @@ fn with_formatting(text: Str, links: [Piece]) -> List<Piece> {
   }
 
   prove every link in links {
-    if outside_code.has(link) { is_kept_or_displaced(link, reported) }
+    if with_labels.has(link) { is_kept_or_displaced(link, reported) }
   }
 
   prove every link in links {
@@ -242,6 +245,7 @@ proof fn stay_allowed(reported: [Piece], text: Str, links: [Piece], settings: Se
   claim are_allowed(reported, settings)
 }
 
+// A link that was displaced lies within what displaced it.
 proof fn still_link_all_written(reported: [Piece], text: Str, links: [Piece], settings: Settings) {
   require every link in links {
     not link.is_formatted() and is_kept_or_displaced(link, reported)

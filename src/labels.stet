@@ -73,6 +73,8 @@ fn with_label(text: Str, links: [Piece], index: Size) -> Piece? {
   proof brackets_balance(text, start, head.size, link.end)
   whole = Piece.of(link.kind, text, start, link.end + 1)
   piece = Piece { ..whole, has_scheme: link.has_scheme, has_label: true }
+
+  // The other links lie before the piece, in its label or after it.
   prove piece.shown_text() == label and piece.address() == link.text
   prove every i in 0..first_inside { links[i].end <= start }
   prove every i in first_inside..index {
@@ -81,9 +83,8 @@ fn with_label(text: Str, links: [Piece], index: Size) -> Piece? {
       and if links[i].kind is :web | :email { has_link }
   }
 
-  prove every i in index + 1..links.size {
-    link.end <= links[i].start and if links[i].start == link.end { false }
-  } by {
+  prove every i in index + 1..links.size { link.end < links[i].start } by {
+    // No link begins with `)`.
     prove rules.depths(text, link.end, link.end + 1).0 == -1
   }
 
