@@ -167,7 +167,7 @@ pub spec fn is_sound(piece: Piece, text: Str, links: [Piece]) -> Bool {
     and every link in links {
       if link.kind is :web | :email and piece.overlaps(link) {
         piece.holds(link.start, link.end)
-          and (link.text == piece.address() or piece.shown_text() == piece.address())
+          and (formatting.is_labelled(piece, link, text) or piece.shown_text() == piece.address())
       }
     }
 }

@@ -55,6 +55,8 @@ pub fn Piece.url(self) -> Text? {
 
 // Returns a link's address as it was written, without any label and the brackets around it.
 pub fn Piece.address(self) -> Str {
+  claim if not @has_label { result == @text }
+
   if @has_label and @text.cut(']').1 is some(rest) {
     rest.trim_prefix("(").trim_suffix(")")
   } else {
@@ -75,6 +77,8 @@ pub fn Piece.name(self) -> Str? {
 // Returns what a viewer should show: a link's label, the code between its backticks, or else the
 // piece's own text. This isn't escaped for HTML.
 pub fn Piece.shown_text(self) -> Str {
+  claim if not @has_label and @kind != :code { result == @text }
+
   if @has_label { return @text.cut(']').0.trim_prefix("[") }
   if @kind == :code { @text.trim_chars("`") } else { @text }
 }
