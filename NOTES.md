@@ -1,12 +1,12 @@
 # Notes
 
 ## Open questions about the spec
-- Should a label be refused if it holds a link, though it has none of the three signs of an address?
-  That takes an ending that begins with a digit, as in `[bank.4u](https://evil.net)` with `4u`
-  accepted. The signs alone would make that a labelled link, against rule 9, so it's refused.
-- Should labels be judged as they're drawn? Each is judged alone, and in the order of its bytes. So
-  `[bank.](evil.net)[com](evil.net)` is two links that together read `bank.com`, and invisible controls
-  of direction can move a label's final period to its middle. For now README.md warns of both.
+- Should a label be accepted if it's cut short in its host or its mailboxes? The ticket on shortened
+  labels lets any end be cut off, but then `[bank.com](https://bank.com.evil.net)` and
+  `[ann@a.com](mailto:ann@a.com?cc=eve@evil.net)` would break rule 9. So they're refused, and so is an
+  innocent `[www.exam…](https://www.example.com)`, which has the same form.
+- Should rule 9 cover a phone number? It's neither a host nor a mailbox, so with `tel` accepted,
+  `[tel:555](tel:5550100)` is a labelled link. For now README.md warns of it.
 
 ## Rules that must always hold
 1. The pieces, joined in order, are exactly my text. None overlaps another, and each one's offsets
@@ -22,6 +22,7 @@
    its accents are encoded.
 9. A link whose label shows a web or email address never goes to any other host or mailbox.
 10. With chat formatting on, nothing inside code is a link or a mark.
+11. A link with a shortened label leads to the whole address in its round brackets.
 
 ## Other rules
 What counts as an address:
@@ -111,10 +112,29 @@ Labelled links, with chat formatting on:
 - It has no line feed, carriage return or backtick. Its round and curly brackets pair up, each kind by
   itself, and it has no other bracket. Those are the ones that can't be markers: `[ ] < > « » ‹ ›`, and
   all that Unicode calls opening or closing punctuation, such as `（`, `「` and `„`.
-- A label that could pass for an address has to be exactly the address, byte for byte. It could if it
-  has any of these signs, whatever schemes and endings are accepted:
+- It has no control of direction, which is U+202A to U+202E or U+2066 to U+2069.
+- A label that could pass for an address has to be the address, whole or shortened. Each label is judged
+  alone. It could pass for one if it has any of these signs, whatever schemes and endings are accepted:
   - an at sign;
   - a colon that's followed, in the label, by anything but an ASCII space;
   - a period that's followed, in the label, by anything but an ASCII space, an ASCII digit or a period.
-- So does a label that has a web or email link in it with the setting off.
+- So could a label that has a web or email link in it with the setting off.
 - Where a condition fails, the brackets are read as they are with the setting off.
+
+Shortened labels:
+- A label may leave off its address's `http://`, `https://` or `mailto:`, in any case, and may cut off
+  its end. The rest matches byte for byte. One `…` or `...` may follow, even if nothing was cut off.
+- By rule 9, a web link's label keeps the whole host. It may lose a port, or a period that ends the host.
+- An email link's label keeps all that comes before the first `?`, and the whole of each `to`, `cc` and
+  `bcc` field. Those names ignore case, and a name with a `%` counts as one of them. The same goes for
+  any other scheme without `//`, such as `sip:`.
+- But a label may stop sooner if it shows no host or mailbox at all, as in `https://…`, `www.…`, `ann@…`
+  and `tel:555…`. It shows one if, before its dots, anything follows an at sign or `://`, or anything but
+  a digit follows a period. It also does if it has a link in it, other than one like `tel:555`.
+- The scheme stays on if the rest would read as another address:
+  - if prose wouldn't read the host as one name, as with `_bank.com`, `请访问bank.com` and `bank.com-x`;
+  - if `://` follows the host, as in `http://evil.net://bank.com`;
+  - if the host has no period, and either `?` or `#` follows it or the label has a link in it, as with
+    `http://see#bank.com`;
+  - if anything before the first `?` of a `mailto:` address isn't a mailbox that prose would read whole,
+    or has a `%`, as in `mailto:bank.com/@evil.net`. Commas may part the mailboxes.
