@@ -91,7 +91,8 @@ fn with_label(text: Str, links: [Piece], index: Size) -> Piece? {
   piece
 }
 
-// A label has a letter or a digit, stays on one line, and leaves its link's brackets balanced.
+// A label has a letter or a digit, is drawn in order on one line, and leaves its link's brackets
+// balanced.
 fn is_well_formed(text: Str, start: Size, end: Size) -> Bool {
   require start <= end, text.is_boundary(start), text.is_boundary(end)
   claim if result {
@@ -112,6 +113,8 @@ fn is_well_formed(text: Str, start: Size, end: Size) -> Bool {
       '{' => curly += 1
       '}' => curly -= 1
       '\n' | '\r' | '`' => return false
+      // Controls of direction could draw a label's final period in its middle.
+      '\u{202a}'..='\u{202e}' | '\u{2066}'..='\u{2069}' => return false
       else => {
         if chars.is_bracket(c) { return false }
         proof rules.pass_char(text, start, at)

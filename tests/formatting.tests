@@ -53,7 +53,7 @@ fn model_allows(label: Str, address: Str) -> Bool {
     or label.split('.').list()[1..].any(rest => not rest.is_empty() and not " 1".has(rest[0]))
 
   chars.any(c => c is 'a'..='z' | '1' | '京')
-    and not chars.any(c => c is '\n' | '\r' | '`' | '[' | ']' | '>' | '（')
+    and not chars.any(c => c is '\n' | '\r' | '`' | '[' | ']' | '>' | '（' | '\u{202e}')
     and pairs_up
     and (not could_pass or label == address)
 }
@@ -104,6 +104,7 @@ const label_parts: List<Text> = [
   "（",
   "`",
   "\n",
+  "\u{202e}",
   "a.com",
 ]
 

@@ -117,6 +117,18 @@ test "a label needs a letter or a digit, and one line" {
   expect_unformatted("[{label}](https://a.com)")
 }
 
+test "a label has no control of direction" {
+  control =
+    each("\u{202a}\u{202b}\u{202c}\u{202d}\u{202e}\u{2066}\u{2067}\u{2068}\u{2069}".char_list())
+  for label in ["Do{control}cs", "{control}Docs", "Docs{control}"] {
+    expect show("[{label}](https://a.com)", chat_scanner()) == "[{label}](⟦web https://a.com⟧)"
+  }
+}
+
+test "it may have other invisible characters" {
+  for c in "\u{200d}\u{200f}\u{2029}\u{202f}\u{2065}\u{206a}".chars { expect_label("Do{c}cs") }
+}
+
 test "a label's round and curly brackets pair up, and it has no others" {
   for label in ["(a)", "\{a}", "((a)\{})", "(a\{)}"] { expect_label(label) }
   label = each("a) Docs", "(a", ")a(", "a}", "\{a", "(a}", "a]", "[a]", "<a", "a>", "«a»", "（a）")
