@@ -4,6 +4,7 @@ import ./chars
 import ./formatting
 import ./pieces { Piece }
 import ./rules
+import ./shortened
 
 // Returns the labelled links, in order. `links` are the links and marks of the text as it's read
 // without chat formatting, so a label never makes a link of an address that was refused.
@@ -68,7 +69,9 @@ fn with_label(text: Str, links: [Piece], index: Size) -> Piece? {
 
   // A link can lack the signs of an address if its ending begins with a digit.
   has_link = earlier[first_inside..].any(other => other.kind is :web | :email)
-  if (has_link or could_pass_for_address(label)) and label != link.text { return none }
+  if (has_link or could_pass_for_address(label)) and label != link.text {
+    if not shortened.stands_for(label, link, has_link) { return none }
+  }
 
   proof brackets_balance(text, start, head.size, link.end)
   whole = Piece.of(link.kind, text, start, link.end + 1)

@@ -37,8 +37,36 @@ fn model_code(text: Str) -> List<Seen> {
   found
 }
 
+fn model_host(address: Str) -> Str {
+  rest = address.strip_prefix("https://") else address.trim_prefix("http://")
+  rest.cut_in(ascii_set(":/?#")).0.trim_suffix(".")
+}
+
+fn model_recipients(address: Str) -> List<Str> {
+  (first, query) = address.trim_prefix("mailto:").cut('?')
+  [first] + (query else "").split_in(ascii_set("?&")).filter(field => {
+    name = field.cut('=').0.lower_ascii()
+    name is "to" | "cc" | "bcc" or name.has('%')
+  })
+}
+
+// It's one of the ticket's shortened forms, and keeps to rule 9 in NOTES.md.
+fn model_shortens(label: Str, link: Piece) -> Bool {
+  kept = if label.ends_with("…") { label.trim_suffix("…") } else { label.trim_suffix("...") }
+  if not link.text.starts_with(kept) { return false }
+
+  has_link = chat_scanner(is_on: false).scan(label).any(piece => piece.kind is :web | :email)
+  shows_place = has_link
+    or ["@", "://"].any(sign => not (kept.cut_text(sign).1 else "").is_empty())
+    or kept.contains("..")
+    or kept.split('.').list()[1..].any(rest => not rest.is_empty() and not rest[0].is_digit())
+  if not shows_place { return true }
+  if link.kind == :web { return model_host(kept) == model_host(link.text) }
+  model_recipients(link.text).all(recipient => model_recipients(kept).has(recipient))
+}
+
 // This only knows the characters that the fragments have.
-fn model_allows(label: Str, address: Str) -> Bool {
+fn model_allows(label: Str, link: Piece) -> Bool {
   chars = label.char_list()
   pairs_up = [("(", ")"), ("\{", "}")].all(((opener, closer)) => {
     label.count(opener) == label.count(closer)
@@ -52,10 +80,10 @@ fn model_allows(label: Str, address: Str) -> Bool {
     or label.contains("::")
     or label.split('.').list()[1..].any(rest => not rest.is_empty() and not " 1".has(rest[0]))
 
-  chars.any(c => c is 'a'..='z' | '1' | '京')
+  chars.any(c => c is 'a'..='z' | '1' | '6' | '京')
     and not chars.any(c => c is '\n' | '\r' | '`' | '[' | ']' | '>' | '（' | '\u{202e}')
     and pairs_up
-    and (not could_pass or label == address)
+    and (not could_pass or label == link.text or model_shortens(label, link))
 }
 
 fn model(text: Str, markers: [Char]) -> List<Seen> {
@@ -67,7 +95,7 @@ fn model(text: Str, markers: [Char]) -> List<Seen> {
       label = text[start + 1..link.start].strip_suffix("](") else continue
       is_free = not bare.any(other => other.start <= start < other.end)
         and not found.any(code => code.kind == :code and code.start <= start < code.end)
-      if is_free and model_allows(label, link.text) {
+      if is_free and model_allows(label, link) {
         found.push(Seen { ..seen(link), start, end: link.end + 1, shown: label })
       }
     }
@@ -117,6 +145,27 @@ test "every label of three parts is read as the model says" {
   for a in label_parts {
     for b in label_parts {
       for c in label_parts { expect_model("[{a}{b}{c}](a.com)") }
+    }
+  }
+}
+
+const addresses: List<Text> = [
+  "a.com.b.net:11/京?c=(d)...e#f",
+  "https://a.com./b@c.com",
+  "http://localhost:1/a.com",
+  "http://1.1.1.11?a",
+  "a.b@c.com.d.net",
+  "mailto:a@b.com,c@d.org?subject=e&cc=f@g.com&body=h",
+  "mailto:?to=a@b.com&%61=c&d",
+]
+
+test "so is every stretch of an address, as its label" {
+  for address in addresses {
+    for start in 0..address.size {
+      for end in start..=address.size {
+        kept = address.slice(start, end) else continue
+        for dots in ["", "…", "...", ".."] { expect_model("[{kept}{dots}]({address})") }
+      }
     }
   }
 }

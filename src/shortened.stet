@@ -1,0 +1,77 @@
+// Decides whether a label is its link's address, shortened. It also has to say where the link
+// leads, since `bank.com` is the start of `bank.com.evil.net`.
+import ./pieces { Piece }
+
+const path_signs = ascii_set("/\\?#")
+const field_starts = ascii_set("?&")
+
+// `has_link` is whether the label has a web or email link in it, with chat formatting off.
+pub fn stands_for(label: Str, link: Piece, has_link: Bool) -> Bool {
+  address = link.text
+  kept = label.strip_suffix("…") else label.trim_suffix("...")
+  if not address.starts_with(kept) { return false }
+
+  // An address such as `tel:+15550100` or `sip:ann@a.com` has no set place for a host.
+  is_freeform = link.kind == :web and link.has_scheme and after_slashes(address) is none
+  if not shows_place(kept) and (is_freeform or not has_link) { return true }
+
+  if link.kind == :email or is_freeform {
+    keeps_recipients(address, kept.size)
+  } else {
+    host_in(kept) == host_in(address)
+  }
+}
+
+// Whether a reader could find a host or a mailbox in `kept`. There's none in `https://` or `ann@`.
+fn shows_place(kept: [u8]) -> Bool {
+  for at in 1..kept.size {
+    is_shown = match kept[at - 1] {
+      '@' => true
+      '.' => not kept[at].is_digit()
+      else => kept[..at].ends_with("://")
+    }
+
+    if is_shown { return true }
+  }
+
+  false
+}
+
+// Returns the host of a web address, without a user's name, a port or a final period.
+fn host_in(address: [u8]) -> [u8] {
+  rest = after_slashes(address) else address
+  authority = rest[..rest.find_in(path_signs) else rest.size]
+  machine = authority[(authority.find_last('@') else -1) + 1..]
+  host = machine[..machine.find_or_end(':')]
+  host.strip_suffix(".") else host
+}
+
+// Returns what follows the `://` of an address's own scheme.
+fn after_slashes(address: [u8]) -> [u8]? {
+  slash = try address.find_in(path_signs)
+  if slash > 0 and address[slash - 1..].starts_with("://") { address[slash + 2..] } else { none }
+}
+
+// Whether all of the recipients of an address come before `cut`, including any in its query.
+fn keeps_recipients(address: [u8], cut: Size) -> Bool {
+  query = address.find_or_end('?')
+  if cut < query { return false }
+
+  for at in query..address.size {
+    if not field_starts.has(address[at]) { continue }
+    rest = address[at + 1..]
+    field = rest[..rest.find_in(field_starts) else rest.size]
+    if cut <= at + field.size and adds_recipient(field) { return false }
+  }
+
+  true
+}
+
+// A name with an escape could be any name, as `%63c` is `cc`.
+fn adds_recipient(field: [u8]) -> Bool {
+  name = field[..field.find_or_end('=')]
+  name.has('%')
+    or name.equals_no_case_ascii("to")
+    or name.equals_no_case_ascii("cc")
+    or name.equals_no_case_ascii("bcc")
+}

@@ -1,0 +1,162 @@
+// With chat formatting, a label may be its address, shortened.
+import linkify { Kind, Scanner }
+import ./helpers { chat_scanner }
+
+fn wide_scanner(is_on: Bool = true) -> Scanner {
+  schemes: List<Text> = ["http", "https", "mailto", "ssh", "file", "tel", "sip", "blob", "magnet"]
+  Scanner.new(schemes, endings: ["com", "org", "net", "jp", "4u"], chat_formatting: is_on)
+}
+
+// The text is one piece, which shows the label and is otherwise the link that its address is.
+fn expect_accepted(label: Str, address: Str) {
+  [link] = wide_scanner().scan(address) else panic("the address isn't one piece")
+  text = "[{label}]({address})"
+  [piece] = wide_scanner().scan(text) else panic("{text} isn't one piece")
+  expect piece.has_label and piece.shown_text() == label and piece.address() == address
+  expect (piece.kind, piece.url(), piece.has_scheme) == (link.kind, link.url(), link.has_scheme)
+}
+
+// The label alone is at fault, since the address could have another.
+fn expect_refused(label: Str, address: Str) {
+  expect_accepted("Docs", address)
+  text = "[{label}]({address})"
+  expect wide_scanner().scan(text) == wide_scanner(is_on: false).scan(text)
+}
+
+fn expect_link(text: Str, kind: Kind, label: Str, url: Str, has_scheme: Bool = true) {
+  [piece] = chat_scanner().scan(text) else panic("it isn't one piece")
+  expect piece.has_label and piece.kind == kind and piece.has_scheme == has_scheme
+  expect piece.shown_text() == label and piece.url() == "{url}"
+}
+
+test "a label may cut off the end of its address, and shows its dots" {
+  expect_link(
+    "[https://example.com/2027/lo…](https://example.com/2027/long-title#top)",
+    :web,
+    "https://example.com/2027/lo…",
+    "https://example.com/2027/long-title#top",
+  )
+  expect_link(
+    "[example.com/a/#b...](example.com/a/#b/c)",
+    :web,
+    "example.com/a/#b...",
+    "https://example.com/a/#b/c",
+    has_scheme: false,
+  )
+}
+
+test "one ellipsis may follow it, even if nothing was cut off" {
+  kept = each("a.com", "a.com/b", "a.com/b.", "a.com/b...", "a.com/b...c")
+  for dots in ["", "…", "..."] { expect_accepted(kept + dots, "a.com/b...c") }
+  for dots in ["……", "…...", "...…", "..", "....", " …", "… "] {
+    expect_refused("a.com/b{dots}", "a.com/bc")
+  }
+}
+
+test "what remains has to match byte for byte, and be a label" {
+  text = each(
+    "[example.com/…/c](https://example.com/a/b/c)",
+    "[example.com/docs](https://example.com/blog)",
+    "[example.com/A](https://example.com/a)",
+    "[see example.com/a](https://example.com/a)",
+    "[https://example.com/a](example.com/a)",
+    "[example.com/a……](https://example.com/a/b)",
+    "[example.org/A_(b…](https://example.org/A_(b_c))",
+    "[example.org/A_(b…](example.org/A_(b_c))",
+    "[example.xyz/a](example.xyz/a/b)",
+    "[…](example.com/a)",
+    "[…ample.com/a](example.com/a)",
+  )
+  expect chat_scanner().scan(text) == chat_scanner(is_on: false).scan(text)
+  expect chat_scanner().scan("[example.xyz/a](example.xyz/a/b)").map(piece => piece.kind)
+    == [:plain]
+}
+
+test "a label can't be cut to show another host" {
+  (kept, rest) = each(
+    ("bank.com", ".evil.net"),
+    ("bank.com.", "evil.net/a"),
+    ("bank.com", "-evil.net"),
+    ("bank.co", "m"),
+    ("bank.xyz", ".evil.net"),
+    ("bank.4u", ".evil.net"),
+    ("bank.com", "@evil.net"),
+    ("bank.com@", "evil.net"),
+    ("https://bank.com", ".evil.net/"),
+    ("https://www.exam", "ple.com"),
+    ("https://localhost", ".evil.net"),
+    ("https://10.0.0.1", "2/a"),
+    ("https://a.cafe", "\u{301}"),
+    ("ssh://bank.com", "@evil.net"),
+    ("ssh://bank.com:22", "@evil.net"),
+    ("ssh://git@bank.com", "@evil.net"),
+    ("ssh://bank.com", "@[::1]"),
+    ("file://bank.com", ".evil.net/a"),
+    ("sip:ann@bank.com", ".evil.net"),
+    ("sip:bank.com", ".evil.net"),
+    ("blob:https://bank.com", ".evil.net/a"),
+  )
+  expect_refused(kept + each("", "…", "..."), kept + rest)
+}
+
+test "it may lose whatever follows the host" {
+  (kept, rest) = each(
+    ("a.com", "/"),
+    ("a.com", "?b"),
+    ("a.com", "#b"),
+    ("a.com", ":8080/b"),
+    ("a.com:80", "80"),
+    ("a.com", "./b"),
+    ("a.com", "/@ann"),
+    ("a.com", "/?u=https://b.com"),
+    ("bank.4u", "/a"),
+    ("https://10.0.0.1", ":80"),
+    ("ssh://git@a.com", ":22/b"),
+    ("file:///a.b", "/c"),
+    ("sip:ann@a.com", "?subject=b"),
+    ("magnet:?xt=a.b", "c"),
+  )
+  expect_accepted(kept + each("", "…", "..."), kept + rest)
+}
+
+test "a label can't be cut to show another mailbox, or to hide one" {
+  (kept, rest) = each(
+    ("ann@bank.com", ".evil.net"),
+    ("ann@bank.co", "m"),
+    ("mailto:ann", "@evil.net"),
+    ("mailto:ann@bank.com", ".evil.net"),
+    ("mailto:ann@bank.com", "@evil.net"),
+    ("mailto:ann@bank.com", ",eve@evil.net"),
+    ("mailto:ann@bank.com", "%2Ceve@evil.net"),
+    ("mailto:ann@bank.com", "#,eve@evil.net"),
+    ("mailto:ann@bank.com", "?to=eve@evil.net"),
+    ("mailto:ann@bank.com?", "CC=eve"),
+    ("mailto:ann@bank.com?subject=a", "&bcc=eve%40evil.net"),
+    ("mailto:ann@bank.com", "?%63c=eve@evil.net"),
+    ("mailto:ann@bank.com?cc=bob@bank.co", "m"),
+    ("mailto:?to=ann@bank.com", ".evil.net&subject=a"),
+    ("mailto://ann@bank.com", "?cc=eve@evil.net"),
+  )
+  expect_refused(kept + each("", "…", "..."), kept + rest)
+}
+
+test "it may lose the fields that add no recipient" {
+  (kept, rest) = each(
+    ("mailto:ann@a.com", "?subject=Hi%20there&body=Ask%20bob@b.com"),
+    ("mailto:ann@a.com?to", "pic=b"),
+    ("mailto:ann@a.com,bob@b.com", "?subject=c"),
+    ("mailto:ann@a.com?cc=bob@b.com", "&subject=c"),
+  )
+  expect_accepted(kept + each("", "…", "..."), kept + rest)
+}
+
+test "a label that shows no host or mailbox may stop anywhere" {
+  (kept, rest) = each(
+    ("https://", "a.com"),
+    ("www.", "a.com"),
+    ("ann@", "a.com"),
+    ("mailto:", "ann@a.com"),
+    ("tel:+1.555", ".0100"),
+  )
+  expect_accepted(kept + each("", "…", "..."), kept + rest)
+}
