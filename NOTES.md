@@ -133,8 +133,8 @@ Shortened labels:
   a digit follows a period. It also does if it has a link in it, other than one like `tel:555`.
 - The scheme stays on if the rest would read as another address:
   - if prose wouldn't read the host as one name, as with `_bank.com`, `请访问bank.com` and `bank.com-x`;
-  - if `://` follows the host, as in `http://evil.net://bank.com`;
-  - if the host has no period, and either `?` or `#` follows it or the label has a link in it, as with
-    `http://see#bank.com`;
+  - if `://` and another host follow the host, as in `http://evil.net://bank.com`;
+  - if the host has no period, and either the label has a link in it or anything but a port and a path
+    follows the host, as with `http://see#bank.com`;
   - if anything before the first `?` of a `mailto:` address isn't a mailbox that prose would read whole,
     or has a `%`, as in `mailto:bank.com/@evil.net`. Commas may part the mailboxes.

@@ -205,6 +205,13 @@ fn past_apostrophes(text: Str, word_end: Size) -> Size {
   end
 }
 
+// Whether all of `name` would be read as a mailbox's name, if an at sign followed it.
+pub fn is_mailbox_name(name: Str) -> Bool {
+  starts_word(chars.at(name, 0))
+    and past_apostrophes(name, chars.word_end(name, 0, word_signs)) == name.size
+    and chars.before(name, name.size) is not '.' | '\'' | '&'
+}
+
 // Reads `ann@example.com`, given the name before the at sign.
 fn email(text: Str, start: Size, sign: Size, settings: Settings) -> Candidate? {
   require start <= sign, text.is_boundary(start), text.is_boundary(sign)

@@ -1,5 +1,7 @@
 // Decides whether a label is its link's address, shortened. It also has to say where the link
 // leads, since `bank.com` is the start of `bank.com.evil.net`.
+import ./addresses
+import ./hosts
 import ./pieces { Piece }
 
 const path_signs = ascii_set("/\\?#")
@@ -9,17 +11,65 @@ const field_starts = ascii_set("?&")
 pub fn stands_for(label: Str, link: Piece, has_link: Bool) -> Bool {
   address = link.text
   kept = label.strip_suffix("…") else label.trim_suffix("...")
-  if not address.starts_with(kept) { return false }
+  rest = if address.starts_with(kept) { address } else { without_scheme(address) }
+  if not rest.starts_with(kept) { return false }
+
+  if rest.size < address.size {
+    reads_alike = if link.kind == :email {
+      reads_as_mailboxes(rest)
+    } else {
+      reads_as_site(rest, host_in(address), has_link)
+    }
+
+    if not reads_alike { return false }
+  }
 
   // An address such as `tel:+15550100` or `sip:ann@a.com` has no set place for a host.
   is_freeform = link.kind == :web and link.has_scheme and after_slashes(address) is none
   if not shows_place(kept) and (is_freeform or not has_link) { return true }
 
   if link.kind == :email or is_freeform {
-    keeps_recipients(address, kept.size)
+    keeps_recipients(rest, kept.size)
   } else {
     host_in(kept) == host_in(address)
   }
+}
+
+// Leaves off any `http://`, `https://` or `mailto:`.
+fn without_scheme(address: Str) -> Str {
+  (scheme, after_colon) = address.cut(':')
+  rest = after_colon else return address
+  if scheme.equals_no_case_ascii("mailto") { return rest }
+  is_http = scheme.equals_no_case_ascii("http") or scheme.equals_no_case_ascii("https")
+  if is_http { rest.strip_prefix("//") else address } else { address }
+}
+
+// Whether `rest` still reads as an address at `host` without its scheme. `请访问bank.com` doesn't.
+fn reads_as_site(rest: Str, host: [u8], has_link: Bool) -> Bool {
+  name = rest[..hosts.name_end(rest, 0)]
+  if name.bytes != host or not reads_as_host(name) { return false }
+
+  // A host without a period looks like any word, as in `see#bank.com`.
+  after_port = rest[hosts.port_end(rest, name.size)..]
+  name.has('.') or (not has_link and (after_port.is_empty() or after_port.starts_with("/")))
+}
+
+// `mailto:` may have anything after it, such as `bank.com/@evil.net`, and gives `%` a meaning.
+fn reads_as_mailboxes(rest: Str) -> Bool {
+  rest.cut('?').0.split(',').all(mailbox => {
+    (name, domain) = mailbox.cut('@')
+    addresses.is_mailbox_name(name)
+      and not name.has('%')
+      and domain is some(host)
+      and reads_as_host(host)
+  })
+}
+
+// In prose, a hyphen may end a host in its last label, as in `bank.com-style`.
+fn reads_as_host(name: Str) -> Bool {
+  if name.is_empty() or hosts.name_end(name, 0) < name.size { return false }
+  ending = name.cut_last('.').1 else return true
+  not ending.has('-') or ending.first_bytes(4).equals_no_case_ascii("xn--")
 }
 
 // Whether a reader could find a host or a mailbox in `kept`. There's none in `https://` or `ann@`.

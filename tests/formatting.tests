@@ -1,5 +1,5 @@
 // Compares chat formatting with a slow model that follows the ticket's words, on generated texts.
-import linkify { Kind, Piece }
+import linkify { Kind, Piece, Scanner }
 import random
 import ./helpers { chat_scanner }
 
@@ -50,12 +50,31 @@ fn model_recipients(address: Str) -> List<Str> {
   })
 }
 
+// Without its scheme, prose would still read the address whole, if its ending were accepted.
+fn model_reads_alike(rest: Str, link: Piece, has_link: Bool) -> Bool {
+  if link.kind == :web and not model_host(rest).has('.') {
+    return not has_link and not rest.cut('/').0.has('#') and not rest.contains("://")
+  }
+
+  scanner = Scanner.new(schemes: [], endings: ["com", "org", "net", "11"])
+  parts = if link.kind == :web { [rest] } else { rest.cut('?').0.split(',').list() }
+  parts.all(part => {
+    scanner.scan(part).map(piece => (piece.kind, piece.text)) == [(link.kind, part)]
+  })
+}
+
 // It's one of the ticket's shortened forms, and keeps to rule 9 in NOTES.md.
 fn model_shortens(label: Str, link: Piece) -> Bool {
   kept = if label.ends_with("…") { label.trim_suffix("…") } else { label.trim_suffix("...") }
-  if not link.text.starts_with(kept) { return false }
+  scheme = ["", "http://", "https://", "mailto:"].first_where(
+    scheme => link.text.starts_with("{scheme}{kept}")
+  ) else return false
 
   has_link = chat_scanner(is_on: false).scan(label).any(piece => piece.kind is :web | :email)
+  if scheme != "" and not model_reads_alike(link.text[scheme.size..], link, has_link) {
+    return false
+  }
+
   shows_place = has_link
     or ["@", "://"].any(sign => not (kept.cut_text(sign).1 else "").is_empty())
     or kept.contains("..")
@@ -154,7 +173,10 @@ const addresses: List<Text> = [
   "https://a.com./b@c.com",
   "http://localhost:1/a.com",
   "http://1.1.1.11?a",
+  "https://京a.com/b",
+  "http://a#b.com",
   "a.b@c.com.d.net",
+  "mailto:a.com/@b.net",
   "mailto:a@b.com,c@d.org?subject=e&cc=f@g.com&body=h",
   "mailto:?to=a@b.com&%61=c&d",
 ]

@@ -60,7 +60,6 @@ test "a label that could pass for another address is read as it is without the s
       "[@ann](https://evil.net)",
       "[tel:5550100](https://evil.net)",
       "[A.com](a.com)",
-      "[a.com](https://a.com)",
       "[a.com ](a.com)",
       "[o'b@a.com](o’b@a.com)",
     )

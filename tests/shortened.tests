@@ -1,6 +1,6 @@
 // With chat formatting, a label may be its address, shortened.
 import linkify { Kind, Scanner }
-import ./helpers { chat_scanner }
+import ./helpers { chat_scanner, show }
 
 fn wide_scanner(is_on: Bool = true) -> Scanner {
   schemes: List<Text> = ["http", "https", "mailto", "ssh", "file", "tel", "sip", "blob", "magnet"]
@@ -27,6 +27,89 @@ fn expect_link(text: Str, kind: Kind, label: Str, url: Str, has_scheme: Bool = t
   [piece] = chat_scanner().scan(text) else panic("it isn't one piece")
   expect piece.has_label and piece.kind == kind and piece.has_scheme == has_scheme
   expect piece.shown_text() == label and piece.url() == "{url}"
+}
+
+test "a label may leave off its address's scheme" {
+  text = "See [example.com/docs](https://example.com/docs)."
+  [before, link, after] = chat_scanner().scan(text) else panic("it isn't three pieces")
+  expect before.kind == :plain and after.kind == :plain
+  expect (link.kind, link.start, link.end) == (:web, 4, 48) and link.has_scheme
+  expect link.shown_text() == "example.com/docs" and link.url() == "https://example.com/docs"
+  expect show(text, chat_scanner(is_on: false))
+    == "See [⟦web example.com/docs⟧](⟦web https://example.com/docs⟧)."
+
+  mailbox = "security@example.org"
+  expect_link("[{mailbox}](mailto:{mailbox})", :email, mailbox, "mailto:{mailbox}")
+}
+
+test "it may do that and cut off the end too" {
+  (label, address) = each(
+    ("www.gnu.org", "https://www.gnu.org/"),
+    ("v8.dev", "http://v8.dev/features?a=1"),
+    ("example.org/東京…", "https://example.org/東京都"),
+  )
+  expect_link("[{label}]({address})", :web, label, address)
+}
+
+test "only the whole of those three schemes can be left off, in any case" {
+  for scheme in ["http://", "https://", "HTTPS://"] { expect_accepted("a.com", scheme + "a.com") }
+  expect_accepted("b@a.com", "MailTo:b@a.com")
+
+  (label, address) = each(
+    ("a.com", "ssh://a.com"),
+    ("b@a.com", "sip:b@a.com"),
+    ("//a.com", "https://a.com"),
+    ("s://a.com", "https://a.com"),
+    ("http://a.com", "https://a.com"),
+    ("https://a.com", "HTTPS://a.com"),
+    ("a.com", "https://www.a.com"),
+    ("a.com", "mailto:b@a.com"),
+  )
+  expect_refused(label, address)
+}
+
+test "the scheme stays on if the rest would read as another address" {
+  (scheme, rest) = each(
+    ("https://", "请访问bank.com"),
+    ("https://", "请访问bank.xyz"),
+    ("https://", "_bank.com"),
+    ("https://", "bank.com-x"),
+    ("http://", "https://bank.com"),
+    ("http://", "https:/bank.com"),
+    ("http://", "evil.net://bank.com"),
+    ("http://", "see#bank.com"),
+    ("http://", "3232235777?bank.xyz"),
+    ("http://", "go/(bank.com)"),
+    ("http://", "tel:555"),
+    ("mailto:", "bank.com"),
+    ("mailto:", "bank.com/@evil.net"),
+    ("mailto:", "https://bank.com/@evil.net"),
+    ("mailto:", "localhost:3000/@evil.net"),
+    ("mailto:", "ann@bank.com@evil.net"),
+    ("mailto:", "ann@bank.com-x"),
+    ("mailto:", "(ann@bank.com)eve@evil.net"),
+    ("mailto:", "eve=ann@bank.com"),
+    ("mailto:", "+ann@bank.com"),
+    ("mailto:", "京’ann@bank.com"),
+    ("mailto:", "eve%40evil.net%2Cann@bank.com"),
+  )
+  expect_refused(rest, scheme + rest)
+  expect_accepted(scheme + rest, scheme + rest)
+}
+
+test "an unusual address may lose it, if it reads the same" {
+  (scheme, rest) = each(
+    ("https://", "例え.jp/a"),
+    ("https://", "a-b._c.xn--p1ai"),
+    ("https://", "a.com/?u=https://b.com/@c"),
+    ("http://", "10.0.0.1:8080/a"),
+    ("http://", "localhost:3000/a.com"),
+    ("http://", "my-wiki/a.html"),
+    ("mailto:", "sean.o’brien+a@a.xyz"),
+    ("mailto:", "ann@localhost"),
+    ("mailto:", "ann@a.com,bob@b.com?cc=cy@c.com"),
+  )
+  expect_accepted(rest, scheme + rest)
 }
 
 test "a label may cut off the end of its address, and shows its dots" {
@@ -97,6 +180,22 @@ test "a label can't be cut to show another host" {
     ("blob:https://bank.com", ".evil.net/a"),
   )
   expect_refused(kept + each("", "…", "..."), kept + rest)
+}
+
+test "nor can it once its scheme is left off" {
+  (scheme, kept, rest) = each(
+    ("https://", "bank.com", ".evil.net/"),
+    ("http://", "bank.com.", "evil.net"),
+    ("https://", "bank.co", "m"),
+    ("https://", "bank.xyz", "-evil.net"),
+    ("https://", "bank.4u", ".evil.net"),
+    ("mailto:", "bank.com", "@evil.net"),
+    ("mailto:", "localhost:3000/a", "@evil.net"),
+    ("mailto:", "ann@bank.com", ".evil.net"),
+    ("mailto:", "ann@bank.com", ",eve@evil.net"),
+    ("mailto:", "ann@bank.com", "?subject=a&cc=eve@evil.net"),
+  )
+  expect_refused(kept + each("", "…", "..."), scheme + kept + rest)
 }
 
 test "it may lose whatever follows the host" {
