@@ -134,7 +134,7 @@ Shortened labels:
 - The scheme stays on if the rest would read as another address:
   - if prose wouldn't read the host as one name, as with `_bank.com`, `请访问bank.com` and `bank.com-x`;
   - if `://` and another host follow the host, as in `http://evil.net://bank.com`;
-  - if the host has no period, and either the label has a link in it or anything but a port and a path
-    follows the host, as with `http://see#bank.com`;
+  - if a host or a domain has no period and the label has a link in it, as with `mailto:bank.com@evil`;
+  - if anything but a port and a path follows a host that has no period, as in `http://see#bank.xyz`;
   - if anything before the first `?` of a `mailto:` address isn't a mailbox that prose would read whole,
     or has a `%`, as in `mailto:bank.com/@evil.net`. Commas may part the mailboxes.

@@ -16,7 +16,7 @@ pub fn stands_for(label: Str, link: Piece, has_link: Bool) -> Bool {
 
   if rest.size < address.size {
     reads_alike = if link.kind == :email {
-      reads_as_mailboxes(rest)
+      reads_as_mailboxes(rest, has_link)
     } else {
       reads_as_site(rest, host_in(address), has_link)
     }
@@ -47,28 +47,27 @@ fn without_scheme(address: Str) -> Str {
 // Whether `rest` still reads as an address at `host` without its scheme. `请访问bank.com` doesn't.
 fn reads_as_site(rest: Str, host: [u8], has_link: Bool) -> Bool {
   name = rest[..hosts.name_end(rest, 0)]
-  if name.bytes != host or not reads_as_host(name) { return false }
+  if name.bytes != host or not reads_as_host(name, has_link) { return false }
 
-  // A host without a period looks like any word, as in `see#bank.com`.
+  // Without a period, it takes a path to show that a word is a host. `see#bank.xyz` has none.
   after_port = rest[hosts.port_end(rest, name.size)..]
-  name.has('.') or (not has_link and (after_port.is_empty() or after_port.starts_with("/")))
+  name.has('.') or after_port.is_empty() or after_port.starts_with("/")
 }
 
 // `mailto:` may have anything after it, such as `bank.com/@evil.net`, and gives `%` a meaning.
-fn reads_as_mailboxes(rest: Str) -> Bool {
+fn reads_as_mailboxes(rest: Str, has_link: Bool) -> Bool {
   rest.cut('?').0.split(',').all(mailbox => {
-    (name, domain) = mailbox.cut('@')
-    addresses.is_mailbox_name(name)
-      and not name.has('%')
-      and domain is some(host)
-      and reads_as_host(host)
+    (name, after_sign) = mailbox.cut('@')
+    domain = after_sign else return false
+    addresses.is_mailbox_name(name) and not name.has('%') and reads_as_host(domain, has_link)
   })
 }
 
-// In prose, a hyphen may end a host in its last label, as in `bank.com-style`.
-fn reads_as_host(name: Str) -> Bool {
+// Prose reads a name without a period as a word, so that `bank.com@evil` has a link to `bank.com`.
+// So does `bank.com-style`, since a hyphen may end a host in its last label.
+fn reads_as_host(name: Str, has_link: Bool) -> Bool {
   if name.is_empty() or hosts.name_end(name, 0) < name.size { return false }
-  ending = name.cut_last('.').1 else return true
+  ending = name.cut_last('.').1 else return not has_link
   not ending.has('-') or ending.first_bytes(4).equals_no_case_ascii("xn--")
 }
 

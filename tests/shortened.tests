@@ -1,5 +1,6 @@
 // With chat formatting, a label may be its address, shortened.
 import linkify { Kind, Scanner }
+import random
 import ./helpers { chat_scanner, show }
 
 fn wide_scanner(is_on: Bool = true) -> Scanner {
@@ -87,6 +88,7 @@ test "the scheme stays on if the rest would read as another address" {
     ("mailto:", "localhost:3000/@evil.net"),
     ("mailto:", "ann@bank.com@evil.net"),
     ("mailto:", "ann@bank.com-x"),
+    ("mailto:", "bank.com@evil"),
     ("mailto:", "(ann@bank.com)eve@evil.net"),
     ("mailto:", "eve=ann@bank.com"),
     ("mailto:", "+ann@bank.com"),
@@ -258,4 +260,46 @@ test "a label that shows no host or mailbox may stop anywhere" {
     ("tel:+1.555", ".0100"),
   )
   expect_accepted(kept + each("", "…", "..."), kept + rest)
+}
+
+const address_parts: List<Text> = [
+  "a.com", "b@a.com", ".b.net", "a", "京", "1", ".", "-", "_", "@", ":", ":80", "/", "?", "#", ",",
+  "=", "%41", "(a.org)", "https://", "mailto:", "?cc=",
+]
+
+// The host or the first mailbox that a URL leads to. It leaves out final punctuation, as the
+// scanner does when it reads a label that ends there.
+fn destination(url: Str) -> Text {
+  name = if url.strip_prefix("mailto:") is some(rest) {
+    "mail {rest.cut_in(ascii_set("?,")).0.percent_decode_lenient().utf8_lossy()}"
+  } else {
+    authority = (url.cut_text("://").1 else url).cut_in(ascii_set("/?#")).0
+    "web {(authority.cut_last('@').1 else authority).cut(':').0}"
+  }
+
+  name.trim_end_chars(ascii_set(".,:"))
+}
+
+// This is rule 9, without the conditions that are meant to keep it. A reader takes the label as the
+// scanner would.
+test "a link leads where the first link in its label would" (seed: u64) {
+  var rng = random.new(seed)
+
+  // The parts can make these endings before a second address, and a reader would see the first.
+  endings: List<Text> = ["com", "org", "net", "coma", "com1"]
+  scanner = Scanner.new(["http", "https", "mailto", "ssh"], endings, chat_formatting: true)
+  for _ in 0..100 {
+    scheme = ["", "http://", "https://", "mailto:", "ssh://"][rng.below(5)]
+    rest =
+      List.filled_by(1 + rng.below(4), _ => address_parts[rng.below(address_parts.size)]).join("")
+    for size in 1..=rest.size {
+      for label in ["{scheme}{rest.first_bytes(size)}", "{rest.first_bytes(size)}"] {
+        [piece] = scanner.scan("[{label}]({scheme}{rest})") else continue
+        shown = scanner.scan(label).filter_map(inner => inner.url()).first() else continue
+        if not piece.has_label { continue }
+        expect "{piece.text}: {destination(piece.url() else "")}"
+          == "{piece.text}: {destination(shown)}"
+      }
+    }
+  }
 }
