@@ -66,10 +66,29 @@ const chat_units: List<(Text, Int)> = [
   ("[a.com](a.com)", 1),
   ("[#a,#b](a.com)", 1),
   ("[(a](a.com) ", 1),
+  ("[a.com/b…](https://a.com/bc)", 1),
+  ("[a.com](https://a.com.b.com)", 2),
+  ("[b@a.com](mailto:b@a.com?c=d)", 1),
+]
+
+// Each is a scheme that a label leaves off, and then a start, a unit to repeat and an end.
+const long_addresses: List<(Text, Text, Text, Text)> = [
+  ("https://", "", "a.", "com"),
+  ("https://", "a.com", "/b", ""),
+  ("", "tel:", "1.", "1"),
+  ("mailto:", "", "b@a.com,", "b@a.com"),
+  ("mailto:", "", "o’", "b@a.com"),
+  ("mailto:", "b@a.com?", "&", "c"),
+  ("mailto:", "b@a.com?", "cc=d&", "c"),
 ]
 
 fn scanner(chat_formatting: Bool) -> Scanner {
-  Scanner.new(schemes: ["https", "tel"], endings: ["com", "co.uk"], markers: ['-'], chat_formatting)
+  Scanner.new(
+    schemes: ["https", "mailto", "tel"],
+    endings: ["com", "co.uk"],
+    markers: ['-'],
+    chat_formatting,
+  )
 }
 
 fn passes(scanner: Scanner, name: Str, text: Str, expected_links: Int) -> Bool {
@@ -100,5 +119,10 @@ fn main() -> u8 {
   chat = scanner(chat_formatting: true)
   if not passes(chat, "runs of every size", unclosed_runs(), 0) { return 1 }
   if not passes(chat, "one long label", "[{"#a ".repeat(text_size / 3)}](a.com)", 1) { return 1 }
+  for (scheme, start, unit, end) in long_addresses {
+    kept = start + unit.repeat(text_size / 2 / unit.size) + end
+    if not passes(chat, "one long label of {unit}", "[{kept}…]({scheme}{kept}?a)", 1) { return 1 }
+  }
+
   0
 }
