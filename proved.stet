@@ -1,6 +1,6 @@
 // Laws that run from what a caller gives `Scanner.new` to where a click goes.
 import unicode
-import ./linkify { Scanner }
+import ./linkify { Piece, Scanner }
 import ./src/formatting
 import ./src/settings { Settings }
 import ./src/urls
@@ -73,12 +73,20 @@ pub proof fn clicks_use_given_endings(
   }
 }
 
-// A label with an at sign, with `://` or with a period before a letter is the very address that the
-// link leads to. Here any character outside ASCII counts as a letter.
+// A label with an at sign, with `://` or with a period before a letter is the address that the link
+// leads to, whole or shortened. Here any character outside ASCII counts as a letter.
 pub proof fn clicks_go_where_labels_say(scanner: Scanner, text: Str) {
   claim every piece in scanner.scan(text) {
-    if piece.has_label and shows_address(piece.shown_text()) {
+    if piece.has_label and shows_address(piece.shown_text(), piece.shown_text().size) {
       piece.address() == piece.shown_text()
+        or formatting.is_start_of(formatting.without_dots(piece.shown_text()), piece.address())
+    }
+  }
+
+  // However it's shortened, it shows no other host, and hides no part of a recipient.
+  claim every piece in scanner.scan(text) {
+    if piece.has_label and piece.shown_text() != piece.address() {
+      shows_no_other_place(formatting.without_dots(piece.shown_text()), piece)
     }
   }
 }
@@ -96,11 +104,24 @@ pub proof fn code_shows_its_inside(scanner: Scanner, text: Str) {
   }
 }
 
-spec fn shows_address(label: [u8]) -> Bool {
+// An at sign or `://` only counts before `limit`.
+spec fn shows_address(label: [u8], limit: Int) -> Bool {
   any i in 0..label.size {
-    label[i] == '@'
-      or appears_at(label, "://", i)
+    (label[i] == '@' and i < limit)
+      or (appears_at(label, "://", i) and i + 2 < limit)
       or (label[i] == '.' and label.get(i + 1) is some(next) and (next.is_letter() or next >= 128))
+  }
+}
+
+// Only a host or a mailbox that's begun can mislead, so a sign at the very end doesn't count.
+spec fn shows_no_other_place(kept: [u8], link: Piece) -> Bool {
+  address = link.address()
+  if shows_address(kept, kept.size - 1) {
+    if link.kind == :web and (not link.has_scheme or urls.has_slashes(address)) {
+      urls.site_of(kept) == urls.site_of(address)
+    } else {
+      formatting.has_all_recipients(kept, address)
+    }
   }
 }
 

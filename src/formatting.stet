@@ -1,6 +1,8 @@
 // The terms in which the claims about code and labelled links are written. They come from the
 // ticket, and use none of the code that finds those.
+import ./chars
 import ./pieces { Piece }
+import ./urls
 
 // From `start` to `end` there are only backticks, with no other on either side.
 pub spec fn is_run(text: [u8], start: Int, end: Int) -> Bool {
@@ -69,9 +71,69 @@ pub spec fn is_labelled(piece: Piece, link: Piece, text: Str) -> Bool {
     and piece.address().bytes == link.text.bytes
 }
 
-// The label is the address itself, or else it has none of the signs of one.
+// The label stands for the address, or else it has none of the signs of one.
 pub spec fn has_honest_label(piece: Piece) -> Bool {
-  piece.shown_text() == piece.address() or not has_address_sign(piece.shown_text())
+  stands_for(piece.shown_text(), piece, false) or not has_address_sign(piece.shown_text())
+}
+
+// The label is the link's address, or that shortened. If it shows a host or a mailbox, as a label
+// that `has_link` does, the link goes there.
+pub spec fn stands_for(label: [u8], link: Piece, has_link: Bool) -> Bool {
+  address = link.address()
+  kept = without_dots(label)
+  is_freeform = link.kind == :web and link.has_scheme and not urls.has_slashes(address)
+  label == address.bytes
+    or (is_start_of(kept, address)
+      and if shows_place(kept) or (has_link and not is_freeform) {
+        if link.kind == :email or is_freeform {
+          has_all_recipients(kept, address)
+        } else {
+          urls.site_of(kept) == urls.site_of(address)
+        }
+      })
+}
+
+pub spec fn without_dots(label: [u8]) -> [u8] {
+  opaque
+
+  end = label.size - 3
+  if appears_at(label, "…", end) or appears_at(label, "...", end) { label[..end] } else { label }
+}
+
+// Leaves off any `http://`, `https://` or `mailto:`.
+pub spec fn without_scheme(address: [u8]) -> [u8] {
+  opaque
+
+  if urls.has_word(address, "https://", 0) { return address[8..] }
+  if urls.has_word(address, "http://", 0) or urls.has_word(address, "mailto:", 0) {
+    return address[7..]
+  }
+
+  address
+}
+
+// The address begins with `kept`, with or without its scheme.
+pub spec fn is_start_of(kept: [u8], address: [u8]) -> Bool {
+  appears_at(address, kept, 0) or appears_at(without_scheme(address), kept, 0)
+}
+
+// So it does here, and no part of a recipient is cut off.
+pub spec fn has_all_recipients(kept: [u8], address: [u8]) -> Bool {
+  cuts_no_recipient(kept, address) or cuts_no_recipient(kept, without_scheme(address))
+}
+
+pub spec fn cuts_no_recipient(kept: [u8], address: [u8]) -> Bool {
+  appears_at(address, kept, 0)
+    and every i in kept.size..address.size { not urls.is_in_recipients(address, i) }
+}
+
+// Something follows an at sign or `://`, or something but a digit follows a period.
+pub spec fn shows_place(kept: [u8]) -> Bool {
+  any i in 1..kept.size {
+    kept[i - 1] == '@'
+      or appears_at(kept, "://", i - 3)
+      or (kept[i - 1] == '.' and not kept[i].is_digit())
+  }
 }
 
 pub spec fn has_address_sign(label: [u8]) -> Bool {
@@ -83,4 +145,12 @@ pub spec fn has_address_sign(label: [u8]) -> Bool {
 
 pub spec fn has_no_backtick(text: [u8], start: Int, end: Int) -> Bool {
   every i in start..end { text.get(i) != '`' }
+}
+
+pub spec fn has_no_direction_control(text: Str, start: Int, end: Int) -> Bool {
+  every i in start..end {
+    if text.is_boundary(i) {
+      Int(chars.at(text, i)) is not 0x202a..=0x202e | 0x2066..=0x2069
+    }
+  }
 }

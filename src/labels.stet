@@ -102,12 +102,14 @@ fn is_well_formed(text: Str, start: Size, end: Size) -> Bool {
     start < end
       and rules.is_balanced(text, start, end)
       and formatting.has_no_backtick(text, start, end)
+      and formatting.has_no_direction_control(text, start, end)
   }
 
   var at = start, round = 0, curly = 0, has_word = false
   while at < end {
     invariant rules.depths(text, start, at) == (round, 0, curly)
     invariant formatting.has_no_backtick(text, start, at)
+    invariant formatting.has_no_direction_control(text, start, at)
 
     c = chars.at(text, at)
     match c {
@@ -164,16 +166,22 @@ pub spec fn is_bare(link: Piece, text: Str) -> Bool {
 }
 
 // `piece` is one of `links` with a label. It cuts none of them in two, and hides no other web or
-// email link unless its label is its address.
+// email link unless its label stands for its address.
 pub spec fn is_sound(piece: Piece, text: Str, links: [Piece]) -> Bool {
   (any link in links { formatting.is_labelled(piece, link, text) })
     and formatting.has_honest_label(piece)
+    and formatting.has_no_direction_control(
+      text,
+      piece.start + 1,
+      piece.start + 1 + piece.shown_text().size,
+    )
     and rules.is_clean(text, piece.start, piece.end)
     and formatting.has_no_backtick(text, piece.start, piece.end)
     and every link in links {
       if link.kind is :web | :email and piece.overlaps(link) {
         piece.holds(link.start, link.end)
-          and (formatting.is_labelled(piece, link, text) or piece.shown_text() == piece.address())
+          and (formatting.is_labelled(piece, link, text)
+            or formatting.stands_for(piece.shown_text(), piece, true))
       }
     }
 }

@@ -1,16 +1,21 @@
 // Decides whether a label is its link's address, shortened. It also has to say where the link
 // leads, since `bank.com` is the start of `bank.com.evil.net`.
 import ./addresses
+import ./formatting
 import ./hosts
 import ./pieces { Piece }
+import ./urls
 
 const path_signs = ascii_set("/\\?#")
 const field_starts = ascii_set("?&")
 
 // `has_link` is whether the label has a web or email link in it, with chat formatting off.
 pub fn stands_for(label: Str, link: Piece, has_link: Bool) -> Bool {
+  proved require not link.has_label, link.kind is :web | :email
+  claim if result { formatting.stands_for(label, link, has_link) }
+
   address = link.text
-  kept = label.strip_suffix("…") else label.trim_suffix("...")
+  kept = without_dots(label)
   rest = if address.starts_with(kept) { address } else { without_scheme(address) }
   if not rest.starts_with(kept) { return false }
 
@@ -35,8 +40,16 @@ pub fn stands_for(label: Str, link: Piece, has_link: Bool) -> Bool {
   }
 }
 
+fn without_dots(label: Str) -> Str {
+  claim result.bytes == formatting.without_dots(label)
+
+  label.strip_suffix("…") else label.trim_suffix("...")
+}
+
 // Leaves off any `http://`, `https://` or `mailto:`.
 fn without_scheme(address: Str) -> Str {
+  claim result.bytes == formatting.without_scheme(address)
+
   (scheme, after_colon) = address.cut(':')
   rest = after_colon else return address
   if scheme.equals_no_case_ascii("mailto") { return rest }
@@ -73,6 +86,8 @@ fn reads_as_host(name: Str, has_link: Bool) -> Bool {
 
 // Whether a reader could find a host or a mailbox in `kept`. There's none in `https://` or `ann@`.
 fn shows_place(kept: [u8]) -> Bool {
+  claim result == formatting.shows_place(kept)
+
   for at in 1..kept.size {
     is_shown = match kept[at - 1] {
       '@' => true
@@ -88,6 +103,8 @@ fn shows_place(kept: [u8]) -> Bool {
 
 // Returns the host of a web address, without a user's name, a port or a final period.
 fn host_in(address: [u8]) -> [u8] {
+  claim result == urls.site_of(address)
+
   rest = after_slashes(address) else address
   authority = rest[..rest.find_in(path_signs) else rest.size]
   machine = authority[(authority.find_last('@') else -1) + 1..]
@@ -97,19 +114,34 @@ fn host_in(address: [u8]) -> [u8] {
 
 // Returns what follows the `://` of an address's own scheme.
 fn after_slashes(address: [u8]) -> [u8]? {
+  claim if result is some(rest) {
+    urls.has_slashes(address) and rest == address[urls.path_in(address) + 2..]
+  } else {
+    not urls.has_slashes(address)
+  }
+
   slash = try address.find_in(path_signs)
   if slash > 0 and address[slash - 1..].starts_with("://") { address[slash + 2..] } else { none }
 }
 
 // Whether all of the recipients of an address come before `cut`, including any in its query.
 fn keeps_recipients(address: [u8], cut: Size) -> Bool {
+  claim if result {
+    every i in cut..address.size { not urls.is_in_recipients(address, i) }
+  }
+
   query = address.find_or_end('?')
   if cut < query { return false }
 
   for at in query..address.size {
+    invariant every sign in query..at {
+      every i in cut..address.size { not urls.is_in_recipient_field(address, sign, i) }
+    }
+
     if not field_starts.has(address[at]) { continue }
     rest = address[at + 1..]
     field = rest[..rest.find_in(field_starts) else rest.size]
+    prove if urls.names_recipient(address, at + 1) { urls.names_recipient(field, 0) }
     if cut <= at + field.size and adds_recipient(field) { return false }
   }
 
@@ -118,6 +150,8 @@ fn keeps_recipients(address: [u8], cut: Size) -> Bool {
 
 // A name with an escape could be any name, as `%63c` is `cc`.
 fn adds_recipient(field: [u8]) -> Bool {
+  claim if urls.names_recipient(field, 0) { result }
+
   name = field[..field.find_or_end('=')]
   name.has('%')
     or name.equals_no_case_ascii("to")

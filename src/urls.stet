@@ -51,6 +51,42 @@ pub spec fn path_in(rest: [u8]) -> Int {
   rest.find_where(byte => byte is '/' | '\\' | '?' | '#') else rest.size
 }
 
+// The address begins with a scheme and `://`.
+pub spec fn has_slashes(address: [u8]) -> Bool { appears_at(address, "://", path_in(address) - 1) }
+
+// The host of a web address that may have a scheme and a user's name.
+pub spec fn site_of(address: [u8]) -> [u8] {
+  opaque
+
+  rest = if has_slashes(address) { address[path_in(address) + 2..] } else { address }
+  sign = rest[..path_in(rest)].find_last_where(byte => byte == '@') else -1
+  host_of(rest[sign + 1..])
+}
+
+// The byte at `at` comes before the query, or is in a `to`, `cc` or `bcc` field of it.
+pub spec fn is_in_recipients(address: [u8], at: Int) -> Bool {
+  query = address.find_where(byte => byte == '?') else address.size
+  at < query or any sign in query..=at { is_in_recipient_field(address, sign, at) }
+}
+
+pub spec fn is_in_recipient_field(address: [u8], sign: Int, at: Int) -> Bool {
+  0 <= sign <= at < address.size
+    and address[sign] is '?' | '&'
+    and names_recipient(address, sign + 1)
+    and every i in sign + 1..=at { address[i] is not '?' | '&' }
+}
+
+pub spec fn names_recipient(text: [u8], at: Int) -> Bool {
+  has_word(text, "to=", at) or has_word(text, "cc=", at) or has_word(text, "bcc=", at)
+}
+
+// `word` appears at `at`, in any case.
+pub spec fn has_word(text: [u8], word: [u8], at: Int) -> Bool {
+  0 <= at
+    and at + word.size <= text.size
+    and every i in 0..word.size { text[at + i].lower_ascii() == word[i] }
+}
+
 // What follows the first at sign of an email address.
 pub spec fn domain_of(address: [u8]) -> [u8] {
   opaque
