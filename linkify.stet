@@ -114,10 +114,12 @@ fn with_formatting(text: Str, links: [Piece]) -> List<Piece> {
       or any over in reported { over.kind == :code and over.holds(piece.start, piece.end) }
   }
 
+  // So each link is accounted for, whether the labelled links left it in place...
   prove every link in links {
     if with_labels.has(link) { is_kept_or_displaced(link, reported) }
   }
 
+  // ...or one of them displaced it.
   prove every link in links {
     every piece in labelled {
       if piece.overlaps(link) { is_kept_or_displaced(link, reported) }

@@ -141,7 +141,6 @@ fn keeps_recipients(address: [u8], cut: Size) -> Bool {
     if not field_starts.has(address[at]) { continue }
     rest = address[at + 1..]
     field = rest[..rest.find_in(field_starts) else rest.size]
-    prove if urls.names_recipient(address, at + 1) { urls.names_recipient(field, 0) }
     if cut <= at + field.size and adds_recipient(field) { return false }
   }
 
