@@ -14,6 +14,11 @@ pub fn chat_scanner(is_on: Bool = true, markers: [Char] = ['$']) -> Scanner {
   Scanner.new(["http", "https", "mailto"], ["com", "org", "net"], markers, chat_formatting: is_on)
 }
 
+pub fn six_scheme_scanner(is_on: Bool = true) -> Scanner {
+  schemes: List<Text> = ["http", "https", "mailto", "ssh", "sip", "tel"]
+  Scanner.new(schemes, endings: ["com", "org", "net"], markers: ['$'], chat_formatting: is_on)
+}
+
 // Returns `text` with each link written as ⟦kind link⟧.
 pub fn show(text: Str, scanner: Scanner = usual_scanner()) -> Text {
   scanner.scan(text)

@@ -1,7 +1,7 @@
 // With chat formatting, a label may be its address, shortened.
 import linkify { Kind, Scanner }
 import random
-import ./helpers { chat_scanner, show }
+import ./helpers { chat_scanner, show, six_scheme_scanner }
 
 fn wide_scanner(is_on: Bool = true) -> Scanner {
   schemes: List<Text> = ["http", "https", "mailto", "ssh", "file", "tel", "sip", "blob", "magnet"]
@@ -249,6 +249,28 @@ test "it may lose the fields that add no recipient" {
     ("mailto:ann@a.com?cc=bob@b.com", "&subject=c"),
   )
   expect_accepted(kept + each("", "…", "..."), kept + rest)
+}
+
+test "with a scheme other than http, https or mailto, a label may cut off nothing" {
+  text = each(
+    "[ssh://bank.com](ssh://bank.com/@evil.net)",
+    "[ssh://bank.com/a…](ssh://bank.com/a/b)",
+    "[sip:bank.com](sip:bank.com?@evil.net)",
+    "[tel:555](tel:5550100)",
+  )
+  expect six_scheme_scanner().scan(text) == six_scheme_scanner(is_on: false).scan(text)
+}
+
+test "it may still be the whole address, or look like none" {
+  (label, address, url) = each(
+    ("ssh://bank.com/a", "ssh://bank.com/a", "ssh://bank.com/a"),
+    ("ssh://bank.com/a…", "ssh://bank.com/a", "ssh://bank.com/a"),
+    ("the server", "ssh://bank.com/a", "ssh://bank.com/a"),
+    ("555", "tel:5550100", "tel:5550100"),
+    ("example.com/a…", "example.com/a/b", "https://example.com/a/b"),
+  )
+  [piece] = six_scheme_scanner().scan("[{label}]({address})") else panic("it isn't one piece")
+  expect piece.has_label and piece.shown_text() == label and piece.url() == url
 }
 
 test "a label that shows no host or mailbox may stop anywhere" {
