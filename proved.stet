@@ -91,6 +91,19 @@ pub proof fn clicks_go_where_labels_say(scanner: Scanner, text: Str) {
   }
 }
 
+// Only the program that opens a link such as `ssh://a.com/@b.net` knows where its host is. So a
+// label that could pass for an address shows all of it.
+pub proof fn other_schemes_are_shown_whole(scanner: Scanner, text: Str) {
+  claim every piece in scanner.scan(text) {
+    if piece.has_label
+        and formatting.has_address_sign(piece.shown_text())
+        and formatting.has_other_scheme(piece) {
+      piece.shown_text() == piece.address()
+        or formatting.without_dots(piece.shown_text()) == piece.address().bytes
+    }
+  }
+}
+
 // Code shows just what's between its backticks.
 pub proof fn code_shows_its_inside(scanner: Scanner, text: Str) {
   claim every piece in scanner.scan(text) {
@@ -117,7 +130,7 @@ spec fn shows_address(label: [u8], limit: Int) -> Bool {
 spec fn shows_no_other_place(kept: [u8], link: Piece) -> Bool {
   address = link.address()
   if shows_address(kept, kept.size - 1) {
-    if link.kind == :web and (not link.has_scheme or urls.has_slashes(address)) {
+    if link.kind == :web {
       urls.site_of(kept) == urls.site_of(address)
     } else {
       formatting.has_all_recipients(kept, address)

@@ -81,16 +81,25 @@ pub spec fn has_honest_label(piece: Piece) -> Bool {
 pub spec fn stands_for(label: [u8], link: Piece, has_link: Bool) -> Bool {
   address = link.address()
   kept = without_dots(label)
-  is_freeform = link.kind == :web and link.has_scheme and not urls.has_slashes(address)
   label == address.bytes
     or (is_start_of(kept, address)
-      and if shows_place(kept) or (has_link and not is_freeform) {
-        if link.kind == :email or is_freeform {
+      and if has_other_scheme(link) {
+        kept == address.bytes
+      } else if shows_place(kept) or has_link {
+        if link.kind == :email {
           has_all_recipients(kept, address)
         } else {
           urls.site_of(kept) == urls.site_of(address)
         }
       })
+}
+
+// The link was written with a scheme, and it isn't `http`, `https` or `mailto`.
+pub spec fn has_other_scheme(link: Piece) -> Bool {
+  link.has_scheme
+    and not urls.has_word(link.address(), "http://", 0)
+    and not urls.has_word(link.address(), "https://", 0)
+    and not urls.has_word(link.address(), "mailto:", 0)
 }
 
 pub spec fn without_dots(label: [u8]) -> [u8] {
