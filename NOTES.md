@@ -1,12 +1,7 @@
 # Notes
 
 ## Open questions about the spec
-- Should a label be accepted if it's cut short in its host or its mailboxes? The ticket on shortened
-  labels lets any end be cut off, but then `[bank.com](https://bank.com.evil.net)` and
-  `[ann@a.com](mailto:ann@a.com?cc=eve@evil.net)` would break rule 9. So they're refused, and so is an
-  innocent `[www.exam…](https://www.example.com)`, which has the same form.
-- Should rule 9 cover a phone number? It's neither a host nor a mailbox, so with `tel` accepted,
-  `[tel:555](tel:5550100)` is a labelled link. For now README.md warns of it.
+None.
 
 ## Rules that must always hold
 1. The pieces, joined in order, are exactly my text. None overlaps another, and each one's offsets
@@ -124,13 +119,15 @@ Labelled links, with chat formatting on:
 Shortened labels:
 - A label may leave off its address's `http://`, `https://` or `mailto:`, in any case, and may cut off
   its end. The rest matches byte for byte. One `…` or `...` may follow, even if nothing was cut off.
+- If the address has any other scheme, a label that could pass for an address cuts off nothing.
 - By rule 9, a web link's label keeps the whole host. It may lose a port, or a period that ends the host.
+  One that's cut in its host or mailboxes is refused even if it's innocent, as `www.exam…` may be.
 - An email link's label keeps all that comes before the first `?`, and the whole of each `to`, `cc` and
-  `bcc` field. Those names ignore case, and a name with a `%` counts as one of them. The same goes for
-  any other scheme without `//`, such as `sip:`.
-- But a label may stop sooner if it shows no host or mailbox at all, as in `https://…`, `www.…`, `ann@…`
-  and `tel:555…`. It shows one if, before its dots, anything follows an at sign or `://`, or anything but
-  a digit follows a period. It also does if it has a link in it, other than one like `tel:555`.
+  `bcc` field. Those names ignore case, and a name with a `%` counts as one of them.
+- But a web or email link's label may stop sooner if it shows no host or mailbox at all, as in
+  `https://…`, `www.…` and `ann@…`, unless the address has another scheme. It shows one if, before its
+  dots, anything follows an at sign or `://`, or anything but a digit follows a period. It also does if
+  it has a link in it.
 - The scheme stays on if the rest would read as another address:
   - if prose wouldn't read the host as one name, as with `_bank.com`, `请访问bank.com` and `bank.com-x`;
   - if `://` and another host follow the host, as in `http://evil.net://bank.com`;

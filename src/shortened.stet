@@ -29,11 +29,11 @@ pub fn stands_for(label: Str, link: Piece, has_link: Bool) -> Bool {
     if not reads_alike { return false }
   }
 
-  // An address such as `tel:+15550100` or `sip:ann@a.com` has no set place for a host.
-  is_freeform = link.kind == :web and link.has_scheme and after_slashes(address) is none
-  if not shows_place(kept) and (is_freeform or not has_link) { return true }
+  // Another scheme may have its host anywhere. SSH reads `ssh://a.com/@b.net` as a user at `b.net`.
+  if link.has_scheme and without_scheme(address).size == address.size { return kept == address }
+  if not shows_place(kept) and not has_link { return true }
 
-  if link.kind == :email or is_freeform {
+  if link.kind == :email {
     keeps_recipients(rest, kept.size)
   } else {
     host_in(kept) == host_in(address)

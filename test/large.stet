@@ -75,7 +75,7 @@ const chat_units: List<(Text, Int)> = [
 const long_addresses: List<(Text, Text, Text, Text)> = [
   ("https://", "", "a.", "com"),
   ("https://", "a.com", "/b", ""),
-  ("", "tel:", "1.", "1"),
+  ("", "a.", "1.", "com"),
   ("mailto:", "", "b@a.com,", "b@a.com"),
   ("mailto:", "", "o’", "b@a.com"),
   ("mailto:", "b@a.com?", "&", "c"),
@@ -119,6 +119,8 @@ fn main() -> u8 {
   chat = scanner(chat_formatting: true)
   if not passes(chat, "runs of every size", unclosed_runs(), 0) { return 1 }
   if not passes(chat, "one long label", "[{"#a ".repeat(text_size / 3)}](a.com)", 1) { return 1 }
+  phone = "tel:{"1.".repeat(text_size / 4)}1"
+  if not passes(chat, "one long phone number", "[{phone}…]({phone})", 1) { return 1 }
   for (scheme, start, unit, end) in long_addresses {
     kept = start + unit.repeat(text_size / 2 / unit.size) + end
     if not passes(chat, "one long label of {unit}", "[{kept}…]({scheme}{kept}?a)", 1) { return 1 }

@@ -212,10 +212,7 @@ test "it may lose whatever follows the host" {
     ("a.com", "/?u=https://b.com"),
     ("bank.4u", "/a"),
     ("https://10.0.0.1", ":80"),
-    ("ssh://git@a.com", ":22/b"),
-    ("file:///a.b", "/c"),
-    ("sip:ann@a.com", "?subject=b"),
-    ("magnet:?xt=a.b", "c"),
+    ("HTTP://a.com", "/b"),
   )
   expect_accepted(kept + each("", "…", "..."), kept + rest)
 }
@@ -261,6 +258,20 @@ test "with a scheme other than http, https or mailto, a label may cut off nothin
   expect six_scheme_scanner().scan(text) == six_scheme_scanner(is_on: false).scan(text)
 }
 
+test "that holds wherever it's cut, even before any host" {
+  address = each(
+    "ssh://git@a.com:22/b",
+    "file:///a.b/c",
+    "sip:ann@a.com?subject=b",
+    "magnet:?xt=a.bc",
+    "blob:https://a.com/b",
+    "tel:+1.555.0100",
+  )
+  for size in address.find_or_end(':') + 2..address.size {
+    for dots in ["", "…", "..."] { expect_refused(address[..size] + dots, address) }
+  }
+}
+
 test "it may still be the whole address, or look like none" {
   (label, address, url) = each(
     ("ssh://bank.com/a", "ssh://bank.com/a", "ssh://bank.com/a"),
@@ -274,13 +285,8 @@ test "it may still be the whole address, or look like none" {
 }
 
 test "a label that shows no host or mailbox may stop anywhere" {
-  (kept, rest) = each(
-    ("https://", "a.com"),
-    ("www.", "a.com"),
-    ("ann@", "a.com"),
-    ("mailto:", "ann@a.com"),
-    ("tel:+1.555", ".0100"),
-  )
+  (kept, rest) =
+    each(("https://", "a.com"), ("www.", "a.com"), ("ann@", "a.com"), ("mailto:", "ann@a.com"))
   expect_accepted(kept + each("", "…", "..."), kept + rest)
 }
 
