@@ -248,6 +248,26 @@ test "it may lose the fields that add no recipient" {
   expect_accepted(kept + each("", "…", "..."), kept + rest)
 }
 
+test "a label that shows a mailbox cuts off only a subject or a body, and none after a second ?" {
+  text = each(
+    "[mailto:?to=ann@bank.com](mailto:?to=ann@bank.com?,eve@evil.net)",
+    "[ann@bank.com?cc=bob@bank.com](mailto:ann@bank.com?cc=bob@bank.com?,eve@evil.net)",
+    "[ann@bank.com](mailto:ann@bank.com?subject=Hi&Resent-To=eve@evil.net)",
+    "[ann@a.com](mailto:ann@a.com?subject=Ready?Go)",
+  )
+  expect six_scheme_scanner().scan(text) == six_scheme_scanner(is_on: false).scan(text)
+}
+
+test "those may be in any case, and a label may show any other field" {
+  (label, address) = each(
+    ("ann@a.com", "mailto:ann@a.com?subject=Ready%3F&BODY=Go"),
+    ("ann@a.com?cc=bob@a.com", "mailto:ann@a.com?cc=bob@a.com&subject=Hi"),
+    ("ann@a.com?subject=Ready?Go", "mailto:ann@a.com?subject=Ready?Go"),
+    ("ann@a.com?subject=Ready?Go…", "mailto:ann@a.com?subject=Ready?Go"),
+  )
+  expect_link("[{label}]({address})", :email, label, address)
+}
+
 test "with a scheme other than http, https or mailto, a label may cut off nothing" {
   text = each(
     "[ssh://bank.com](ssh://bank.com/@evil.net)",
