@@ -149,7 +149,7 @@ fn keeps_recipients(address: [u8], cut: Size) -> Bool {
 
 // A name with an escape could be any name, as `%63c` is `cc`.
 fn adds_recipient(field: [u8]) -> Bool {
-  claim if urls.names_recipient(field, 0) { result }
+  claim result or urls.has_name(field, "subject", 0) or urls.has_name(field, "body", 0)
 
   name = field[..field.find_or_end('=')]
   name.has('%')

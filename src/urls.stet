@@ -63,21 +63,26 @@ pub spec fn site_of(address: [u8]) -> [u8] {
   host_of(rest[sign + 1..])
 }
 
-// The byte at `at` comes before the query, or is in a `to`, `cc` or `bcc` field of it.
+// A mail program could read the byte at `at` as part of a recipient. Only a subject and a body are
+// known to name none, and after a second `?` programs differ on where the fields are.
 pub spec fn is_in_recipients(address: [u8], at: Int) -> Bool {
   query = address.find_where(byte => byte == '?') else address.size
-  at < query or any sign in query..=at { is_in_recipient_field(address, sign, at) }
+  at < query
+    or (any i in query + 1..address.size { address[i] == '?' })
+    or any sign in query..=at { is_in_recipient_field(address, sign, at) }
 }
 
 pub spec fn is_in_recipient_field(address: [u8], sign: Int, at: Int) -> Bool {
   0 <= sign <= at < address.size
     and address[sign] is '?' | '&'
-    and names_recipient(address, sign + 1)
-    and every i in sign + 1..=at { address[i] is not '?' | '&' }
+    and not has_name(address, "subject", sign + 1)
+    and not has_name(address, "body", sign + 1)
+    and every i in sign + 1..=at { address[i] != '&' }
 }
 
-pub spec fn names_recipient(text: [u8], at: Int) -> Bool {
-  has_word(text, "to=", at) or has_word(text, "cc=", at) or has_word(text, "bcc=", at)
+// The field that begins at `at` is called `name`, in any case.
+pub spec fn has_name(text: [u8], name: [u8], at: Int) -> Bool {
+  has_word(text, name, at) and (text.get(at + name.size) else '&') is '=' | '&'
 }
 
 // `word` appears at `at`, in any case.

@@ -44,10 +44,8 @@ fn model_host(address: Str) -> Str {
 
 fn model_recipients(address: Str) -> List<Str> {
   (first, query) = address.trim_prefix("mailto:").cut('?')
-  [first] + (query else "").split_in(ascii_set("?&")).filter(field => {
-    name = field.cut('=').0.lower_ascii()
-    name is "to" | "cc" | "bcc" or name.has('%')
-  })
+  fields = (query else return [first]).split('&')
+  [first] + fields.filter(field => field.cut('=').0.lower_ascii() is not "subject" | "body")
 }
 
 // Without its scheme, prose would still read the address whole, if its ending were accepted.
@@ -81,6 +79,7 @@ fn model_shortens(label: Str, link: Piece) -> Bool {
     or kept.split('.').list()[1..].any(rest => not rest.is_empty() and not rest[0].is_digit())
   if not shows_place { return true }
   if link.kind == :web { return model_host(kept) == model_host(link.text) }
+  if link.text.count("?") > 1 { return "{scheme}{kept}" == link.text }
   model_recipients(link.text).all(recipient => model_recipients(kept).has(recipient))
 }
 
@@ -179,6 +178,9 @@ const addresses: List<Text> = [
   "mailto:a.com/@b.net",
   "mailto:a@b.com,c@d.org?subject=e&cc=f@g.com&body=h",
   "mailto:?to=a@b.com&%61=c&d",
+  "mailto:a@b.com?Body=c&subjects=d&SUBJECT&body=e=f",
+  "mailto:a@b.com?cc=c@d.org?,e@f.net&subject=g",
+  "mailto:a@b.com?subject=c?body=d",
 ]
 
 test "so is every stretch of an address, as its label" {
