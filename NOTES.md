@@ -122,8 +122,9 @@ Shortened labels:
 - If the address has any other scheme, a label that could pass for an address cuts off nothing.
 - By rule 9, a web link's label keeps the whole host. It may lose a port, or a period that ends the host.
   One that's cut in its host or mailboxes is refused even if it's innocent, as `www.exam…` may be.
-- An email link's label keeps all that comes before the first `?`, and the whole of each `to`, `cc` and
-  `bcc` field. Those names ignore case, and a name with a `%` counts as one of them.
+- An email link's label keeps all that comes before the first `?`. After that it may cut off only fields
+  named `subject` or `body`, in any case and with no escape in the name. An empty field is neither. If
+  the address has a second `?`, the label cuts off nothing.
 - But a web or email link's label may stop sooner if it shows no host or mailbox at all, as in
   `https://…`, `www.…` and `ann@…`, unless the address has another scheme. It shows one if, before its
   dots, anything follows an at sign or `://`, or anything but a digit follows a period. It also does if

@@ -7,7 +7,6 @@ import ./pieces { Piece }
 import ./urls
 
 const path_signs = ascii_set("/\\?#")
-const field_starts = ascii_set("?&")
 
 // `has_link` is whether the label has a web or email link in it, with chat formatting off.
 pub fn stands_for(label: Str, link: Piece, has_link: Bool) -> Bool {
@@ -124,36 +123,39 @@ fn after_slashes(address: [u8]) -> [u8]? {
   if slash > 0 and address[slash - 1..].starts_with("://") { address[slash + 2..] } else { none }
 }
 
-// Whether all of the recipients of an address come before `cut`, including any in its query.
+// Whether all that could name a recipient comes before `cut`, in the query too.
 fn keeps_recipients(address: [u8], cut: Size) -> Bool {
   claim if result {
     every i in cut..address.size { not urls.is_in_recipients(address, i) }
   }
 
+  if cut >= address.size { return true }
   query = address.find_or_end('?')
   if cut < query { return false }
+
+  // One mail program begins a field at a second question mark, and another reads on past it.
+  if address[query + 1..].has('?') { return false }
 
   for at in query..address.size {
     invariant every sign in query..at {
       every i in cut..address.size { not urls.is_in_recipient_field(address, sign, i) }
     }
 
-    if not field_starts.has(address[at]) { continue }
+    if address[at] is not '?' | '&' { continue }
     rest = address[at + 1..]
-    field = rest[..rest.find_in(field_starts) else rest.size]
-    if cut <= at + field.size and adds_recipient(field) { return false }
+    field = rest[..rest.find_or_end('&')]
+    if cut <= at + field.size and not is_subject_or_body(field) { return false }
   }
 
   true
 }
 
-// A name with an escape could be any name, as `%63c` is `cc`.
-fn adds_recipient(field: [u8]) -> Bool {
-  claim result or urls.has_name(field, "subject", 0) or urls.has_name(field, "body", 0)
+// Any other field could add a recipient, as `Resent-To` and `%63c` do.
+fn is_subject_or_body(field: [u8]) -> Bool {
+  claim if result {
+    urls.has_name(field, "subject", 0) or urls.has_name(field, "body", 0)
+  }
 
   name = field[..field.find_or_end('=')]
-  name.has('%')
-    or name.equals_no_case_ascii("to")
-    or name.equals_no_case_ascii("cc")
-    or name.equals_no_case_ascii("bcc")
+  name.equals_no_case_ascii("subject") or name.equals_no_case_ascii("body")
 }

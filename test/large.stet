@@ -68,18 +68,20 @@ const chat_units: List<(Text, Int)> = [
   ("[(a](a.com) ", 1),
   ("[a.com/b…](https://a.com/bc)", 1),
   ("[a.com](https://a.com.b.com)", 2),
-  ("[b@a.com](mailto:b@a.com?c=d)", 1),
+  ("[b@a.com](mailto:b@a.com?body=d)", 1),
+  ("[b@a.com](mailto:b@a.com?c=d)", 2),
 ]
 
-// Each is a scheme that a label leaves off, and then a start, a unit to repeat and an end.
-const long_addresses: List<(Text, Text, Text, Text)> = [
-  ("https://", "", "a.", "com"),
-  ("https://", "a.com", "/b", ""),
-  ("", "a.", "1.", "com"),
-  ("mailto:", "", "b@a.com,", "b@a.com"),
-  ("mailto:", "", "o’", "b@a.com"),
-  ("mailto:", "b@a.com?", "&", "c"),
-  ("mailto:", "b@a.com?", "cc=d&", "c"),
+// Each is a scheme that a label leaves off, then the label's start, a unit to repeat and its end,
+// and then what it cuts off.
+const long_addresses: List<(Text, Text, Text, Text, Text)> = [
+  ("https://", "", "a.", "com", "?a"),
+  ("https://", "a.com", "/b", "", "?a"),
+  ("", "a.", "1.", "com", "?a"),
+  ("mailto:", "", "b@a.com,", "b@a.com", "?body"),
+  ("mailto:", "", "o’", "b@a.com", "?body"),
+  ("mailto:", "b@a.com?", "&", "c", "&body"),
+  ("mailto:", "b@a.com?", "cc=d&", "c", "&body"),
 ]
 
 fn scanner(chat_formatting: Bool) -> Scanner {
@@ -121,9 +123,10 @@ fn main() -> u8 {
   if not passes(chat, "one long label", "[{"#a ".repeat(text_size / 3)}](a.com)", 1) { return 1 }
   phone = "tel:{"1.".repeat(text_size / 4)}1"
   if not passes(chat, "one long phone number", "[{phone}…]({phone})", 1) { return 1 }
-  for (scheme, start, unit, end) in long_addresses {
+  for (scheme, start, unit, end, cut) in long_addresses {
     kept = start + unit.repeat(text_size / 2 / unit.size) + end
-    if not passes(chat, "one long label of {unit}", "[{kept}…]({scheme}{kept}?a)", 1) { return 1 }
+    text = "[{kept}…]({scheme}{kept}{cut})"
+    if not passes(chat, "one long label of {unit}", text, 1) { return 1 }
   }
 
   0

@@ -98,7 +98,7 @@ fn model_allows(label: Str, link: Piece) -> Bool {
     or label.contains("::")
     or label.split('.').list()[1..].any(rest => not rest.is_empty() and not " 1".has(rest[0]))
 
-  chars.any(c => c is 'a'..='z' | '1' | '6' | '京')
+  chars.any(c => c is 'a'..='z' | 'A'..='Z' | '1' | '6' | '京')
     and not chars.any(c => c is '\n' | '\r' | '`' | '[' | ']' | '>' | '（' | '\u{202e}')
     and pairs_up
     and (not could_pass or label == link.text or model_shortens(label, link))

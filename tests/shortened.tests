@@ -233,15 +233,17 @@ test "a label can't be cut to show another mailbox, or to hide one" {
     ("mailto:ann@bank.com", "?%63c=eve@evil.net"),
     ("mailto:ann@bank.com?cc=bob@bank.co", "m"),
     ("mailto:?to=ann@bank.com", ".evil.net&subject=a"),
+    ("mailto:ann@a.com?to", "pic=b"),
+    ("mailto:ann@a.com?subject", "s=b"),
     ("mailto://ann@bank.com", "?cc=eve@evil.net"),
   )
   expect_refused(kept + each("", "…", "..."), kept + rest)
 }
 
-test "it may lose the fields that add no recipient" {
+test "it may lose a subject and a body" {
   (kept, rest) = each(
     ("mailto:ann@a.com", "?subject=Hi%20there&body=Ask%20bob@b.com"),
-    ("mailto:ann@a.com?to", "pic=b"),
+    ("mailto:ann@a.com?sub", "ject=b"),
     ("mailto:ann@a.com,bob@b.com", "?subject=c"),
     ("mailto:ann@a.com?cc=bob@b.com", "&subject=c"),
   )
