@@ -1,7 +1,7 @@
 // Phones turn `'` into `’` as one types, and that mustn't change who gets the mail.
 import linkify { Scanner }
 import unicode
-import ./helpers { scanner_with, show, usual_scanner }
+import ./helpers { has_no_spaces, scanner_with, show, usual_scanner }
 
 fn urls(text: Str, scanner: Scanner = usual_scanner()) -> List<Text> {
   scanner.scan(text).filter_map(piece => piece.url())
@@ -27,12 +27,9 @@ test "any letter keeps a curly apostrophe in a mailbox's name, unless its script
   for code in u32(0)..0x20000 {
     c = Char.of(code) else continue
     if unicode.category(c).label != category or unicode.is_default_ignorable(c) { continue }
-    has_no_spaces = c == 'ー'
-      or unicode.script(c) is :han | :hiragana | :katakana | :hangul | :thai | :lao | :khmer
-        | :myanmar
     for (left, right) in [("{c}", "é"), ("é", "{c}")] {
       expect show("{left}’{right}@a.com", scanner)
-        == if has_no_spaces {
+        == if has_no_spaces(c) {
           "{left}’⟦email {right}@a.com⟧"
         } else {
           "⟦email {left}’{right}@a.com⟧"

@@ -1,4 +1,5 @@
 import linkify { Scanner }
+import unicode
 
 pub fn usual_scanner() -> Scanner {
   Scanner.new(schemes: ["http", "https", "mailto", "tel", "file", "git+ssh", "ssh"], endings: [
@@ -26,4 +27,11 @@ pub fn show(text: Str, scanner: Scanner = usual_scanner()) -> Text {
       if piece.kind == :plain { "{piece.text}" } else { "⟦{piece.kind} {piece.text}⟧" }
     })
     .join("")
+}
+
+// Whether `c` is a character of a script that's written without spaces.
+pub fn has_no_spaces(c: Char) -> Bool {
+  c == 'ー'
+    or unicode.script(c) is :han | :hiragana | :katakana | :hangul | :thai | :lao | :khmer
+      | :myanmar
 }

@@ -1,5 +1,6 @@
 // A link that comes right after a single quote ends at the closing one.
-import ./helpers { show, six_scheme_scanner }
+import unicode
+import ./helpers { has_no_spaces, show, six_scheme_scanner }
 
 test "a quoted link ends at its closing quote, before Korean, Chinese or a Finnish suffix" {
   (before, after, shown_after) = each(
@@ -13,3 +14,30 @@ test "a quoted link ends at its closing quote, before Korean, Chinese or a Finni
 }
 
 expect show("‘https://example.com/L’été’") == "‘⟦web https://example.com/L’été⟧’"
+
+test "any link ends there, whichever single quotes it's in" {
+  (kind, address) = each(
+    ("web", "https://a.com"),
+    ("web", "https://a.com/b"),
+    ("web", "https://a.com/Moore’s_law?c=('d')"),
+    ("web", "a.com:80/東京"),
+    ("web", "ssh://ann@a.com/b"),
+    ("web", "tel:555"),
+    ("email", "o'brien@a.com"),
+    ("email", "mailto:ann@a.com"),
+  )
+  open = each("'", "‘", "’")
+  rest = each("", ".") + each("'", "’") + each("", " a", "-a", ",a", "/", "를", "を見て", "ก")
+  expect show(open + address + rest, six_scheme_scanner()) == "{open}⟦{kind} {address}⟧{rest}"
+}
+
+test "a quote is an apostrophe before just the letters of scripts that have spaces" {
+  scanner = six_scheme_scanner()
+  category = each("Lu", "Ll", "Lt", "Lm", "Lo")
+  for code in u32(0)..0x20000 {
+    c = Char.of(code) else continue
+    if unicode.category(c).label != category or unicode.is_default_ignorable(c) { continue }
+    expect show("‘a.com/b’{c}", scanner)
+      == if has_no_spaces(c) { "‘⟦web a.com/b⟧’{c}" } else { "‘⟦web a.com/b’{c}⟧" }
+  }
+}
