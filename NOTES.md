@@ -44,7 +44,8 @@ Where a link ends:
   or query leads on, as in `a.com:port/b` and `a.com?~b`. That part has no marks, up to a space, `"`,
   `<`, `>`, a backtick or punctuation outside ASCII. Another address in it is still a link.
 - `. , : ; ! ? ' ’ * ~ | ^ –` may be inside it, but are left out at its end. `/ - _ = + #` are kept.
-- If it comes right after a single quote, it ends at the closing one.
+- If it comes right after `'`, `‘` or `’`, it ends at the closing quote. That's the first `'` or `’`
+  outside its brackets that no letter, digit or `_` follows, other than one of a script without spaces.
 - It ends before a bracket that never closes. The rest of the address is plain, and has no marks. A
   second address that touches the bracket is lost, as in `a.com/b(c.com is better)`.
 - A path takes in letters of any script, so Chinese or Japanese prose that touches it becomes part of

@@ -69,7 +69,7 @@ fn balance(text: Str, start: Size, limit: Size) -> Extent {
   claim has_no_stop(text, start, result.reach)
   claim result.is_whole(text, start, limit)
 
-  is_quoted = chars.before(text, start) is '\'' | '‘'
+  is_quoted = chars.before(text, start) is '\'' | '‘' | '’'
   var open = [0; 3], at = start, end = start
   while at < limit {
     invariant start <= end <= at <= limit and text.is_boundary(at)
@@ -98,13 +98,14 @@ fn balance(text: Str, start: Size, limit: Size) -> Extent {
 }
 
 // Tells a closing quote from an apostrophe, such as those in `Moore's_law` and `Teachers'_Day`.
+// A script without spaces has no apostrophes, and its next word touches the quote.
 fn is_closing_quote(text: Str, at: Size) -> Bool {
   require text.is_boundary(at)
 
   c = chars.at(text, at)
   if c is not '\'' | '’' { return false }
   next = chars.at(text, at + c.utf8_size())
-  not chars.is_word(next) and next != '_'
+  chars.is_unspaced(next) or (not chars.is_word(next) and next != '_')
 }
 
 // Returns `end`, moved back over any punctuation.
