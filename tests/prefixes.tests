@@ -1,5 +1,6 @@
 // Hebrew and Arabic put words such as "to" and "and" right before the next one, even an address.
-import ./helpers { show, six_scheme_scanner }
+import unicode
+import ./helpers { has_no_spaces, show, six_scheme_scanner }
 
 test "a Hebrew or Arabic prefix is prose" {
   (text, shown) = each(
@@ -19,3 +20,72 @@ test "a name in those scripts is still whole, and so is a prefix before a digit"
   [piece] = six_scheme_scanner().scan(text) else panic("it isn't one piece")
   expect piece.kind == if text.has('@') { :email } else { :web }
 }
+
+fn any_prefix() -> Text {
+  letters = each(
+    "\u{5dc}",
+    "\u{5d5}\u{5b0}\u{5dc}\u{5b4}",
+    "\u{648}\u{64e}",
+    "\u{627}\u{644}\u{640}\u{640}",
+    "\u{640}\u{644}",
+  )
+  letters + each("", "-")
+}
+
+fn links(text: Str) -> List<Text> {
+  pieces = six_scheme_scanner().scan(text).filter(piece => piece.kind != :plain)
+  pieces.map(piece => "{piece.kind} {piece.text} {piece.url() else ""}")
+}
+
+test "what follows a prefix is read as it would be without it" {
+  prefix = any_prefix()
+  address = each(
+    "a.com",
+    "WWW.a-b.com:80/#top",
+    "a.com-style",
+    "a.xyz/#top",
+    "localhost:80/@ann",
+    "o’brien+a@a.com",
+    "a\u{5dc}-b@\u{5dc}-c.com",
+    "ann-@a.xyz",
+    "https://a.com/b",
+  )
+  (before, after) = each(("", "."), ("(", ")"), ("b.com,", ",@ann"), ("src/", ""), ("请看：", "了"))
+  expect links(before + prefix + address + after) == links(before + address + after)
+}
+
+test "just the letters of those two scripts make a prefix, among scripts that have spaces" {
+  scanner = six_scheme_scanner()
+  category = each("Lu", "Ll", "Lt", "Lm", "Lo", "Nd")
+  for code in u32(0)..0x20000 {
+    c = Char.of(code) else continue
+    if unicode.category(c).label != category or unicode.is_default_ignorable(c) { continue }
+    if has_no_spaces(c) { continue }
+    is_prefix = category != "Nd" and unicode.script(c) is :hebrew | :arabic
+    expect show("{c}-a@b.com {c}a.com", scanner)
+      == if is_prefix {
+        "{c}-⟦email a@b.com⟧ {c}⟦web a.com⟧"
+      } else {
+        "⟦email {c}-a@b.com⟧ ⟦web {c}a.com⟧"
+      }
+  }
+}
+
+test "anything but an ASCII letter after it, or anything before it, makes it part of the name" {
+  prefix = any_prefix()
+  name = each("{prefix}1a", "{prefix}é", "{prefix}--a", "{prefix}_a", "{prefix}.a", "a{prefix}b")
+  expect show("{name}.com {name}@a.com") == "⟦web {name}.com⟧ ⟦email {name}@a.com⟧"
+}
+
+test "so does a scheme or an at sign before it" {
+  (kind, start) = each(("web", "https://"), ("email", "ann@"), ("email", "mailto:ann@"))
+  address = "{start}{any_prefix()}a.com"
+  expect show(address) == "⟦{kind} {address}⟧"
+}
+
+test "a quotation that opens before a prefix still ends the link" {
+  prefix = any_prefix()
+  expect show("'{prefix}a.com/b'-c") == "'{prefix}⟦web a.com/b⟧'-c"
+}
+
+expect show("@\u{5dc}-a.lee/@b") == "⟦mention @\u{5dc}-a.lee⟧/⟦mention @b⟧"

@@ -74,6 +74,7 @@ test "the scheme stays on if the rest would read as another address" {
     ("https://", "请访问bank.com"),
     ("https://", "请访问bank.xyz"),
     ("https://", "_bank.com"),
+    ("https://", "\u{5dc}-bank.com"),
     ("https://", "bank.com-x"),
     ("http://", "https://bank.com"),
     ("http://", "https:/bank.com"),
@@ -93,6 +94,8 @@ test "the scheme stays on if the rest would read as another address" {
     ("mailto:", "eve=ann@bank.com"),
     ("mailto:", "+ann@bank.com"),
     ("mailto:", "京’ann@bank.com"),
+    ("mailto:", "\u{648}ann@bank.com"),
+    ("mailto:", "ann@bank.com,\u{648}bob@bank.com"),
     ("mailto:", "eve%40evil.net%2Cann@bank.com"),
   )
   expect_refused(rest, scheme + rest)
@@ -109,6 +112,7 @@ test "an unusual address may lose it, if it reads the same" {
     ("http://", "my-wiki/a.html"),
     ("mailto:", "sean.o’brien+a@a.xyz"),
     ("mailto:", "ann@localhost"),
+    ("mailto:", "ann@\u{5dc}-a.com"),
     ("mailto:", "ann@a.com,bob@b.com?cc=cy@c.com"),
   )
   expect_accepted(rest, scheme + rest)
@@ -313,8 +317,29 @@ test "a label that shows no host or mailbox may stop anywhere" {
 }
 
 const address_parts: List<Text> = [
-  "a.com", "b@a.com", ".b.net", "a", "京", "1", ".", "-", "_", "@", ":", ":80", "/", "?", "#", ",",
-  "=", "%41", "(a.org)", "https://", "mailto:", "?cc=",
+  "a.com",
+  "b@a.com",
+  ".b.net",
+  "a",
+  "京",
+  "1",
+  ".",
+  "-",
+  "_",
+  "@",
+  ":",
+  ":80",
+  "/",
+  "?",
+  "#",
+  ",",
+  "=",
+  "%41",
+  "(a.org)",
+  "https://",
+  "mailto:",
+  "?cc=",
+  "\u{5dc}",
 ]
 
 // The host or the first mailbox that a URL leads to. It leaves out final punctuation, as the
