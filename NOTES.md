@@ -32,6 +32,9 @@ What counts as an address:
   prose, like `Thanks!@ann.lee`, so each has a mark.
 - Part of a name that might be longer is still a link, so `col·legi.cat` leads to `legi.cat`, and
   `www.日本語abc.jp` leads to `abc.jp`. Reading on would spoil `a.com·b.com` and `a.com和b.com`.
+- A Hebrew or Arabic prefix (README.md) is prose even if the address is refused, so it may be the name of
+  a mark. It needs a letter, and not just U+0640. A quote or a slash before it counts for the address
+  as if the prefix weren't there.
 
 Where a link ends:
 - It stops at a space, `"`, `<`, `>`, a backtick, a backslash, an emoji, and at brackets, quotes and
@@ -131,7 +134,8 @@ Shortened labels:
   dots, anything follows an at sign or `://`, or anything but a digit follows a period. It also does if
   it has a link in it.
 - The scheme stays on if the rest would read as another address:
-  - if prose wouldn't read the host as one name, as with `_bank.com`, `请访问bank.com` and `bank.com-x`;
+  - if prose wouldn't read the host as one name, as with `_bank.com`, `请访问bank.com` and `bank.com-x`,
+    or with a Hebrew or Arabic prefix;
   - if `://` and another host follow the host, as in `http://evil.net://bank.com`;
   - if a host or a domain has no period and the label has a link in it, as with `mailto:bank.com@evil`;
   - if anything but a port and a path follows a host that has no period, as in `http://see#bank.xyz`;

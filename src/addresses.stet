@@ -89,7 +89,9 @@ pub fn find(text: Str, settings: Settings) -> List<Address> {
     }
 
     if found is some(candidate) {
-      address = candidate.settle(text)
+      // A quotation may open before the prefix of an address without a scheme.
+      opener = chars.before(text, if candidate.has_scheme { candidate.start } else { at })
+      address = candidate.settle(text, ends.is_opening_quote(opener))
       proof link_is_allowed(candidate, address, text, settings)
       proof stays_in_word(text, at, address.reach)
       proof add(addresses, candidate, address, text, at, settings)
@@ -107,7 +109,7 @@ pub fn find(text: Str, settings: Settings) -> List<Address> {
 
 fn starts_word(c: Char) -> Bool { chars.is_word(c) or c == '_' }
 
-fn Candidate.settle(self, text: Str) -> Address {
+fn Candidate.settle(self, text: Str, is_quoted: Bool) -> Address {
   from text
   require @start <= @limit, text.is_boundary(@start), text.is_boundary(@limit), @start <= @body
   claim result.start == @start and result.is_part_of(text)
@@ -115,7 +117,7 @@ fn Candidate.settle(self, text: Str) -> Address {
   claim @settles_as(result, text) and @is_filled_by(result, text)
   claim if @start < @limit and starts_word(chars.at(text, @start)) { result.reach > @start }
 
-  extent = ends.find(text, @start, @limit)
+  extent = ends.find(text, @start, @limit, is_quoted)
 
   // A quote or a bracket can end the address before an at sign, as in `'https://a.com'@ann`.
   is_link = @is_accepted
@@ -208,11 +210,12 @@ fn past_apostrophes(text: Str, word_end: Size) -> Size {
 // Whether all of `name` would be read as a mailbox's name, if an at sign followed it.
 pub fn is_mailbox_name(name: Str) -> Bool {
   starts_word(chars.at(name, 0))
+    and chars.prefix_size(name) == 0
     and past_apostrophes(name, chars.word_end(name, 0, word_signs)) == name.size
     and chars.before(name, name.size) is not '.' | '\'' | '&'
 }
 
-// Reads `ann@example.com`, given the name before the at sign.
+// Reads `ann@example.com`, given the name before the at sign, with any prefix.
 fn email(text: Str, start: Size, sign: Size, settings: Settings) -> Candidate? {
   require start <= sign, text.is_boundary(start), text.is_boundary(sign)
   proved require every i in start..sign { text[i] != '@' }
@@ -220,7 +223,7 @@ fn email(text: Str, start: Size, sign: Size, settings: Settings) -> Candidate? {
   claim if result is some(candidate) { candidate.fits(text, start) }
   claim if result is some(candidate) { candidate.is_allowed(text, settings) }
   claim if result is some(candidate) {
-    candidate.start == start and candidate.has_room(text, start, settings)
+    candidate.start <= sign and candidate.has_room(text, start, settings)
   } else {
     every end in start..=text.size { not written.is_email(text, start, end) }
   }
@@ -248,7 +251,7 @@ fn email(text: Str, start: Size, sign: Size, settings: Settings) -> Candidate? {
 
   Candidate {
     kind: :email,
-    start,
+    start: start + chars.prefix_size(text[start..sign]),
     body: sign,
     limit,
     has_scheme: false,
@@ -256,25 +259,26 @@ fn email(text: Str, start: Size, sign: Size, settings: Settings) -> Candidate? {
   }
 }
 
-// Reads `example.com:8080/a`, given its host's name.
-fn without_scheme(text: Str, start: Size, name_end: Size, settings: Settings) -> Candidate? {
-  require start <= name_end, text.is_boundary(start), text.is_boundary(name_end)
-  proved require hosts.is_name(text, start, name_end)
-  proved require if written.host_end(text, start) is some(end) { name_end == end }
-  claim if result is some(candidate) { candidate.fits(text, start) }
+// Reads `example.com:8080/a`, given its host's name, with any prefix.
+fn without_scheme(text: Str, word_start: Size, name_end: Size, settings: Settings) -> Candidate? {
+  require word_start <= name_end, text.is_boundary(word_start), text.is_boundary(name_end)
+  proved require hosts.is_name(text, word_start, name_end)
+  proved require if written.host_end(text, word_start) is some(end) { name_end == end }
+  claim if result is some(candidate) { candidate.fits(text, word_start) }
   claim if result is some(candidate) { candidate.is_allowed(text, settings) }
-  claim if result is some(candidate) { candidate.start == start }
-  claim if written.has_host_and_path(text, start) and written.stands_apart(text, start) {
-    result is some(candidate) and candidate.has_room(text, start, settings)
+  claim if result is some(candidate) { candidate.start < name_end }
+  claim if written.has_host_and_path(text, word_start) and written.stands_apart(text, word_start) {
+    result is some(candidate) and candidate.has_room(text, word_start, settings)
   }
 
-  if name_end == start { return none }
-  name = text[start..name_end]
+  if name_end == word_start { return none }
   host_end = hosts.port_end(text, name_end)
-  if not name.has('.') and host_end == name_end { return none }
+  if not text[word_start..name_end].has('.') and host_end == name_end { return none }
+  start = word_start + chars.prefix_size(text[word_start..name_end])
+  name = text[start..name_end]
 
   // After a slash it's the name of a file, such as `src/main.rs`.
-  is_file = chars.before(text, start) is '/' | '\\'
+  is_file = chars.before(text, word_start) is '/' | '\\'
   if has_path(text, host_end) {
     is_accepted = not is_file and settings.accepts_host(name)
     prove if is_accepted { is_allowed_site(text, start, name_end, text.size, settings) }

@@ -1,6 +1,9 @@
 // Reads a text by byte offset, and says what each character means to a link.
 import unicode
 
+// Arabic draws this stroke after a letter that would join the next one.
+const tatweel = '\u{640}'
+
 // Returns the character that starts at `offset`. The end of the text reads as a space.
 pub fn at(text: Str, offset: Size) -> Char {
   require text.is_boundary(offset)
@@ -89,6 +92,30 @@ pub fn is_unspaced(c: Char) -> Bool {
       | :myanmar
 }
 
+// Returns how much of `name` is a Hebrew or Arabic word, such as "to" or "and", that's written onto
+// a Latin one. It may end with a hyphen.
+pub fn prefix_size(name: Str) -> Size {
+  claim name.is_boundary(result)
+  claim result == 0 or (result < name.size and name[0] >= 128 and name[result].is_letter())
+
+  var end = 0, has_letter = false
+  while end < name.size and name[end] >= 128 {
+    c = at(name, end)
+    if unicode.is_letter(c) and unicode.script(c) is :hebrew | :arabic {
+      has_letter = true
+    } else if c != tatweel and not (has_letter and is_accent(c)) {
+      break
+    }
+
+    end += c.utf8_size()
+  }
+
+  if name.get(end) == '-' { end += 1 }
+  if has_letter and name.get(end) is some(next) and next.is_letter() { end } else { 0 }
+}
+
+fn is_accent(c: Char) -> Bool { unicode.category(c) is :nonspacing_mark | :spacing_mark }
+
 // Whether there's a `’` at `offset` with a letter on each side. Next to a script without spaces
 // it's a closing quote, as in `‘京’ann`.
 pub fn is_curly_apostrophe(text: Str, offset: Size) -> Bool {
@@ -101,7 +128,7 @@ pub fn is_curly_apostrophe(text: Str, offset: Size) -> Bool {
   var head = text[..offset], left = ' '
   while head.next_back() is some(c) {
     left = c
-    if unicode.category(c) is not :nonspacing_mark | :spacing_mark { break }
+    if not is_accent(c) { break }
   }
 
   is_spaced_letter(left) and is_spaced_letter(at(text, offset + '’'.utf8_size()))

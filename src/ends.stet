@@ -44,8 +44,11 @@ fn role(c: Char) -> Role {
 // Whether `c` shows that the question mark or colon before it is part of an address.
 pub fn continues_link(c: Char) -> Bool { role(c) is :body | :opens(_) }
 
+// Whether `c` opens a quotation in single quotes. Finnish and Swedish have `’` on both sides.
+pub fn is_opening_quote(c: Char) -> Bool { c is '\'' | '‘' | '’' }
+
 // Finds the end of a link that begins at `start` and can't go past `limit`.
-pub fn find(text: Str, start: Size, limit: Size) -> Extent {
+pub fn find(text: Str, start: Size, limit: Size, is_quoted: Bool = false) -> Extent {
   require start <= limit, text.is_boundary(start), text.is_boundary(limit)
   claim start <= result.end <= result.reach <= limit
   claim text.is_boundary(result.end) and text.is_boundary(result.reach)
@@ -54,13 +57,13 @@ pub fn find(text: Str, start: Size, limit: Size) -> Extent {
   claim result.is_whole(text, start, limit)
   claim every i in start..result.reach { not written.is_gap(text[i]) }
 
-  extent = balance(text, start, limit)
+  extent = balance(text, start, limit, is_quoted)
   Extent { ..extent, end: trim(text, start, extent.end) }
 }
 
 // Reads up to a stop, a closing bracket that didn't open since `start`, or the end of a quotation
 // that the link began. The link ends at the last place on the way where no bracket was open.
-fn balance(text: Str, start: Size, limit: Size) -> Extent {
+fn balance(text: Str, start: Size, limit: Size, is_quoted: Bool) -> Extent {
   require start <= limit, text.is_boundary(start), text.is_boundary(limit)
   claim start <= result.end <= result.reach <= limit
   claim text.is_boundary(result.end) and text.is_boundary(result.reach)
@@ -69,7 +72,6 @@ fn balance(text: Str, start: Size, limit: Size) -> Extent {
   claim has_no_stop(text, start, result.reach)
   claim result.is_whole(text, start, limit)
 
-  is_quoted = chars.before(text, start) is '\'' | '‘' | '’'
   var open = [0; 3], at = start, end = start
   while at < limit {
     invariant start <= end <= at <= limit and text.is_boundary(at)

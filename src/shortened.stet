@@ -1,6 +1,7 @@
 // Decides whether a label is its link's address, shortened. It also has to say where the link
 // leads, since `bank.com` is the start of `bank.com.evil.net`.
 import ./addresses
+import ./chars
 import ./formatting
 import ./hosts
 import ./pieces { Piece }
@@ -60,6 +61,7 @@ fn without_scheme(address: Str) -> Str {
 fn reads_as_site(rest: Str, host: [u8], has_link: Bool) -> Bool {
   name = rest[..hosts.name_end(rest, 0)]
   if name.bytes != host or not reads_as_host(name, has_link) { return false }
+  if chars.prefix_size(name) > 0 { return false }
 
   // Without a period, it takes a path to show that a word is a host. `see#bank.xyz` has none.
   after_port = rest[hosts.port_end(rest, name.size)..]

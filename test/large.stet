@@ -21,6 +21,9 @@ const units: List<(Text, Int)> = [
   ("(-a.b/)", 1),
   ("#1.2/ ", 0),
   ("a.com:-b.c/)", 1),
+  ("\u{5dc}-a.com ", 1),
+  ("\u{648}b@a.com,", 1),
+  ("\u{644}\u{640}", 0),
   ("-๑", 0),
   ("a", 0),
   ("a.", 0),
