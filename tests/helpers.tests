@@ -31,7 +31,7 @@ pub fn show(text: Str, scanner: Scanner = usual_scanner()) -> Text {
 
 // Whether `c` is a character of a script that's written without spaces.
 pub fn has_no_spaces(c: Char) -> Bool {
-  c == 'ー'
+  c is 'ー' | 'ｰ' | '\u{ff9e}' | '\u{ff9f}'
     or unicode.script(c) is :han | :hiragana | :katakana | :hangul | :thai | :lao | :khmer
       | :myanmar
 }
