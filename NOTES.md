@@ -53,6 +53,8 @@ Where a link ends:
   second address that touches the bracket is lost, as in `a.com/b(c.com is better)`.
 - A path takes in letters of any script, so Chinese or Japanese prose that touches it becomes part of
   it. A host or a mailbox's name ends where such a script meets ASCII.
+- Half-width and decomposed Japanese parts from a host, a mailbox's name or a marker just where its
+  full-width, composed form does. U+3099 or U+309A on a letter of a script with spaces is only an accent.
 
 Web addresses:
 - `http`, `https`, `ws`, `wss` and `ftp` need `//` and a host, and `file` needs `//`. Any other

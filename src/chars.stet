@@ -87,10 +87,27 @@ fn is_word_break(left: Char, right: Char) -> Bool {
 // Whether `c` is in a script whose words can touch an address or a marker.
 pub fn is_unspaced(c: Char) -> Bool {
   if Int(c) < 128 { return false }
-  c == 'ー'
+
+  // Unicode gives no script to Japanese's long vowel, or to its half-width voicing marks.
+  c is 'ー' | 'ｰ' | '\u{ff9e}' | '\u{ff9f}'
     or unicode.script(c) is :han | :hiragana | :katakana | :hangul | :thai | :lao | :khmer
       | :myanmar
 }
+
+// Whether the character that ends at `offset` is in such a script, or is a voicing mark on one.
+pub fn follows_unspaced(text: Str, offset: Size) -> Bool {
+  require text.is_boundary(offset)
+
+  var head = text[..offset]
+  while head.next_back() is some(c) {
+    if not is_voicing_mark(c) { return is_unspaced(c) }
+  }
+
+  false
+}
+
+// Decomposed Japanese writes `で` as `て` and one of these.
+fn is_voicing_mark(c: Char) -> Bool { c is '\u{3099}' | '\u{309a}' }
 
 // Returns how much of `name` is a Hebrew or Arabic word, such as "to" or "and", that's written onto
 // a Latin one. It may end with a hyphen.
@@ -151,7 +168,7 @@ pub fn word_end(text: Str, start: Size, signs: AsciiSet) -> Size {
     if not (is_word(c) or signs.has(text[end])) { break }
     if is_word_break(previous, c) or (c == '.' and text.get(end + 1) == '.') { break }
     end += c.utf8_size()
-    previous = c
+    if not (is_voicing_mark(c) and is_unspaced(previous)) { previous = c }
   }
 
   end

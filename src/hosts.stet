@@ -48,7 +48,7 @@ fn user_end(text: Str, start: Size) -> Size {
   sign = if text.get(name) == ':' { password_end(text, name) } else { name }
 
   // A mention may touch a host in a script without spaces, as in `https://例子.中国@张三`.
-  has_user = text.get(sign) == '@' and not chars.is_unspaced(chars.before(text, name))
+  has_user = text.get(sign) == '@' and not chars.follows_unspaced(text, name)
   text.skip(if has_user { sign } else { start }, user_chars)
 }
 

@@ -23,8 +23,7 @@ pub fn find(text: Str, start: Size, limit: Size, settings: Settings) -> List<Pie
     marker = chars.at(text, at)
     name = at + marker.utf8_size()
     if marker.is_space() { touches_address = false }
-    if kind_of(marker, settings) is some(kind)
-        and can_follow(marker, chars.before(text, at), touches_address) {
+    if kind_of(marker, settings) is some(kind) and can_begin(marker, text, at, touches_address) {
       proof rules.pass_char(text, at, at)
       end = name_end(text, name, limit, kind)
 
@@ -52,7 +51,7 @@ pub fn is_name(
 
   marker = chars.before(text, start)
   kind = kind_of(marker, settings) else return false
-  can_follow(marker, chars.before(text, start - marker.utf8_size()), touches_address)
+  can_begin(marker, text, start - marker.utf8_size(), touches_address)
     and has_letter(text[start..name_end(text, start, limit, kind)])
 }
 
@@ -65,10 +64,14 @@ fn kind_of(marker: Char, settings: Settings) -> Kind? {
 }
 
 // A marker has to begin a word. It doesn't in `C#m`, `##heading`, `&#x27;`, `color=#fff` or `\@a`.
-fn can_follow(marker: Char, previous: Char, touches_address: Bool) -> Bool {
+fn can_begin(marker: Char, text: Str, at: Size, touches_address: Bool) -> Bool {
+  require text.is_boundary(at)
+
+  previous = chars.before(text, at)
+
   // An address may go on even past a sentence's punctuation, as `https://a.jp/京（b）/#top` does.
   if touches_address and previous == '/' { return false }
-  if is_in_name(previous) { return chars.is_unspaced(previous) }
+  if is_in_name(previous) { return chars.follows_unspaced(text, at) }
   previous != marker and previous is not '&' | '=' | '\\'
 }
 

@@ -24,6 +24,9 @@ const units: List<(Text, Int)> = [
   ("\u{5dc}-a.com ", 1),
   ("\u{648}b@a.com,", 1),
   ("\u{644}\u{640}", 0),
+  ("て\u{3099}a.com", 1),
+  ("\u{3099}", 0),
+  ("a\u{3099}\u{3099}@", 0),
   ("-๑", 0),
   ("a", 0),
   ("a.", 0),
