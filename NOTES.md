@@ -66,6 +66,8 @@ Web addresses:
 - A user's name and password may have letters outside ASCII, except in scripts without spaces. After
   its first character a password may have commas and round brackets too. One that begins like a port
   may have none of these.
+- An escape that touches a host after `://` is part of it, so `https://example.com%20` is refused. So is
+  an IPv6 address with a zone, as in `ssh://[fe80::1%25eth0]`.
 - An address without a path ends with its host or port, as in `example.com,and` and `example.com's`.
 - A host's labels may begin or end with `-` or `_`, as in `ann-.tumblr.com`, except for the last.
   Without a scheme, signs before the first label are left to the prose, as in `_example.com_`.

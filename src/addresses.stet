@@ -20,7 +20,7 @@ pub data Address { start: Size, reach: Size, link: Piece?, ends_at_host: Bool }
 
 // An address whose end isn't settled yet. It can't go past `limit`, and it's only a link if it goes
 // past `body`, where its scheme or its mailbox's name ends. If it `refuses_user`, it's also only a
-// link if it has no user's name.
+// link if it has no user's name, and if it `has_slashes`, only if its host has no escape.
 type Candidate {
   kind: Kind,
   start: Size,
@@ -28,6 +28,7 @@ type Candidate {
   limit: Size,
   has_scheme: Bool,
   is_accepted: Bool,
+  has_slashes: Bool = false,
   refuses_user: Bool = false,
 }
 
@@ -123,6 +124,7 @@ fn Candidate.settle(self, text: Str, is_quoted: Bool) -> Address {
   is_link = @is_accepted
     and extent.end > @body
     and not (@refuses_user and hosts.has_user(text.bytes[@body..extent.reach]))
+    and not (@has_slashes and hosts.has_escaped_host(text.bytes[@body..extent.reach]))
   link = if is_link {
     Piece { ..Piece.of(@kind, text, @start, extent.end), has_scheme: @has_scheme }
   } else {
@@ -180,7 +182,22 @@ fn with_scheme(text: Str, word_start: Size, colon: Size, settings: Settings) -> 
       urls.has_user(text.bytes[body..text.size]) == any i in body..path { text[i] == '@' }
     }
 
-    return Candidate { kind, start, body, limit, has_scheme: true, is_accepted, refuses_user }
+    // In the usual form, only a user's name can have a `%`.
+    prove if written.path_after_user(text, body) is some(path) {
+      body + urls.path_in(text.bytes[body..]) == path
+        and not urls.has_percent_in_host(text.bytes[body..])
+    }
+
+    return Candidate {
+      kind,
+      start,
+      body,
+      limit,
+      has_scheme: true,
+      is_accepted,
+      has_slashes: true,
+      refuses_user,
+    }
   }
 
   // Prose is full of colons, so without slashes only a whole, accepted scheme shows an address.

@@ -6,8 +6,13 @@ import ./urls
 import ./written
 
 const label_signs = ascii_set("-_")
+const escaped_label_signs = ascii_set("-_%")
+const escaped_name_signs = ascii_set("-_%.")
+const name_signs = ascii_set("-_.")
 const digits = ascii_set("0123456789")
+const hex_digits = ascii_set("0123456789abcdefABCDEF")
 const ipv6_chars = ascii_set("0123456789abcdefABCDEF:.")
+const path_signs = ascii_set("/\\?#")
 const user_ends = ascii_set("@/\\?#")
 
 // A URL's user name may also have commas and brackets, but in prose those come after a host or a
@@ -37,6 +42,32 @@ pub fn has_user(rest: [u8]) -> Bool {
   claim result == urls.has_user(rest)
 
   rest.find_in(user_ends) is some(end) and rest[end] == '@'
+}
+
+// Whether `rest`, which follows an address's `://`, has an escape in its host.
+pub fn has_escaped_host(rest: [u8]) -> Bool {
+  claim if result { urls.has_percent_in_host(rest) }
+
+  authority = rest[..rest.find_in(path_signs) else rest.size]
+  has_escape(authority[(authority.find_last('@') else -1) + 1..])
+}
+
+fn has_escape(name: [u8]) -> Bool {
+  claim if result { name.has('%') }
+
+  for at in 0..name.size {
+    if is_escape(name, at) { return true }
+  }
+
+  false
+}
+
+// Whether a `%` and two hex digits begin at `at`.
+fn is_escape(text: [u8], at: Int) -> Bool {
+  0 <= at < text.size - 2
+    and text[at] == '%'
+    and hex_digits.has(text[at + 1])
+    and hex_digits.has(text[at + 2])
 }
 
 // Reads as far as a user's name and password could go. They end at the last at sign in that.
@@ -146,19 +177,16 @@ fn machine_end(text: Str, start: Size) -> Size {
 
   if text.get(start) == '[' {
     end = text.skip(start + 1, ipv6_chars)
-    return if end > start + 1 and text.get(end) == ']' { end + 1 } else { start }
+
+    // An escape begins a zone, as in `[fe80::1%25eth0]`.
+    close = if is_escape(text, end) { chars.word_end(text, end, escaped_name_signs) } else { end }
+    return if end > start + 1 and text.get(close) == ']' { close + 1 } else { start }
   }
+
+  if escaped_name_end(text, start) is some(end) { return end }
 
   // Here the first label may mix scripts, as in 日本語abc.jp, so long as another label follows it.
-  var first_end = start
-  for c in text[start..].chars {
-    invariant first_end + _rest.size == text.size and _rest.bytes == text.bytes[first_end..]
-    invariant every i in start..first_end { text[i] is not ':' | '/' | '?' | '#' }
-
-    if not (chars.is_word(c) or c is '-' | '_') { break }
-    first_end += c.utf8_size()
-  }
-
+  first_end = mixed_label_end(text, start, label_signs)
   if first_end > start and next_label(text, first_end) is some(label) {
     end = name_end(text, label)
     if label == first_end + 1 or text[label..end].has('.') {
@@ -169,11 +197,57 @@ fn machine_end(text: Str, start: Size) -> Size {
   name_end(text, start)
 }
 
+// Reads a name that has an escape, such as `m%C3%BCnchen.com`, so that all of it can be refused.
+fn escaped_name_end(text: Str, start: Size) -> Size? {
+  require text.is_boundary(start)
+  claim if result is some(end) {
+    start < end
+      and text.is_boundary(end)
+      and text.bytes[start..end].has('%')
+      and every i in start..end { text[i] is not ':' | '/' | '\\' | '?' | '#' }
+  }
+
+  first_end = mixed_label_end(text, start, escaped_label_signs)
+  var end = if text.get(first_end) == '.' { first_end } else { start }
+  loop {
+    invariant start <= end and text.is_boundary(end)
+    invariant every i in start..end { text[i] is not ':' | '/' | '\\' | '?' | '#' }
+    decreases text.size - end
+
+    end = chars.word_end(text, end, escaped_name_signs)
+
+    // An escape could be a letter of any script, so no word ends beside one.
+    follows_escape = is_escape(text, end - 3) and chars.is_word(chars.at(text, end))
+    if text.get(end) != '%' and not follows_escape { break }
+  }
+
+  name = text[start..without_dash(text, start, end)].trim_end_chars(name_signs)
+  if has_escape(name) { start + name.size } else { none }
+}
+
+// Reads letters and digits of any scripts, and `signs`.
+fn mixed_label_end(text: Str, start: Size, signs: AsciiSet) -> Size {
+  require text.is_boundary(start)
+  claim start <= result and text.is_boundary(result)
+  claim chars.is_run(text, start, result, signs)
+  claim not (text.get(result) is some(byte)
+    and (byte.is_letter() or byte.is_digit() or signs.has(byte)))
+
+  var end = start
+  while end < text.size {
+    c = chars.at(text, end)
+    if not (chars.is_word(c) or signs.has(text[end])) { break }
+    end += c.utf8_size()
+  }
+
+  end
+}
+
 // Two hyphens in a name's last label are a dash, unless the label is an encoded one, as xn--p1ai
 // is.
 fn without_dash(text: Str, start: Size, end: Size) -> Size {
   require start <= end, text.is_boundary(start), text.is_boundary(end)
-  claim start <= result and text.is_boundary(result)
+  claim start <= result <= end and text.is_boundary(result)
   claim if every i in start..end { written.is_in_host(text, i) } { result == end }
 
   period = text[start..end].find_last('.') else return end

@@ -46,6 +46,13 @@ pub spec fn has_user(rest: [u8]) -> Bool {
   any i in 0..path_in(rest) { rest[i] == '@' }
 }
 
+// There's a `%` before the path, and after any user's name.
+pub spec fn has_percent_in_host(rest: [u8]) -> Bool {
+  any i in 0..path_in(rest) {
+    rest[i] == '%' and every j in i..path_in(rest) { rest[j] != '@' }
+  }
+}
+
 // Where the path, the query or the fragment begins, or else the end.
 pub spec fn path_in(rest: [u8]) -> Int {
   rest.find_where(byte => byte is '/' | '\\' | '?' | '#') else rest.size

@@ -55,6 +55,7 @@ const units: List<(Text, Int)> = [
   ("x://a:é,", 0),
   ("x://[", 0),
   ("x://あa", 0),
+  ("https://a%41.com,", 0),
 ]
 
 // These are for chat formatting, and code counts as a link.
@@ -125,6 +126,11 @@ fn main() -> u8 {
   }
 
   chat = scanner(chat_formatting: true)
+  for unit in ["%41あ", "あ%41.", "%41"] {
+    text = "https://{unit.repeat(text_size / unit.size)}/#a"
+    if not passes(chat, "one long host of {unit}", text, 0) { return 1 }
+  }
+
   if not passes(chat, "runs of every size", unclosed_runs(), 0) { return 1 }
   if not passes(chat, "one long label", "[{"#a ".repeat(text_size / 3)}](a.com)", 1) { return 1 }
   phone = "tel:{"1.".repeat(text_size / 4)}1"

@@ -27,13 +27,22 @@ spec fn Candidate.has_room(self, text: Str, at: Size, settings: Settings) -> Boo
     if written.is_address(text, at, end) {
       @start == at
         and end <= @limit
-        and if written.is_accepted(text, at, end, settings) { @is_due_link(text) and @body < end }
+        and if written.is_accepted(text, at, end, settings) {
+          @is_due_link(text, end) and @body < end
+        }
     }
   }
 }
 
-spec fn Candidate.is_due_link(self, text: Str) -> Bool {
-  @is_accepted and not @has_refused_user(text, text.size)
+// Nothing refuses the candidate, if it gets as far as `end`.
+spec fn Candidate.is_due_link(self, text: Str, end: Int) -> Bool {
+  @is_accepted
+    and not @has_refused_user(text, text.size)
+    and if @has_slashes {
+      @body <= text.size
+        and @body + urls.path_in(text.bytes[@body..]) < end
+        and not urls.has_percent_in_host(text.bytes[@body..])
+    }
 }
 
 // The address goes as far as it can, but crosses no gap, and its link goes as far as it can too.
@@ -42,7 +51,7 @@ spec fn Candidate.is_filled_by(self, address: Address, text: Str) -> Bool {
     and (address.reach == @limit or not rules.goes_on(text, @start, address.reach))
     and (every i in @start..address.reach { not written.is_gap(text[i]) })
     and every end in @body + 1..=address.reach {
-      if @is_due_link(text) and rules.can_end_at(text, @start, end) {
+      if @is_due_link(text, end) and rules.can_end_at(text, @start, end) {
         address.link is some(link) and end <= link.end
       }
     }
