@@ -66,6 +66,8 @@ Web addresses:
 - A user's name and password may have letters outside ASCII, except in scripts without spaces. After
   its first character a password may have commas and round brackets too. One that begins like a port
   may have none of these.
+- A `’` that a mailbox's name could have counts in a user's name or a password as `'` does, and `url()`
+  keeps it.
 - An escape that touches a host after `://` is part of it, so `https://example.com%20` is refused. So is
   an IPv6 address with a zone, as in `ssh://[fe80::1%25eth0]`.
 - An address without a path ends with its host or port, as in `example.com,and` and `example.com's`.

@@ -215,7 +215,7 @@ fn past_apostrophes(text: Str, word_end: Size) -> Size {
   claim every i in word_end..result { text[i] != '@' and not written.is_gap(text[i]) }
 
   var end = word_end
-  while chars.is_curly_apostrophe(text, end) {
+  while chars.is_apostrophe(text, end, '’') {
     decreases text.size - end
 
     end = chars.word_end(text, end + '’'.utf8_size(), word_signs)

@@ -133,13 +133,13 @@ pub fn prefix_size(name: Str) -> Size {
 
 fn is_accent(c: Char) -> Bool { unicode.category(c) is :nonspacing_mark | :spacing_mark }
 
-// Whether there's a `’` at `offset` with a letter on each side. Next to a script without spaces
-// it's a closing quote, as in `‘京’ann`.
-pub fn is_curly_apostrophe(text: Str, offset: Size) -> Bool {
-  require text.is_boundary(offset)
-  claim if result { at(text, offset) == '’' }
+// Whether `sign` is at `offset`, with a letter on each side. Next to a script without spaces it's a
+// closing quote, as in `‘京’ann`.
+pub fn is_apostrophe(text: Str, offset: Size, sign: Char) -> Bool {
+  require text.is_boundary(offset), sign is '\'' | '’'
+  claim if result { at(text, offset) == sign }
 
-  if at(text, offset) != '’' { return false }
+  if at(text, offset) != sign { return false }
 
   // The letter before it may have accents.
   var head = text[..offset], left = ' '
@@ -148,7 +148,7 @@ pub fn is_curly_apostrophe(text: Str, offset: Size) -> Bool {
     if not is_accent(c) { break }
   }
 
-  is_spaced_letter(left) and is_spaced_letter(at(text, offset + '’'.utf8_size()))
+  is_spaced_letter(left) and is_spaced_letter(at(text, offset + sign.utf8_size()))
 }
 
 fn is_spaced_letter(c: Char) -> Bool { unicode.is_letter(c) and not is_unspaced(c) }

@@ -74,13 +74,41 @@ fn is_escape(text: [u8], at: Int) -> Bool {
 fn user_end(text: Str, start: Size) -> Size {
   require text.is_boundary(start)
   claim if result > start { text[start] is not '/' | '\\' | '?' | '#' }
+  claim if written.path_after_user(text, start) is not none {
+    result == text.skip(start, user_chars)
+  }
 
-  name = name_end(text, start)
+  name = user_name_end(text, start)
   sign = if text.get(name) == ':' { password_end(text, name) } else { name }
 
   // A mention may touch a host in a script without spaces, as in `https://例子.中国@张三`.
   has_user = text.get(sign) == '@' and not chars.follows_unspaced(text, name)
-  text.skip(if has_user { sign } else { start }, user_chars)
+  var end = text.skip(if has_user { sign } else { start }, user_chars)
+  while chars.is_apostrophe(text, end, '’') {
+    decreases text.size - end
+
+    end = text.skip(end + '’'.utf8_size(), user_chars)
+  }
+
+  end
+}
+
+// Reads a user's name that has the form of a host's, but for apostrophes and escapes.
+fn user_name_end(text: Str, start: Size) -> Size {
+  require text.is_boundary(start)
+  claim start <= result and text.is_boundary(result)
+  claim every i in start..result { text[i] is not ':' | '@' | '/' | '\\' | '?' | '#' }
+
+  var end = name_end(text, start)
+  while is_escape(text, end)
+      or chars.is_apostrophe(text, end, '\'')
+      or chars.is_apostrophe(text, end, '’') {
+    decreases text.size - end
+
+    end = name_end(text, end + chars.at(text, end).utf8_size())
+  }
+
+  end
 }
 
 // Reads a colon and a password, up to its first at sign.
@@ -96,7 +124,8 @@ fn password_end(text: Str, colon: Size) -> Size {
     c = chars.at(text, end)
     is_letter = chars.is_word(c) and not chars.is_unspaced(c)
     is_inner_sign = c is ',' | '(' | ')' and end > colon + 1
-    if not user_chars.has(text[end]) and (is_port or not (is_letter or is_inner_sign)) { break }
+    is_user_char = user_chars.has(text[end]) or chars.is_apostrophe(text, end, '’')
+    if not is_user_char and (is_port or not (is_letter or is_inner_sign)) { break }
     end += c.utf8_size()
   }
 

@@ -126,9 +126,14 @@ fn main() -> u8 {
   }
 
   chat = scanner(chat_formatting: true)
-  for unit in ["%41あ", "あ%41.", "%41"] {
-    text = "https://{unit.repeat(text_size / unit.size)}/#a"
-    if not passes(chat, "one long host of {unit}", text, 0) { return 1 }
+  for (unit, end) in [
+    ("%41あ", "/#a"),
+    ("あ%41.", "/#a"),
+    ("%41", "/#a"),
+    ("e\u{301}’", "a@a.com"),
+  ] {
+    text = "https://{unit.repeat(text_size / unit.size)}{end}"
+    if not passes(chat, "one long host or user of {unit}", text, 0) { return 1 }
   }
 
   if not passes(chat, "runs of every size", unclosed_runs(), 0) { return 1 }
