@@ -29,7 +29,8 @@ What counts as an address:
   reported inside it, so `ftp://example.com/#top` has no hashtag. But without `//`, only an accepted
   scheme shows an address, so otherwise `sms:+1555?body=a,@ann` has a mention.
 - `"ann"@a.net`, `ann!@a.net`, `ann-@localhost`, `localhost/#top`, `[::1]/#top` and `i❤.ws/#top` are
-  prose, like `Thanks!@ann.lee`, so each has a mark.
+  prose, like `Thanks!@ann.lee`, so each has a mark. But with a port and a path it's a refused address,
+  as in `ann@localhost:3000/#top`, unless the at sign follows a script without spaces.
 - Part of a name that might be longer is still a link, so `col·legi.cat` leads to `legi.cat`, and
   `www.日本語abc.jp` leads to `abc.jp`. Reading on would spoil `a.com·b.com` and `a.com和b.com`.
 - A Hebrew or Arabic prefix (README.md) is prose even if the address is refused, so it may be the name of

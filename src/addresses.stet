@@ -247,7 +247,7 @@ fn email(text: Str, start: Size, sign: Size, settings: Settings) -> Candidate? {
 
   if text.get(sign) != '@' or chars.before(text, sign) is '.' | '\'' | '&' { return none }
   name = text[sign + 1..hosts.name_end(text, sign + 1)]
-  if not name.has('.') { return none }
+  if not name.has('.') { return user_at_port(text, start, sign, sign + 1 + name.size) }
   size = accepted_size(name, settings)
   limit = sign + 1 + (size else name.size)
 
@@ -273,6 +273,25 @@ fn email(text: Str, start: Size, sign: Size, settings: Settings) -> Candidate? {
     limit,
     has_scheme: false,
     is_accepted: size is not none,
+  }
+}
+
+// Reads `ann@localhost:3000/a`, which is never a link, given its user's name and its host's.
+fn user_at_port(text: Str, start: Size, sign: Size, name_end: Size) -> Candidate? {
+  require start <= sign < name_end
+  require text.is_boundary(start), text.is_boundary(sign), text.is_boundary(name_end)
+
+  // After a script without spaces, the at sign begins a mention.
+  if name_end == sign + 1 or chars.follows_unspaced(text, sign) { return none }
+  host_end = hosts.port_end(text, name_end)
+  if host_end == name_end or not has_path(text, host_end) { return none }
+  Candidate {
+    kind: :web,
+    start: start + chars.prefix_size(text[start..sign]),
+    body: sign,
+    limit: text.size,
+    has_scheme: false,
+    is_accepted: false,
   }
 }
 

@@ -36,6 +36,8 @@ const units: List<(Text, Int)> = [
   ("a+", 0),
   ("a:", 0),
   ("a@", 0),
+  ("a@b:1", 0),
+  ("a@b:1/(", 0),
   ("a’", 0),
   ("e\u{301}’", 0),
   ("a.com’", 1),

@@ -103,9 +103,17 @@ test "where a mailbox's name couldn't have it, it ends the address" {
 
 test "without a scheme, any user's name, host and port before a path are plain" {
   user = each("ann", "ann.com", "ann-", "_1", "o’brien", "jü", "ann:pw", "@ann")
-  host = each("localhost", "my-host", "a.xyz", "é") + each(":3000", ".:80")
+  host = each("localhost", "my-host", "é") + each(":3000", ".:80")
   expect_refused("{user}@{host}" + each("/#top", "/@bob", "/$a", "?a,@bob", "/?to=b.com"))
 }
+
+test "with a period in its host it's an email address, which goes on past its end" {
+  user = each("ann", "ann.com", "ann-", "_1", "o’brien", "jü", "ann:pw", "@ann")
+  address = "{user}@a.xyz" + each(":3000", ".:80") + each("/#top", "/@bob", "/$a", "?a,@bob")
+  expect_shown("#a {address} @b", "⟦hashtag #a⟧ {address} ⟦mention @b⟧")
+}
+
+expect show("ann@a.xyz:3000/?to=b.com") == "ann@a.xyz:3000/?to=⟦web b.com⟧"
 
 test "a mention before a port and a path is still one" {
   before = each("", "(", "请看", "ann.")
