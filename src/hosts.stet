@@ -8,6 +8,7 @@ import ./written
 const label_signs = ascii_set("-_")
 const escaped_label_signs = ascii_set("-_%")
 const escaped_name_signs = ascii_set("-_%.")
+const escape_or_end = ascii_set("%/: ")
 const name_signs = ascii_set("-_.")
 const digits = ascii_set("0123456789")
 const hex_digits = ascii_set("0123456789abcdefABCDEF")
@@ -235,6 +236,9 @@ fn escaped_name_end(text: Str, start: Size) -> Size? {
       and text.bytes[start..end].has('%')
       and every i in start..end { text[i] is not ':' | '/' | '\\' | '?' | '#' }
   }
+
+  // Few hosts have one, and this spares the rest a second reading.
+  if text[start + (try text.bytes[start..].find_in(escape_or_end))] != '%' { return none }
 
   first_end = mixed_label_end(text, start, escaped_label_signs)
   var end = if text.get(first_end) == '.' { first_end } else { start }
