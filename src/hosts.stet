@@ -254,8 +254,8 @@ fn escaped_name_end(text: Str, start: Size) -> Size? {
     if text.get(end) != '%' and not follows_escape { break }
   }
 
-  name = text[start..without_dash(text, start, end)].trim_end_chars(name_signs)
-  if has_escape(name) { start + name.size } else { none }
+  end = without_dash(text, start, start + text[start..end].trim_end_chars(name_signs).size)
+  if has_escape(text[start..end]) { end } else { none }
 }
 
 // Reads letters and digits of any scripts, and `signs`.

@@ -70,6 +70,7 @@ test "an escape anywhere else refuses nothing" {
     ("", "https://a.com", ",%41"),
     ("", "https://a.com", "...%41"),
     ("", "https://a.com", "--5%41"),
+    ("", "https://a.com", "--5%41."),
     ("", "https://a.com", "は5%41"),
     ("'", "https://a.com", "'@%41"),
   )
