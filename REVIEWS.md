@@ -1,4 +1,7 @@
 # Reviews
+Each review describes the commit that it names. Bugs 1, 2, 3, 6, 7 and 10 have since been fixed, and a
+label can no longer cut off a mail field other than `subject` or `body`, or part of another scheme's
+address. Bugs 4, 5, 8, 9, 11 and 12 still stand.
 
 ## 2027-01-07, of ac35516
 I tried the library through a caller of my own:
