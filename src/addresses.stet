@@ -188,6 +188,16 @@ fn with_scheme(text: Str, word_start: Size, colon: Size, settings: Settings) -> 
         and not urls.has_percent_in_host(text.bytes[body..])
     }
 
+    // So one that's accepted has its scheme, its host and the start of its path here.
+    prove every end in word_start..=text.size {
+      if written.is_address(text, word_start, end) {
+        start == word_start
+          and written.path_after_user(text, body) is some(path)
+          and limit == text.size
+          and if written.is_accepted(text, word_start, end, settings) { is_accepted and path < end }
+      }
+    }
+
     return Candidate {
       kind,
       start,

@@ -243,7 +243,6 @@ fn escaped_name_end(text: Str, start: Size) -> Size? {
   first_end = mixed_label_end(text, start, escaped_label_signs)
   var end = if text.get(first_end) == '.' { first_end } else { start }
   loop {
-    invariant start <= end and text.is_boundary(end)
     invariant every i in start..end { text[i] is not ':' | '/' | '\\' | '?' | '#' }
     decreases text.size - end
 
