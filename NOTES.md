@@ -143,7 +143,7 @@ Shortened labels:
 - The scheme stays on if the rest would read as another address:
   - if prose wouldn't read the host as one name, as with `_bank.com`, `请访问bank.com` and `bank.com-x`,
     or with a Hebrew or Arabic prefix;
-  - if `://` and another host follow the host, as in `http://evil.net://bank.com`;
+  - if the label shows `://` after the host, as in `http://evil.net://bank.com`;
   - if a host or a domain has no period and the label has a link in it, as with `mailto:bank.com@evil`;
   - if anything but a port and a path follows a host that has no period, as in `http://see#bank.xyz`;
   - if anything before the first `?` of a `mailto:` address isn't a mailbox that prose would read whole,
