@@ -89,3 +89,16 @@ test "a quotation that opens before a prefix still ends the link" {
 }
 
 expect show("@\u{5dc}-a.lee/@b") == "⟦mention @\u{5dc}-a.lee⟧/⟦mention @b⟧"
+
+test "the prefix of a refused address may be the name of a mark" {
+  expect show("#\u{5dc}-ann@localhost:3000/#top", six_scheme_scanner())
+    == "⟦hashtag #\u{5dc}⟧-ann@localhost:3000/#top"
+}
+
+test "a prefix may come before a labelled link, but not inside its round brackets" {
+  [prefix, link] =
+    six_scheme_scanner().scan("\u{5dc}-[Docs](example.com)") else panic("it isn't two pieces")
+  expect prefix.kind == :plain and link.has_label and link.url() == "https://example.com"
+  expect show("[Docs](\u{5dc}-example.com)", six_scheme_scanner())
+    == "[Docs](\u{5dc}-⟦web example.com⟧)"
+}

@@ -41,3 +41,13 @@ test "a quote is an apostrophe before just the letters of scripts that have spac
       == if has_no_spaces(c) { "‘⟦web a.com/b⟧’{c}" } else { "‘⟦web a.com/b’{c}⟧" }
   }
 }
+
+test "a quote before a digit is an apostrophe too" {
+  expect show("‘https://example.com/summer’24’", six_scheme_scanner())
+    == "‘⟦web https://example.com/summer’24⟧’"
+}
+
+test "a quotation may open in the word that a scheme ends" {
+  expect show("r'https://example.com/a'+path", six_scheme_scanner())
+    == "r'⟦web https://example.com/a⟧'+path"
+}

@@ -118,6 +118,19 @@ test "an unusual address may lose it, if it reads the same" {
   expect_accepted(rest, scheme + rest)
 }
 
+test "an encoded ending's hyphens are part of it, in any case" {
+  expect show("https://example.XN--P1AI", chat_scanner()) == "⟦web https://example.XN--P1AI⟧"
+  address = "https://example.XN--P1AI/a"
+  expect_link("[example.XN--P1AI]({address})", :web, "example.XN--P1AI", address)
+}
+
+test "a second :// keeps the scheme on only if the label shows it" {
+  address = "http://example.net://bank.com"
+  expect_link("[example.net]({address})", :web, "example.net", address)
+  expect show("[example.net://bank.com]({address})", chat_scanner())
+    == "[example.net://bank.com](⟦web {address}⟧)"
+}
+
 test "a label may cut off the end of its address, and shows its dots" {
   expect_link(
     "[https://example.com/2027/lo…](https://example.com/2027/long-title#top)",
@@ -262,6 +275,12 @@ test "a label that shows a mailbox cuts off only a subject or a body, and none a
     "[ann@a.com](mailto:ann@a.com?subject=Ready?Go)",
   )
   expect six_scheme_scanner().scan(text) == six_scheme_scanner(is_on: false).scan(text)
+}
+
+test "an empty field can't be cut off" {
+  address = "mailto:ann@a.com?" + each("subject=Hi&", "&body=Hi")
+  expect_refused("ann@a.com", address)
+  expect show("[ann@a.com]({address})", chat_scanner()) == "[⟦email ann@a.com⟧](⟦email {address}⟧)"
 }
 
 test "those may be in any case, and a label may show any other field" {

@@ -120,3 +120,13 @@ test "a mention before a port and a path is still one" {
   before = each("", "(", "请看", "ann.")
   expect_shown("{before}@a:1/#b", "{before}⟦mention @a⟧:1/⟦hashtag #b⟧")
 }
+
+test "an escape in a user's name isn't in the host, even if that name has an at sign" {
+  address = "ssh://ann@ex%61mple.org@example.com"
+  expect_shown(address, "⟦web {address}⟧")
+}
+
+test "a label doesn't make a link of an address with an escape in its host" {
+  text = "[Docs](https://exa%6dple.com/#top)"
+  expect_shown(text, text)
+}
