@@ -8,13 +8,13 @@ must not panic
 
 import ./src/addresses { Address }
 import ./src/code
-import ./src/formatting
 import ./src/labels
 import ./src/marks
 import ./src/pieces
-import ./src/rules
 import ./src/settings { Settings }
-import ./src/written
+import ./src/terms/formatting
+import ./src/terms/rules
+import ./src/terms/written
 
 pub type Kind = pieces.Kind
 pub type Piece = pieces.Piece

@@ -1,9 +1,9 @@
 // Laws that run from what a caller gives `Scanner.new` to where a click goes.
 import unicode
 import ./linkify { Piece, Scanner }
-import ./src/formatting
 import ./src/settings { Settings }
-import ./src/urls
+import ./src/terms/formatting
+import ./src/terms/urls
 
 // A click leads to a scheme that the caller gave, or else to the `https` or `mailto` that's added
 // to an address without one. So no text can make `javascript:` clickable.

@@ -4,14 +4,14 @@ part proofs/accepted, proofs/whole
 
 import ./chars
 import ./ends
-import ./formatting
 import ./hosts
 import ./names { Prose }
 import ./pieces { Kind, Piece }
-import ./rules
 import ./settings { Settings }
-import ./urls
-import ./written
+import ./terms/formatting
+import ./terms/rules
+import ./terms/urls
+import ./terms/written
 
 // A stretch of text that has the shape of an address. It has a `link` if the caller accepts it.
 // Either way, nothing else is reported between `start` and `reach`. It `ends_at_host` if no path or

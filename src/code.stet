@@ -1,6 +1,6 @@
 // Finds the code between runs of backticks.
-import ./formatting
 import ./pieces { Piece }
+import ./terms/formatting
 
 const line_ends = ascii_set("\n\r")
 

@@ -1,7 +1,7 @@
 // Decides where a link ends, amid brackets, quotes and sentence punctuation.
 import ./chars
-import ./rules
-import ./written
+import ./terms/rules
+import ./terms/written
 
 // `end` is where the link ends. `reach` is where the search stopped, which is after any punctuation
 // and unclosed brackets that were left out. Going on from there keeps a scan's time linear.

@@ -2,8 +2,8 @@
 // which is `start` if the part isn't there.
 import unicode
 import ./chars
-import ./urls
-import ./written
+import ./terms/urls
+import ./terms/written
 
 const label_signs = ascii_set("-_")
 const escaped_label_signs = ascii_set("-_%")

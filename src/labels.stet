@@ -1,10 +1,10 @@
 // Finds the links that are written as `[label](address)`.
 import unicode
 import ./chars
-import ./formatting
 import ./pieces { Piece }
-import ./rules
 import ./shortened
+import ./terms/formatting
+import ./terms/rules
 
 // Returns the labelled links, in order. `links` are the links and marks of the text as it's read
 // without chat formatting, so a label never makes a link of an address that was refused.

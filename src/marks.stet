@@ -2,8 +2,8 @@
 import unicode
 import ./chars
 import ./pieces { Kind, Piece }
-import ./rules
 import ./settings { Settings }
+import ./terms/rules
 
 // Returns the marks that lie wholly between `start` and `limit`, in order. `start` is 0, or the end
 // of an address.

@@ -4,7 +4,7 @@ import ./chars
 import ./hosts
 import ./marks
 import ./settings { Settings }
-import ./written
+import ./terms/written
 
 const opening_signs = ascii_set("([\{'*~")
 const gaps = ascii_set_where(c => c <= ' ' or "\"<>`".has(c))

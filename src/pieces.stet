@@ -1,5 +1,5 @@
 // Cuts a text into pieces, once its links have been found.
-import ./urls
+import ./terms/urls
 
 // `marked` is a name after one of the caller's own marker characters, and holds that character.
 // `code` only comes with chat formatting.

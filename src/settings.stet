@@ -3,8 +3,8 @@ import unicode
 import ./chars
 import ./hosts
 import ./pieces { Piece }
-import ./rules
-import ./urls
+import ./terms/rules
+import ./terms/urls
 
 // Each case holds the setting as it was given.
 pub type SettingError = bad_scheme(Text) | bad_ending(Text) | bad_marker(Char)

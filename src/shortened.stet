@@ -2,10 +2,10 @@
 // leads, since `bank.com` is the start of `bank.com.evil.net`.
 import ./addresses
 import ./chars
-import ./formatting
 import ./hosts
 import ./pieces { Piece }
-import ./urls
+import ./terms/formatting
+import ./terms/urls
 
 const path_signs = ascii_set("/\\?#")
 

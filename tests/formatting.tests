@@ -1,4 +1,5 @@
-// Compares chat formatting with a slow model that follows the ticket's words, on generated texts.
+// Compares chat formatting with a slow model, on generated texts. The model follows the words of
+// README.md and NOTES.md.
 import linkify { Kind, Piece, Scanner }
 import random
 import ./helpers { chat_scanner }
@@ -61,7 +62,7 @@ fn model_reads_alike(rest: Str, link: Piece, has_link: Bool) -> Bool {
   })
 }
 
-// It's one of the ticket's shortened forms, and keeps to rule 9 in NOTES.md.
+// The label is its address, shortened, and shows no other host or mailbox.
 fn model_shortens(label: Str, link: Piece) -> Bool {
   kept = if label.ends_with("…") { label.trim_suffix("…") } else { label.trim_suffix("...") }
   scheme = ["", "http://", "https://", "mailto:"].first_where(

@@ -374,8 +374,8 @@ fn destination(url: Str) -> Text {
   name.trim_end_chars(ascii_set(".,:"))
 }
 
-// This is rule 9, without the conditions that are meant to keep it. A reader takes the label as the
-// scanner would.
+// This tries the harm itself, and not the conditions that are meant to prevent it. A reader takes
+// the label as the scanner would.
 test "a link leads where the first link in its label would" (seed: u64) {
   var rng = random.new(seed)
 

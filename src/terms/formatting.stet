@@ -1,7 +1,7 @@
 // The terms in which the claims about code and labelled links are written. They come from the
-// ticket, and use none of the code that finds those.
-import ./chars
-import ./pieces { Piece }
+// rules in README.md and NOTES.md, and use none of the code that finds those.
+import ../chars
+import ../pieces { Piece }
 import ./urls
 
 // From `start` to `end` there are only backticks, with no other on either side.

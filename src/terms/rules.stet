@@ -1,7 +1,7 @@
 // The terms in which the claims about a link's brackets and punctuation are written. They come from
 // the spec, and use none of the scanner's own tables.
 import unicode
-import ./chars
+import ../chars
 
 // What every link is, of any kind.
 pub spec fn is_clean(text: Str, start: Int, end: Int) -> Bool {
@@ -96,7 +96,7 @@ pub proof fn pass_char(text: Str, start: Size, at: Size) {
   prove depths(text, start, at + 1) == depths(text, start, at)
 }
 
-// Nor does a pair of brackets, at `start` and `end`, unbalance what's between them.
+// A pair of brackets, at `start` and `end`, doesn't unbalance what's between them.
 pub proof fn enclose(text: Str, start: Size, end: Size) {
   require start < end < text.size, is_balanced(text, start + 1, end)
   require (text[start], text[end]) is ('(', ')') | ('[', ']')
@@ -118,7 +118,7 @@ pub proof fn join(text: Str, start: Size, middle: Size, end: Size) {
   prove every at in middle..=end { depths(text, start, at) == depths(text, middle, at) }
 }
 
-// Nor do any number of bytes that aren't brackets.
+// Bytes that aren't brackets change no depth, however many there are.
 pub proof fn pass_bytes(text: [u8], start: Size, at: Size, end: Size) {
   require start <= at <= end <= text.size
   require every i in at..end { text[i] is not '(' | ')' | '[' | ']' | '{' | '}' }

@@ -1,7 +1,7 @@
 // Says what an address in its usual form is, from the text alone, so that the claims about finding
 // addresses don't rest on the code that finds them. The scanner reads more forms than these.
+import ../settings { Settings }
 import ./rules
-import ./settings { Settings }
 import ./urls
 
 const alphanumerics = ascii_set_where(c => c.is_letter() or c.is_digit())
