@@ -83,7 +83,7 @@ pub proof fn clicks_go_where_labels_say(scanner: Scanner, text: Str) {
     }
   }
 
-  // However it's shortened, it shows no other host, and hides no part of a recipient.
+  // However it's shortened, it shows no other host, and hides only an email's subject and body.
   claim every piece in scanner.scan(text) {
     if piece.has_label and piece.shown_text() != piece.address() {
       shows_no_other_place(formatting.without_dots(piece.shown_text()), piece)
@@ -133,7 +133,7 @@ spec fn shows_no_other_place(kept: [u8], link: Piece) -> Bool {
     if link.kind == :web {
       urls.site_of(kept) == urls.site_of(address)
     } else {
-      formatting.has_all_recipients(kept, address)
+      formatting.shows_all_but_message(kept, address)
     }
   }
 }

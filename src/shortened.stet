@@ -16,10 +16,15 @@ pub fn stands_for(label: Str, link: Piece, has_link: Bool) -> Bool {
 
   address = link.text
   kept = without_dots(label)
-  rest = if address.starts_with(kept) { address } else { without_scheme(address) }
-  if not rest.starts_with(kept) { return false }
+  after_scheme = strip_usual_scheme(address)
 
-  if rest.size < address.size {
+  // Another scheme may have its host anywhere. SSH reads `ssh://a.com/@b.net` as a user at `b.net`.
+  if link.has_scheme and after_scheme is none { return kept == address }
+
+  var rest = address
+  if not address.starts_with(kept) {
+    rest = after_scheme else return false
+    if not rest.starts_with(kept) { return false }
     reads_alike = if link.kind == :email {
       reads_as_mailboxes(rest, has_link)
     } else {
@@ -29,12 +34,10 @@ pub fn stands_for(label: Str, link: Piece, has_link: Bool) -> Bool {
     if not reads_alike { return false }
   }
 
-  // Another scheme may have its host anywhere. SSH reads `ssh://a.com/@b.net` as a user at `b.net`.
-  if link.has_scheme and without_scheme(address).size == address.size { return kept == address }
   if not shows_place(kept) and not has_link { return true }
 
   if link.kind == :email {
-    keeps_recipients(rest, kept.size)
+    cuts_only_message(rest, kept.size)
   } else {
     host_in(kept) == host_in(address)
   }
@@ -46,15 +49,19 @@ fn without_dots(label: Str) -> Str {
   label.strip_suffix("…") else label.trim_suffix("...")
 }
 
-// Leaves off any `http://`, `https://` or `mailto:`.
-fn without_scheme(address: Str) -> Str {
-  claim result.bytes == formatting.without_scheme(address)
+// Returns what follows `http://`, `https://` or `mailto:`, if the address begins with one.
+fn strip_usual_scheme(address: Str) -> Str? {
+  claim if result is some(rest) {
+    rest.size < address.size and rest.bytes == formatting.without_scheme(address)
+  } else {
+    address.bytes == formatting.without_scheme(address)
+  }
 
   (scheme, after_colon) = address.cut(':')
-  rest = after_colon else return address
+  rest = try after_colon
   if scheme.equals_no_case_ascii("mailto") { return rest }
   is_http = scheme.equals_no_case_ascii("http") or scheme.equals_no_case_ascii("https")
-  if is_http { rest.strip_prefix("//") else address } else { address }
+  if is_http { rest.strip_prefix("//") } else { none }
 }
 
 // Whether `rest` still reads as an address at `host` without its scheme. `请访问bank.com` doesn't.
@@ -125,10 +132,10 @@ fn after_slashes(address: [u8]) -> [u8]? {
   if slash > 0 and address[slash - 1..].starts_with("://") { address[slash + 2..] } else { none }
 }
 
-// Whether all that could name a recipient comes before `cut`, in the query too.
-fn keeps_recipients(address: [u8], cut: Size) -> Bool {
+// Whether all that follows `cut` in an email address is its message: a subject or a body.
+fn cuts_only_message(address: [u8], cut: Size) -> Bool {
   claim if result {
-    every i in cut..address.size { not urls.is_in_recipients(address, i) }
+    every i in cut..address.size { not urls.is_outside_message(address, i) }
   }
 
   if cut >= address.size { return true }
@@ -140,7 +147,7 @@ fn keeps_recipients(address: [u8], cut: Size) -> Bool {
 
   for at in query..address.size {
     invariant every sign in query..at {
-      every i in cut..address.size { not urls.is_in_recipient_field(address, sign, i) }
+      every i in cut..address.size { not urls.is_in_other_field(address, sign, i) }
     }
 
     if address[at] is not '?' | '&' { continue }

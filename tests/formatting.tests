@@ -43,7 +43,7 @@ fn model_host(address: Str) -> Str {
   rest.cut_in(ascii_set(":/?#")).0.trim_suffix(".")
 }
 
-fn model_recipients(address: Str) -> List<Str> {
+fn model_fields_to_show(address: Str) -> List<Str> {
   (first, query) = address.trim_prefix("mailto:").cut('?')
   fields = (query else return [first]).split('&')
   [first] + fields.filter(field => field.cut('=').0.lower_ascii() is not "subject" | "body")
@@ -81,7 +81,7 @@ fn model_shortens(label: Str, link: Piece) -> Bool {
   if not shows_place { return true }
   if link.kind == :web { return model_host(kept) == model_host(link.text) }
   if link.text.count("?") > 1 { return "{scheme}{kept}" == link.text }
-  model_recipients(link.text).all(recipient => model_recipients(kept).has(recipient))
+  model_fields_to_show(link.text).all(field => model_fields_to_show(kept).has(field))
 }
 
 // This only knows the characters that the fragments have.

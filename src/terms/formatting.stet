@@ -87,7 +87,7 @@ pub spec fn stands_for(label: [u8], link: Piece, has_link: Bool) -> Bool {
         kept == address.bytes
       } else if shows_place(kept) or has_link {
         if link.kind == :email {
-          has_all_recipients(kept, address)
+          shows_all_but_message(kept, address)
         } else {
           urls.site_of(kept) == urls.site_of(address)
         }
@@ -126,14 +126,14 @@ pub spec fn is_start_of(kept: [u8], address: [u8]) -> Bool {
   appears_at(address, kept, 0) or appears_at(without_scheme(address), kept, 0)
 }
 
-// So it does here, and no part of a recipient is cut off.
-pub spec fn has_all_recipients(kept: [u8], address: [u8]) -> Bool {
-  cuts_no_recipient(kept, address) or cuts_no_recipient(kept, without_scheme(address))
+// The address begins with `kept`, with or without its scheme, and the rest is a subject or a body.
+pub spec fn shows_all_but_message(kept: [u8], address: [u8]) -> Bool {
+  cuts_only_message(kept, address) or cuts_only_message(kept, without_scheme(address))
 }
 
-pub spec fn cuts_no_recipient(kept: [u8], address: [u8]) -> Bool {
+pub spec fn cuts_only_message(kept: [u8], address: [u8]) -> Bool {
   appears_at(address, kept, 0)
-    and every i in kept.size..address.size { not urls.is_in_recipients(address, i) }
+    and every i in kept.size..address.size { not urls.is_outside_message(address, i) }
 }
 
 // Something follows an at sign or `://`, or something but a digit follows a period.

@@ -70,16 +70,18 @@ pub spec fn site_of(address: [u8]) -> [u8] {
   host_of(rest[sign + 1..])
 }
 
-// A mail program could read the byte at `at` as part of a recipient. Only a subject and a body are
-// known to name none, and after a second `?` programs differ on where the fields are.
-pub spec fn is_in_recipients(address: [u8], at: Int) -> Bool {
+// An email's message is its subject and its body. The byte at `at` isn't surely in one of those:
+// it's in a mailbox or another field, or there's a second `?`, after which programs differ on where
+// the fields are.
+pub spec fn is_outside_message(address: [u8], at: Int) -> Bool {
   query = address.find_where(byte => byte == '?') else address.size
   at < query
     or (any i in query + 1..address.size { address[i] == '?' })
-    or any sign in query..=at { is_in_recipient_field(address, sign, at) }
+    or any sign in query..=at { is_in_other_field(address, sign, at) }
 }
 
-pub spec fn is_in_recipient_field(address: [u8], sign: Int, at: Int) -> Bool {
+// The byte at `at` is in the field that `sign` begins, which is neither a subject nor a body.
+pub spec fn is_in_other_field(address: [u8], sign: Int, at: Int) -> Bool {
   0 <= sign <= at < address.size
     and address[sign] is '?' | '&'
     and not has_name(address, "subject", sign + 1)
