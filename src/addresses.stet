@@ -60,7 +60,7 @@ pub fn find(text: Str, settings: Settings) -> List<Address> {
     decreases text.size - at
 
     c = chars.at(text, at)
-    if not starts_word(c) {
+    if not chars.is_word_or_underscore(c) {
       if c.is_space() { prose.pass_space() }
       at += c.utf8_size()
       continue
@@ -108,15 +108,15 @@ pub fn find(text: Str, settings: Settings) -> List<Address> {
   addresses
 }
 
-fn starts_word(c: Char) -> Bool { chars.is_word(c) or c == '_' }
-
 fn Candidate.settle(self, text: Str, is_quoted: Bool) -> Address {
   from text
   require @start <= @limit, text.is_boundary(@start), text.is_boundary(@limit), @start <= @body
   claim result.start == @start and result.is_part_of(text)
   claim if result.link is some(link) { link.kind == @kind }
   claim @settles_as(result, text) and @is_filled_by(result, text)
-  claim if @start < @limit and starts_word(chars.at(text, @start)) { result.reach > @start }
+  claim if @start < @limit and chars.is_word_or_underscore(chars.at(text, @start)) {
+    result.reach > @start
+  }
 
   extent = ends.find(text, @start, @limit, is_quoted)
 
@@ -236,7 +236,7 @@ fn past_apostrophes(text: Str, word_end: Size) -> Size {
 
 // Whether all of `name` would be read as a mailbox's name, if an at sign followed it.
 pub fn is_mailbox_name(name: Str) -> Bool {
-  starts_word(chars.at(name, 0))
+  chars.is_word_or_underscore(chars.at(name, 0))
     and chars.prefix_size(name) == 0
     and past_apostrophes(name, chars.word_end(name, 0, word_signs)) == name.size
     and chars.before(name, name.size) is not '.' | '\'' | '&'

@@ -1,5 +1,6 @@
 // Reads a text by byte offset, and says what each character means to a link.
 import unicode
+import ./terms/rules
 
 // Arabic draws this stroke after a letter that would join the next one.
 const tatweel = '\u{640}'
@@ -48,6 +49,23 @@ pub fn is_word(c: Char) -> Bool {
     else => false
   }
 }
+
+// A mark's name is made of these, and an address may begin at any of them.
+pub fn is_word_or_underscore(c: Char) -> Bool {
+  claim if result { not rules.is_sentence_sign(c) and not rules.is_bracket(c) }
+
+  is_word(c) or c == '_'
+}
+
+pub fn is_letter_or_digit(c: Char) -> Bool { is_word(c) and not is_accent(c) }
+
+fn is_accent(c: Char) -> Bool { unicode.category(c) is :nonspacing_mark | :spacing_mark }
+
+// Whether `c` is a letter, a digit or an accent, in a script that has spaces.
+pub fn is_spaced_word(c: Char) -> Bool { is_word(c) and not is_unspaced(c) }
+
+// Whether `c` is a letter in such a script. Here digits and accents don't count.
+fn is_spaced_letter(c: Char) -> Bool { unicode.is_letter(c) and not is_unspaced(c) }
 
 // Whether `c` is an emoji or another sign outside ASCII, such as `€` or `²`, that isn't the
 // punctuation of a sentence.
@@ -131,8 +149,6 @@ pub fn prefix_size(name: Str) -> Size {
   if has_letter and name.get(end) is some(next) and next.is_letter() { end } else { 0 }
 }
 
-fn is_accent(c: Char) -> Bool { unicode.category(c) is :nonspacing_mark | :spacing_mark }
-
 // Whether `sign` is at `offset`, with a letter on each side. Next to a script without spaces it's a
 // closing quote, as in `‘京’ann`.
 pub fn is_apostrophe(text: Str, offset: Size, sign: Char) -> Bool {
@@ -151,8 +167,6 @@ pub fn is_apostrophe(text: Str, offset: Size, sign: Char) -> Bool {
   is_spaced_letter(left) and is_spaced_letter(at(text, offset + sign.utf8_size()))
 }
 
-fn is_spaced_letter(c: Char) -> Bool { unicode.is_letter(c) and not is_unspaced(c) }
-
 // Returns the end of the word at `start`, which may have `signs` in it. Two periods end it, since
 // they're an ellipsis.
 pub fn word_end(text: Str, start: Size, signs: AsciiSet) -> Size {
@@ -168,6 +182,8 @@ pub fn word_end(text: Str, start: Size, signs: AsciiSet) -> Size {
     if not (is_word(c) or signs.has(text[end])) { break }
     if is_word_break(previous, c) or (c == '.' and text.get(end + 1) == '.') { break }
     end += c.utf8_size()
+
+    // A voicing mark has no script of its own, so the kana under it decides on the next break.
     if not (is_voicing_mark(c) and is_unspaced(previous)) { previous = c }
   }
 

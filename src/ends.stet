@@ -107,7 +107,7 @@ fn is_closing_quote(text: Str, at: Size) -> Bool {
   c = chars.at(text, at)
   if c is not '\'' | '’' { return false }
   next = chars.at(text, at + c.utf8_size())
-  chars.is_unspaced(next) or (not chars.is_word(next) and next != '_')
+  not chars.is_spaced_word(next) and next != '_'
 }
 
 // Returns `end`, moved back over any punctuation.
@@ -153,13 +153,13 @@ pub fn tail_end(text: Str, start: Size) -> Size {
 pub fn leads_to_path(rest: Str) -> Bool {
   var is_query = false
   for c in rest.chars {
-    is_letter = chars.is_word(c) and not chars.is_unspaced(c)
-    if c == '/' or (is_query and (is_letter or c == '=')) { return true }
+    is_word = chars.is_spaced_word(c)
+    if c == '/' or (is_query and (is_word or c == '=')) { return true }
     if c == '?' { is_query = true }
     goes_on = if is_query {
       role(c) == :punctuation
     } else {
-      is_letter or chars.is_symbol(c) or c is '.' | '-' | '_' | ':' | '%' | '{' | '}'
+      is_word or chars.is_symbol(c) or c is '.' | '-' | '_' | ':' | '%' | '{' | '}'
     }
 
     if not goes_on { return false }

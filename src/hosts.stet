@@ -123,10 +123,9 @@ fn password_end(text: Str, colon: Size) -> Size {
   var end = colon + 1
   while end < text.size and text[end] != '@' {
     c = chars.at(text, end)
-    is_letter = chars.is_word(c) and not chars.is_unspaced(c)
     is_inner_sign = c is ',' | '(' | ')' and end > colon + 1
     is_user_char = user_chars.has(text[end]) or chars.is_apostrophe(text, end, '’')
-    if not is_user_char and (is_port or not (is_letter or is_inner_sign)) { break }
+    if not is_user_char and (is_port or not (chars.is_spaced_word(c) or is_inner_sign)) { break }
     end += c.utf8_size()
   }
 

@@ -1,5 +1,4 @@
 // Finds the links that are written as `[label](address)`.
-import unicode
 import ./chars
 import ./pieces { Piece }
 import ./shortened
@@ -127,15 +126,11 @@ fn is_well_formed(text: Str, start: Size, end: Size) -> Bool {
     }
 
     if round < 0 or curly < 0 { return false }
-    if is_letter_or_digit(c) { has_word = true }
+    if chars.is_letter_or_digit(c) { has_word = true }
     at += c.utf8_size()
   }
 
   has_word and round == 0 and curly == 0
-}
-
-fn is_letter_or_digit(c: Char) -> Bool {
-  chars.is_word(c) and unicode.category(c) is not :nonspacing_mark | :spacing_mark
 }
 
 // This ignores the settings, since a reader doesn't know which schemes and endings are accepted.

@@ -71,7 +71,7 @@ fn can_begin(marker: Char, text: Str, at: Size, touches_address: Bool) -> Bool {
 
   // An address may go on even past a sentence's punctuation, as `https://a.jp/京（b）/#top` does.
   if touches_address and previous == '/' { return false }
-  if is_in_name(previous) { return chars.follows_unspaced(text, at) }
+  if chars.is_word_or_underscore(previous) { return chars.follows_unspaced(text, at) }
   previous != marker and previous is not '&' | '=' | '\\'
 }
 
@@ -86,10 +86,10 @@ fn name_end(text: Str, start: Size, limit: Size, kind: Kind) -> Size {
   while at < limit {
     invariant start <= end <= at <= limit and text.is_boundary(at) and text.is_boundary(end)
     invariant rules.is_balanced(text, start, at) and rules.is_balanced(text, start, end)
-    invariant end == start or is_in_name(chars.before(text, end))
+    invariant end == start or chars.is_word_or_underscore(chars.before(text, end))
 
     c = chars.at(text, at)
-    if is_in_name(c) {
+    if chars.is_word_or_underscore(c) {
       end = at + c.utf8_size()
     } else if at == start or at > end or not is_joiner(c, kind) {
       break
@@ -100,12 +100,6 @@ fn name_end(text: Str, start: Size, limit: Size, kind: Kind) -> Size {
   }
 
   end
-}
-
-fn is_in_name(c: Char) -> Bool {
-  claim if result { not rules.is_sentence_sign(c) and not rules.is_bracket(c) }
-
-  chars.is_word(c) or c == '_'
 }
 
 // People are named `ann.lee` and `ann-lee`, but a hashtag is one word.

@@ -72,7 +72,8 @@ spec fn is_one_word(text: Str, start: Int, end: Int) -> Bool {
 
 proof fn stays_in_word(text: Str, start: Size, end: Size) {
   require start < text.size, end <= text.size, text.is_boundary(start)
-  require starts_word(chars.at(text, start)), every i in start..end { not written.is_gap(text[i]) }
+  require chars.is_word_or_underscore(chars.at(text, start)),
+    every i in start..end { not written.is_gap(text[i]) }
   claim is_one_word(text, start, end)
 }
 
