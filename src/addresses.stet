@@ -217,21 +217,16 @@ fn with_scheme(text: Str, word_start: Size, colon: Size, settings: Settings) -> 
   Candidate { kind, start, body: colon + 1, limit: text.size, has_scheme: true, is_accepted: true }
 }
 
-// Returns where a mailbox's name ends, given where its first word does. Phones turn `'` into `’`.
+// Returns where a mailbox's name ends, given where its first word does.
 fn past_apostrophes(text: Str, word_end: Size) -> Size {
   require text.is_boundary(word_end)
   claim word_end <= result and text.is_boundary(result)
   claim result == word_end or text[word_end] >= 128
   claim every i in word_end..result { text[i] != '@' and not written.is_gap(text[i]) }
 
-  var end = word_end
-  while chars.is_apostrophe(text, end, '’') {
-    decreases text.size - end
-
-    end = chars.word_end(text, end + '’'.utf8_size(), word_signs)
-  }
-
-  end
+  chars.past_joiners(text, word_end, chars.is_curly_apostrophe, at => {
+    chars.word_end(text, at, word_signs)
+  })
 }
 
 // Whether all of `name` would be read as a mailbox's name, if an at sign followed it.

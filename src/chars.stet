@@ -167,6 +167,13 @@ pub fn is_apostrophe(text: Str, offset: Size, sign: Char) -> Bool {
   is_spaced_letter(left) and is_spaced_letter(at(text, offset + sign.utf8_size()))
 }
 
+// Phones turn `'` into `’`, so that joins the parts of a mailbox's or a user's name too.
+pub fn is_curly_apostrophe(text: Str, offset: Size) -> Bool {
+  require text.is_boundary(offset)
+
+  is_apostrophe(text, offset, '’')
+}
+
 // Returns the end of the word at `start`, which may have `signs` in it. Two periods end it, since
 // they're an ellipsis.
 pub fn word_end(text: Str, start: Size, signs: AsciiSet) -> Size {
@@ -185,6 +192,24 @@ pub fn word_end(text: Str, start: Size, signs: AsciiSet) -> Size {
 
     // A voicing mark has no script of its own, so the kana under it decides on the next break.
     if not (is_voicing_mark(c) and is_unspaced(previous)) { previous = c }
+  }
+
+  end
+}
+
+// Returns where a name of several parts ends, given where its first part does. One character joins
+// each part to the next, wherever `is_joiner` says so.
+pub inline fn past_joiners(
+  text: Str,
+  first_end: Size,
+  is_joiner: fn(Str, Size) -> Bool,
+  part_end: fn(Size) -> Size,
+) -> Size {
+  var end = first_end
+  while is_joiner(text, end) {
+    decreases text.size - end
+
+    end = part_end(end + at(text, end).utf8_size())
   }
 
   end

@@ -84,14 +84,8 @@ fn user_end(text: Str, start: Size) -> Size {
 
   // A mention may touch a host in a script without spaces, as in `https://例子.中国@张三`.
   has_user = text.get(sign) == '@' and not chars.follows_unspaced(text, name)
-  var end = text.skip(if has_user { sign } else { start }, user_chars)
-  while chars.is_apostrophe(text, end, '’') {
-    decreases text.size - end
-
-    end = text.skip(end + '’'.utf8_size(), user_chars)
-  }
-
-  end
+  first_end = text.skip(if has_user { sign } else { start }, user_chars)
+  chars.past_joiners(text, first_end, chars.is_curly_apostrophe, at => text.skip(at, user_chars))
 }
 
 // Reads a user's name that has the form of a host's, but for apostrophes and escapes.
@@ -100,16 +94,13 @@ fn user_name_end(text: Str, start: Size) -> Size {
   claim start <= result and text.is_boundary(result)
   claim every i in start..result { text[i] is not ':' | '@' | '/' | '\\' | '?' | '#' }
 
-  var end = name_end(text, start)
-  while is_escape(text, end)
-      or chars.is_apostrophe(text, end, '\'')
-      or chars.is_apostrophe(text, end, '’') {
-    decreases text.size - end
+  chars.past_joiners(text, name_end(text, start), joins_name, at => name_end(text, at))
+}
 
-    end = name_end(text, end + chars.at(text, end).utf8_size())
-  }
+fn joins_name(text: Str, at: Size) -> Bool {
+  require text.is_boundary(at)
 
-  end
+  is_escape(text, at) or chars.is_apostrophe(text, at, '\'') or chars.is_curly_apostrophe(text, at)
 }
 
 // Reads a colon and a password, up to its first at sign.
@@ -124,7 +115,7 @@ fn password_end(text: Str, colon: Size) -> Size {
   while end < text.size and text[end] != '@' {
     c = chars.at(text, end)
     is_inner_sign = c is ',' | '(' | ')' and end > colon + 1
-    is_user_char = user_chars.has(text[end]) or chars.is_apostrophe(text, end, '’')
+    is_user_char = user_chars.has(text[end]) or chars.is_curly_apostrophe(text, end)
     if not is_user_char and (is_port or not (chars.is_spaced_word(c) or is_inner_sign)) { break }
     end += c.utf8_size()
   }
