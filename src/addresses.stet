@@ -5,6 +5,7 @@ part proofs/accepted, proofs/whole
 import ./chars
 import ./ends
 import ./hosts
+import ./mailboxes
 import ./names { Prose }
 import ./pieces { Kind, Piece }
 import ./settings { Settings }
@@ -31,10 +32,6 @@ type Candidate {
   has_slashes: Bool = false,
   refuses_user: Bool = false,
 }
-
-// The signs that a scheme or a mailbox's name can have in it. The standard for mail allows more,
-// such as `=` and `/`, but in prose those come before an address.
-const word_signs = ascii_set("_.+-'%&")
 
 // Without a host these lead nowhere, and `file:` is a common label in prose.
 const schemes_with_hosts: List<Text> = ["http", "https", "ws", "wss", "ftp"]
@@ -69,14 +66,14 @@ pub fn find(text: Str, settings: Settings) -> List<Address> {
     // A word may hold several hosts, as `a.com+b.com` does, and is read only for the first.
     var found: Candidate? = none
     if at >= word_end {
-      word_end = chars.word_end(text, at, word_signs)
+      word_end = chars.word_end(text, at, mailboxes.word_signs)
       proof stays_in_word(text, at, word_end)
       proof first_word(text, at, word_end)
       found = with_scheme(text, at, word_end, settings)
 
       // Likewise a mailbox's name may hold several words, as `o’brien` does.
       if found is none and at >= mailbox_end {
-        mailbox_end = past_apostrophes(text, word_end)
+        mailbox_end = mailboxes.name_end(text, word_end)
         proof stays_in_word(text, at, mailbox_end)
         found = email(text, at, mailbox_end, settings)
       }
@@ -217,26 +214,6 @@ fn with_scheme(text: Str, word_start: Size, colon: Size, settings: Settings) -> 
   Candidate { kind, start, body: colon + 1, limit: text.size, has_scheme: true, is_accepted: true }
 }
 
-// Returns where a mailbox's name ends, given where its first word does.
-fn past_apostrophes(text: Str, word_end: Size) -> Size {
-  require text.is_boundary(word_end)
-  claim word_end <= result and text.is_boundary(result)
-  claim result == word_end or text[word_end] >= 128
-  claim every i in word_end..result { text[i] != '@' and not written.is_gap(text[i]) }
-
-  chars.past_joiners(text, word_end, chars.is_curly_apostrophe, at => {
-    chars.word_end(text, at, word_signs)
-  })
-}
-
-// Whether all of `name` would be read as a mailbox's name, if an at sign followed it.
-pub fn is_mailbox_name(name: Str) -> Bool {
-  chars.is_word_or_underscore(chars.at(name, 0))
-    and chars.prefix_size(name) == 0
-    and past_apostrophes(name, chars.word_end(name, 0, word_signs)) == name.size
-    and chars.before(name, name.size) is not '.' | '\'' | '&'
-}
-
 // Reads `ann@example.com`, given the name before the at sign, with any prefix.
 fn email(text: Str, start: Size, sign: Size, settings: Settings) -> Candidate? {
   require start <= sign, text.is_boundary(start), text.is_boundary(sign)
@@ -250,7 +227,7 @@ fn email(text: Str, start: Size, sign: Size, settings: Settings) -> Candidate? {
     every end in start..=text.size { not written.is_email(text, start, end) }
   }
 
-  if text.get(sign) != '@' or chars.before(text, sign) is '.' | '\'' | '&' { return none }
+  if text.get(sign) != '@' or not mailboxes.can_end_name(chars.before(text, sign)) { return none }
   name = text[sign + 1..hosts.name_end(text, sign + 1)]
   if not name.has('.') { return user_at_port(text, start, sign, sign + 1 + name.size) }
   size = accepted_size(name, settings)

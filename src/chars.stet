@@ -197,6 +197,24 @@ pub fn word_end(text: Str, start: Size, signs: AsciiSet) -> Size {
   end
 }
 
+// Returns where letters, digits, accents and `signs` end. Unlike a word, they may mix any scripts.
+pub fn run_end(text: Str, start: Size, signs: AsciiSet) -> Size {
+  require text.is_boundary(start)
+  claim start <= result and text.is_boundary(result)
+  claim is_run(text, start, result, signs)
+  claim not (text.get(result) is some(byte)
+    and (byte.is_letter() or byte.is_digit() or signs.has(byte)))
+
+  var end = start
+  while end < text.size {
+    c = at(text, end)
+    if not (is_word(c) or signs.has(text[end])) { break }
+    end += c.utf8_size()
+  }
+
+  end
+}
+
 // Returns where a name of several parts ends, given where its first part does. One character joins
 // each part to the next, wherever `is_joiner` says so.
 pub inline fn past_joiners(

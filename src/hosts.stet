@@ -2,23 +2,16 @@
 // which is `start` if the part isn't there.
 import unicode
 import ./chars
+import ./escapes
+import ./users
 import ./terms/urls
 import ./terms/written
 
 const label_signs = ascii_set("-_")
-const escaped_label_signs = ascii_set("-_%")
-const escaped_name_signs = ascii_set("-_%.")
-const escape_or_end = ascii_set("%/: ")
-const name_signs = ascii_set("-_.")
 const digits = ascii_set("0123456789")
-const hex_digits = ascii_set("0123456789abcdefABCDEF")
 const ipv6_chars = ascii_set("0123456789abcdefABCDEF:.")
 const path_signs = ascii_set("/\\?#")
 const user_ends = ascii_set("@/\\?#")
-
-// A URL's user name may also have commas and brackets, but in prose those come after a host or a
-// port. So only a password can have them.
-const user_chars = ascii_set_where(c => c.is_letter() or c.is_digit() or "-._~%!$&'*+;=:@".has(c))
 
 // Reads what follows `://` in `ann:secret@example.com:8080`, or in `[::1]`.
 pub fn authority_end(text: Str, start: Size) -> Size {
@@ -27,7 +20,7 @@ pub fn authority_end(text: Str, start: Size) -> Size {
   claim if written.path_after_user(text, start) is some(path) { result == path }
   claim if result > start { text[start] is not '/' | '\\' | '?' | '#' }
 
-  user = text.bytes[start..user_end(text, start)]
+  user = text.bytes[start..users.limit(text, start)]
   if user.find_last('@') is some(sign) {
     host = start + sign + 1
     end = machine_end(text, host)
@@ -50,77 +43,7 @@ pub fn has_escaped_host(rest: [u8]) -> Bool {
   claim if result { urls.has_percent_in_host(rest) }
 
   authority = rest[..rest.find_in(path_signs) else rest.size]
-  has_escape(authority[(authority.find_last('@') else -1) + 1..])
-}
-
-fn has_escape(name: [u8]) -> Bool {
-  claim if result { name.has('%') }
-
-  for at in 0..name.size {
-    if is_escape(name, at) { return true }
-  }
-
-  false
-}
-
-// Whether a `%` and two hex digits begin at `at`.
-fn is_escape(text: [u8], at: Int) -> Bool {
-  0 <= at < text.size - 2
-    and text[at] == '%'
-    and hex_digits.has(text[at + 1])
-    and hex_digits.has(text[at + 2])
-}
-
-// Reads as far as a user's name and password could go. They end at the last at sign in that.
-fn user_end(text: Str, start: Size) -> Size {
-  require text.is_boundary(start)
-  claim if result > start { text[start] is not '/' | '\\' | '?' | '#' }
-  claim if written.path_after_user(text, start) is not none {
-    result == text.skip(start, user_chars)
-  }
-
-  name = user_name_end(text, start)
-  sign = if text.get(name) == ':' { password_end(text, name) } else { name }
-
-  // A mention may touch a host in a script without spaces, as in `https://例子.中国@张三`.
-  has_user = text.get(sign) == '@' and not chars.follows_unspaced(text, name)
-  first_end = text.skip(if has_user { sign } else { start }, user_chars)
-  chars.past_joiners(text, first_end, chars.is_curly_apostrophe, at => text.skip(at, user_chars))
-}
-
-// Reads a user's name that has the form of a host's, but for apostrophes and escapes.
-fn user_name_end(text: Str, start: Size) -> Size {
-  require text.is_boundary(start)
-  claim start <= result and text.is_boundary(result)
-  claim every i in start..result { text[i] is not ':' | '@' | '/' | '\\' | '?' | '#' }
-
-  chars.past_joiners(text, name_end(text, start), joins_name, at => name_end(text, at))
-}
-
-fn joins_name(text: Str, at: Size) -> Bool {
-  require text.is_boundary(at)
-
-  is_escape(text, at) or chars.is_apostrophe(text, at, '\'') or chars.is_curly_apostrophe(text, at)
-}
-
-// Reads a colon and a password, up to its first at sign.
-fn password_end(text: Str, colon: Size) -> Size {
-  require text.get(colon) == ':'
-  claim colon < result and text.is_boundary(result)
-  claim every i in colon..result { text[i] is not '/' | '?' | '#' }
-
-  // After what may be a port, commas, brackets and other scripts are prose.
-  is_port = port_end(text, colon) > colon
-  var end = colon + 1
-  while end < text.size and text[end] != '@' {
-    c = chars.at(text, end)
-    is_inner_sign = c is ',' | '(' | ')' and end > colon + 1
-    is_user_char = user_chars.has(text[end]) or chars.is_curly_apostrophe(text, end)
-    if not is_user_char and (is_port or not (chars.is_spaced_word(c) or is_inner_sign)) { break }
-    end += c.utf8_size()
-  }
-
-  end
+  escapes.are_in(authority[(authority.find_last('@') else -1) + 1..])
 }
 
 // Reads labels with single periods between them, such as `www.example.com` or `10.0.0.1`.
@@ -199,14 +122,14 @@ fn machine_end(text: Str, start: Size) -> Size {
     end = text.skip(start + 1, ipv6_chars)
 
     // An escape begins a zone, as in `[fe80::1%25eth0]`.
-    close = if is_escape(text, end) { chars.word_end(text, end, escaped_name_signs) } else { end }
+    close = if escapes.is_at(text, end) { escapes.word_end(text, end) } else { end }
     return if end > start + 1 and text.get(close) == ']' { close + 1 } else { start }
   }
 
-  if escaped_name_end(text, start) is some(end) { return end }
+  if escapes.run_end(text, start) is some(end) { return end }
 
   // Here the first label may mix scripts, as in 日本語abc.jp, so long as another label follows it.
-  first_end = mixed_label_end(text, start, label_signs)
+  first_end = chars.run_end(text, start, label_signs)
   if first_end > start and next_label(text, first_end) is some(label) {
     end = name_end(text, label)
     if label == first_end + 1 or text[label..end].has('.') {
@@ -217,57 +140,9 @@ fn machine_end(text: Str, start: Size) -> Size {
   name_end(text, start)
 }
 
-// Reads a name that has an escape, such as `m%C3%BCnchen.com`, so that all of it can be refused.
-fn escaped_name_end(text: Str, start: Size) -> Size? {
-  require text.is_boundary(start)
-  claim if result is some(end) {
-    start < end
-      and text.is_boundary(end)
-      and text.bytes[start..end].has('%')
-      and every i in start..end { text[i] is not ':' | '/' | '\\' | '?' | '#' }
-  }
-
-  // Few hosts have one, and this spares the rest a second reading.
-  if text[start + (try text.bytes[start..].find_in(escape_or_end))] != '%' { return none }
-
-  first_end = mixed_label_end(text, start, escaped_label_signs)
-  var end = if text.get(first_end) == '.' { first_end } else { start }
-  loop {
-    invariant every i in start..end { text[i] is not ':' | '/' | '\\' | '?' | '#' }
-    decreases text.size - end
-
-    end = chars.word_end(text, end, escaped_name_signs)
-
-    // An escape could be a letter of any script, so no word ends beside one.
-    follows_escape = is_escape(text, end - 3) and chars.is_word(chars.at(text, end))
-    if text.get(end) != '%' and not follows_escape { break }
-  }
-
-  end = without_dash(text, start, start + text[start..end].trim_end_chars(name_signs).size)
-  if has_escape(text[start..end]) { end } else { none }
-}
-
-// Reads letters and digits of any scripts, and `signs`.
-fn mixed_label_end(text: Str, start: Size, signs: AsciiSet) -> Size {
-  require text.is_boundary(start)
-  claim start <= result and text.is_boundary(result)
-  claim chars.is_run(text, start, result, signs)
-  claim not (text.get(result) is some(byte)
-    and (byte.is_letter() or byte.is_digit() or signs.has(byte)))
-
-  var end = start
-  while end < text.size {
-    c = chars.at(text, end)
-    if not (chars.is_word(c) or signs.has(text[end])) { break }
-    end += c.utf8_size()
-  }
-
-  end
-}
-
 // Two hyphens in a name's last label are a dash, unless the label is an encoded one, as xn--p1ai
 // is.
-fn without_dash(text: Str, start: Size, end: Size) -> Size {
+pub fn without_dash(text: Str, start: Size, end: Size) -> Size {
   require start <= end, text.is_boundary(start), text.is_boundary(end)
   claim start <= result <= end and text.is_boundary(result)
   claim if every i in start..end { written.is_in_host(text, i) } { result == end }

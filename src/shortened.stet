@@ -1,8 +1,8 @@
 // Decides whether a label is its link's address, shortened. It also has to say where the link
 // leads, since `bank.com` is the start of `bank.com.evil.net`.
-import ./addresses
 import ./chars
 import ./hosts
+import ./mailboxes
 import ./pieces { Piece }
 import ./terms/formatting
 import ./terms/urls
@@ -80,7 +80,7 @@ fn reads_as_mailboxes(rest: Str, has_link: Bool) -> Bool {
   rest.cut('?').0.split(',').all(mailbox => {
     (name, after_sign) = mailbox.cut('@')
     domain = after_sign else return false
-    addresses.is_mailbox_name(name) and not name.has('%') and reads_as_host(domain, has_link)
+    mailboxes.is_whole_name(name) and not name.has('%') and reads_as_host(domain, has_link)
   })
 }
 

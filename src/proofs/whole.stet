@@ -78,8 +78,8 @@ proof fn stays_in_word(text: Str, start: Size, end: Size) {
 }
 
 proof fn first_word(text: Str, start: Size, end: Size) {
-  require chars.is_run(text, start, end, word_signs)
-  require not chars.word_goes_on(text, start, end, word_signs)
+  require chars.is_run(text, start, end, mailboxes.word_signs)
+  require not chars.word_goes_on(text, start, end, mailboxes.word_signs)
   claim is_first_word(text, start, end)
 }
 
