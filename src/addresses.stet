@@ -2,8 +2,10 @@
 // others.
 part proofs/accepted, proofs/whole
 
+import ./authorities { Authority }
 import ./chars
 import ./ends
+import ./escapes
 import ./hosts
 import ./mailboxes
 import ./names { Prose }
@@ -120,8 +122,7 @@ fn Candidate.settle(self, text: Str, is_quoted: Bool) -> Address {
   // A quote or a bracket can end the address before an at sign, as in `'https://a.com'@ann`.
   is_link = @is_accepted
     and extent.end > @body
-    and not (@refuses_user and hosts.has_user(text.bytes[@body..extent.reach]))
-    and not (@has_slashes and hosts.has_escaped_host(text.bytes[@body..extent.reach]))
+    and not (@has_slashes and @hides_host(Authority.of(text.bytes[@body..extent.reach])))
   link = if is_link {
     Piece { ..Piece.of(@kind, text, @start, extent.end), has_scheme: @has_scheme }
   } else {
@@ -129,6 +130,10 @@ fn Candidate.settle(self, text: Str, is_quoted: Bool) -> Address {
   }
 
   Address { start: @start, reach: extent.reach, link, ends_at_host: extent.reach == @limit }
+}
+
+fn Candidate.hides_host(self, authority: Authority) -> Bool {
+  (@refuses_user and authority.has_user) or escapes.are_in(authority.host_and_port)
 }
 
 // Returns where a mark may next begin. An address can go on past its `reach`, as
@@ -167,7 +172,7 @@ fn with_scheme(text: Str, word_start: Size, colon: Size, settings: Settings) -> 
 
   if text.bytes[colon..].starts_with("://") {
     body = colon + 3
-    host_end = hosts.authority_end(text, body)
+    host_end = authorities.end(text, body)
     has_host = host_end > body
     limit = if has_host and not has_path(text, host_end) { host_end } else { text.size }
     is_accepted = scheme_size is not none and (has_host or not schemes_with_hosts.has(scheme))
@@ -280,7 +285,7 @@ fn user_at_port(text: Str, start: Size, sign: Size, name_end: Size) -> Candidate
 // Reads `example.com:8080/a`, given its host's name, with any prefix.
 fn without_scheme(text: Str, word_start: Size, name_end: Size, settings: Settings) -> Candidate? {
   require word_start <= name_end, text.is_boundary(word_start), text.is_boundary(name_end)
-  proved require hosts.is_name(text, word_start, name_end)
+  proved require hosts.is_host_name(text, word_start, name_end)
   proved require if written.host_end(text, word_start) is some(end) { name_end == end }
   claim if result is some(candidate) { candidate.fits(text, word_start) }
   claim if result is some(candidate) { candidate.is_allowed(text, settings) }

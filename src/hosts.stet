@@ -1,57 +1,18 @@
-// Reads the part of an address that names a machine. Each function returns where its part ends,
-// which is `start` if the part isn't there.
+// Reads a host's name and its port. Where one isn't there, it ends at `start`.
 import unicode
 import ./chars
-import ./escapes
-import ./users
 import ./terms/urls
 import ./terms/written
 
 const label_signs = ascii_set("-_")
 const digits = ascii_set("0123456789")
-const ipv6_chars = ascii_set("0123456789abcdefABCDEF:.")
-const path_signs = ascii_set("/\\?#")
-const user_ends = ascii_set("@/\\?#")
-
-// Reads what follows `://` in `ann:secret@example.com:8080`, or in `[::1]`.
-pub fn authority_end(text: Str, start: Size) -> Size {
-  require text.is_boundary(start)
-  claim start <= result and text.is_boundary(result)
-  claim if written.path_after_user(text, start) is some(path) { result == path }
-  claim if result > start { text[start] is not '/' | '\\' | '?' | '#' }
-
-  user = text.bytes[start..users.limit(text, start)]
-  if user.find_last('@') is some(sign) {
-    host = start + sign + 1
-    end = machine_end(text, host)
-    if end > host { return port_end(text, end) }
-  }
-
-  end = machine_end(text, start)
-  if end > start { port_end(text, end) } else { start }
-}
-
-// Whether `rest`, which follows an address's `://`, has a user's name or a password.
-pub fn has_user(rest: [u8]) -> Bool {
-  claim result == urls.has_user(rest)
-
-  rest.find_in(user_ends) is some(end) and rest[end] == '@'
-}
-
-// Whether `rest`, which follows an address's `://`, has an escape in its host.
-pub fn has_escaped_host(rest: [u8]) -> Bool {
-  claim if result { urls.has_percent_in_host(rest) }
-
-  authority = rest[..rest.find_in(path_signs) else rest.size]
-  escapes.are_in(authority[(authority.find_last('@') else -1) + 1..])
-}
 
 // Reads labels with single periods between them, such as `www.example.com` or `10.0.0.1`.
 pub fn name_end(text: Str, start: Size) -> Size {
   require text.is_boundary(start)
   claim start <= result and text.is_boundary(result)
   claim if chars.is_word(chars.at(text, start)) { result > start }
-  claim is_name(text, start, result)
+  claim is_host_name(text, start, result)
   claim every end in start..=text.size {
     if written.is_host(text, start, end) { end <= result }
   }
@@ -60,7 +21,7 @@ pub fn name_end(text: Str, start: Size) -> Size {
 
   var end = label_end(text, start)
   while end > start {
-    invariant is_name(text, start, end)
+    invariant is_host_name(text, start, end)
     invariant end == start or ends_label(text, end)
 
     label = next_label(text, end) else break
@@ -77,6 +38,25 @@ pub fn name_end(text: Str, start: Size) -> Size {
       and written.is_in_host(text, end))
 
   end
+}
+
+// Reads a name whose first label may mix scripts, as in 日本語abc.jp, so long as another follows
+// it.
+pub fn mixed_name_end(text: Str, start: Size) -> Size {
+  require text.is_boundary(start)
+  claim start <= result and text.is_boundary(result)
+  claim if written.host_end(text, start) is some(end) { result == end }
+  claim if result > start { text[start] is not '/' | '\\' | '?' | '#' }
+
+  first_end = chars.run_end(text, start, label_signs)
+  if first_end > start and next_label(text, first_end) is some(label) {
+    end = name_end(text, label)
+    if label == first_end + 1 or text[label..end].has('.') {
+      return without_dash(text, first_end, end)
+    }
+  }
+
+  name_end(text, start)
 }
 
 // Returns where the first letter or digit of the next label is, given where the last one of this
@@ -111,37 +91,8 @@ pub fn port_end(text: Str, start: Size) -> Size {
   if end > colon + 1 and label_end(text, colon + 1) == end { end } else { start }
 }
 
-// Reads a name or an IPv6 address, where a scheme has shown that one begins.
-fn machine_end(text: Str, start: Size) -> Size {
-  require text.is_boundary(start)
-  claim start <= result and text.is_boundary(result)
-  claim if written.host_end(text, start) is some(end) { result == end }
-  claim if result > start { text[start] is not '/' | '\\' | '?' | '#' }
-
-  if text.get(start) == '[' {
-    end = text.skip(start + 1, ipv6_chars)
-
-    // An escape begins a zone, as in `[fe80::1%25eth0]`.
-    close = if escapes.is_at(text, end) { escapes.word_end(text, end) } else { end }
-    return if end > start + 1 and text.get(close) == ']' { close + 1 } else { start }
-  }
-
-  if escapes.run_end(text, start) is some(end) { return end }
-
-  // Here the first label may mix scripts, as in 日本語abc.jp, so long as another label follows it.
-  first_end = chars.run_end(text, start, label_signs)
-  if first_end > start and next_label(text, first_end) is some(label) {
-    end = name_end(text, label)
-    if label == first_end + 1 or text[label..end].has('.') {
-      return without_dash(text, first_end, end)
-    }
-  }
-
-  name_end(text, start)
-}
-
-// Two hyphens in a name's last label are a dash, unless the label is an encoded one, as xn--p1ai
-// is.
+// Returns where a name ends, less any dash and the prose after it. Two hyphens in its last label
+// are a dash, unless the label is encoded.
 pub fn without_dash(text: Str, start: Size, end: Size) -> Size {
   require start <= end, text.is_boundary(start), text.is_boundary(end)
   claim start <= result <= end and text.is_boundary(result)
@@ -149,9 +100,12 @@ pub fn without_dash(text: Str, start: Size, end: Size) -> Size {
 
   period = text[start..end].find_last('.') else return end
   label = text[start + period + 1..end]
-  if label.first_bytes(4).equals_no_case_ascii("xn--") { return end }
+  if is_encoded(label) { return end }
   if label.find_bytes("--") is some(dash) { start + period + 1 + dash } else { end }
 }
+
+// Whether `label` is the ASCII form of one in another script, as `xn--p1ai` is of `рф`.
+pub fn is_encoded(label: Str) -> Bool { label.first_bytes(4).equals_no_case_ascii("xn--") }
 
 // Reads a label from its first letter or digit to its last.
 fn label_end(text: Str, start: Size) -> Size {
@@ -167,7 +121,7 @@ fn label_end(text: Str, start: Size) -> Size {
 }
 
 // Between `start` and `end` there are only labels, and each period is followed by one.
-pub spec fn is_name(text: Str, start: Int, end: Int) -> Bool {
+pub spec fn is_host_name(text: Str, start: Int, end: Int) -> Bool {
   0 <= start <= end <= text.size
     and (every i in start..end {
       if text.is_boundary(i) {

@@ -1,13 +1,12 @@
 // Decides whether a label is its link's address, shortened. It also has to say where the link
 // leads, since `bank.com` is the start of `bank.com.evil.net`.
+import ./authorities
 import ./chars
 import ./hosts
 import ./mailboxes
 import ./pieces { Piece }
 import ./terms/formatting
 import ./terms/urls
-
-const path_signs = ascii_set("/\\?#")
 
 // `has_link` is whether the label has a web or email link in it, with chat formatting off.
 pub fn stands_for(label: Str, link: Piece, has_link: Bool) -> Bool {
@@ -28,7 +27,7 @@ pub fn stands_for(label: Str, link: Piece, has_link: Bool) -> Bool {
     reads_alike = if link.kind == :email {
       reads_as_mailboxes(rest, has_link)
     } else {
-      reads_as_site(rest, host_in(address), has_link)
+      reads_as_site(rest, authorities.host_in(address), has_link)
     }
 
     if not reads_alike { return false }
@@ -39,7 +38,7 @@ pub fn stands_for(label: Str, link: Piece, has_link: Bool) -> Bool {
   if link.kind == :email {
     cuts_only_message(rest, kept.size)
   } else {
-    host_in(kept) == host_in(address)
+    authorities.host_in(kept) == authorities.host_in(address)
   }
 }
 
@@ -89,7 +88,7 @@ fn reads_as_mailboxes(rest: Str, has_link: Bool) -> Bool {
 fn reads_as_host(name: Str, has_link: Bool) -> Bool {
   if name.is_empty() or hosts.name_end(name, 0) < name.size { return false }
   ending = name.cut_last('.').1 else return not has_link
-  not ending.has('-') or ending.first_bytes(4).equals_no_case_ascii("xn--")
+  not ending.has('-') or hosts.is_encoded(ending)
 }
 
 // Whether a reader could find a host or a mailbox in `kept`. There's none in `https://` or `ann@`.
@@ -107,29 +106,6 @@ fn shows_place(kept: [u8]) -> Bool {
   }
 
   false
-}
-
-// Returns the host of a web address, without a user's name, a port or a final period.
-fn host_in(address: [u8]) -> [u8] {
-  claim result == urls.site_of(address)
-
-  rest = after_slashes(address) else address
-  authority = rest[..rest.find_in(path_signs) else rest.size]
-  machine = authority[(authority.find_last('@') else -1) + 1..]
-  host = machine[..machine.find_or_end(':')]
-  host.strip_suffix(".") else host
-}
-
-// Returns what follows the `://` of an address's own scheme.
-fn after_slashes(address: [u8]) -> [u8]? {
-  claim if result is some(rest) {
-    urls.has_slashes(address) and rest == address[urls.path_in(address) + 2..]
-  } else {
-    not urls.has_slashes(address)
-  }
-
-  slash = try address.find_in(path_signs)
-  if slash > 0 and address[slash - 1..].starts_with("://") { address[slash + 2..] } else { none }
 }
 
 // Whether all that follows `cut` in an email address is its message: a subject or a body.

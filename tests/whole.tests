@@ -39,7 +39,12 @@ test "an escape anywhere in a host refuses all of the address" {
   }
 }
 
-test "so does one in an IPv6 address, or in a host that can't be read" {
+test "with an escape, a host needn't be made of labels" {
+  expect_refused(each("https://a.-.b%41", "https://a.com.-b%41", "https://.a%41"))
+  expect_shown("https://a.com.-bc", "⟦web https://a.com⟧.-bc")
+}
+
+test "an escape refuses an IPv6 address too, and a host that can't be read" {
   expect_refused(
     each("https://", "ssh://")
       + each("[fe80::1%25eth0]", "ann@[::1%25a]:80", "*.a%41.com")

@@ -34,7 +34,7 @@ spec fn Candidate.needs_host(self, text: Str, colon: Int) -> Bool {
 
 spec fn is_allowed_host(text: Str, start: Int, end: Int, settings: Settings) -> Bool {
   start < end
-    and hosts.is_name(text, start, end)
+    and hosts.is_host_name(text, start, end)
     and text.is_boundary(end)
     and settings.has_ending(text.bytes[start..end])
 }
@@ -91,7 +91,7 @@ proof fn keeps_name(
   end: Size,
 ) {
   require start <= name <= extent.end <= extent.reach <= limit, name < end <= limit
-  require hosts.is_name(text, name, end), text.is_boundary(name), text.is_boundary(end)
+  require hosts.is_host_name(text, name, end), text.is_boundary(name), text.is_boundary(end)
   require text.is_boundary(extent.reach)
   require extent.is_whole(text, start, limit), rules.depths(text, start, extent.end) == (0, 0, 0)
   claim end <= extent.end and urls.is_host(text.bytes[name..end])
