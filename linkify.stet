@@ -11,6 +11,7 @@ import ./src/code
 import ./src/labels
 import ./src/marks
 import ./src/pieces
+import ./src/prose { Prose }
 import ./src/settings { Settings }
 import ./src/terms/formatting
 import ./src/terms/rules
@@ -141,9 +142,10 @@ fn find_links(text: Str, settings: Settings) -> List<Piece> {
   claim has_links_of(result, addresses.find(text, settings))
 
   found = addresses.find(text, settings)
-  var links = List<Piece>(), done = 0
+  var links = List<Piece>(), prose = Prose.new()
   for index, address in found {
-    invariant text.is_boundary(done) and every i in 0..index { found[i].reach <= done }
+    invariant prose.tails_passed == index and text.is_boundary(prose.start)
+    invariant every i in 0..index { found[i].reach <= prose.start }
     invariant pieces.are_in_order(
       links,
       text,
@@ -155,16 +157,13 @@ fn find_links(text: Str, settings: Settings) -> List<Piece> {
     invariant marks_avoid(links, found)
     invariant has_links_of(links, found[..index])
 
-    links.append(marks.find(text, min(done, address.start), address.start, settings))
+    links.append(marks.find(text, prose, address.start, settings))
     if address.link is some(link) { links.push(link) }
-
-    // A tail may hold other addresses, and is read only once.
-    if address.reach >= done {
-      done = address.tail_end(text, found.get(index + 1)?.start else text.size)
-    }
+    prose.pass_address()
+    prose.pass_tail(text, found)
   }
 
-  links.append(marks.find(text, done, text.size, settings))
+  links.append(marks.find(text, prose, text.size, settings))
   links
 }
 

@@ -7,9 +7,10 @@ import ./chars
 import ./ends
 import ./escapes
 import ./hosts
+import ./lookalikes
 import ./mailboxes
-import ./names { Prose }
 import ./pieces { Kind, Piece }
+import ./prose { Prose }
 import ./settings { Settings }
 import ./terms/formatting
 import ./terms/rules
@@ -60,7 +61,7 @@ pub fn find(text: Str, settings: Settings) -> List<Address> {
 
     c = chars.at(text, at)
     if not chars.is_word_or_underscore(c) {
-      if c.is_space() { prose.pass_space() }
+      prose.pass_char(c)
       at += c.utf8_size()
       continue
     }
@@ -83,7 +84,8 @@ pub fn find(text: Str, settings: Settings) -> List<Address> {
 
     name_end = hosts.name_end(text, at)
     if found is none and without_scheme(text, at, name_end, settings) is some(site) {
-      if site.is_accepted or not prose.has_name(text, at, name_end, addresses, settings) {
+      if site.is_accepted
+          or not lookalikes.is_mark(text, at, name_end, addresses, edit prose, settings) {
         found = site
       }
     }
@@ -134,21 +136,6 @@ fn Candidate.settle(self, text: Str, is_quoted: Bool) -> Address {
 
 fn Candidate.hides_host(self, authority: Authority) -> Bool {
   (@refuses_user and authority.has_user) or escapes.are_in(authority.host_and_port)
-}
-
-// Returns where a mark may next begin. An address can go on past its `reach`, as
-// `https://a.org/€#top` does. `next` is the start of the next address, or the end of the text.
-pub fn Address.tail_end(self, text: Str, next: Size) -> Size {
-  require @reach <= next, text.is_boundary(@reach), text.is_boundary(next)
-  claim @reach <= result and text.is_boundary(result)
-
-  has_tail = if @ends_at_host {
-    ends.leads_to_path(text[@reach..next])
-  } else {
-    ends.is_odd_sign(chars.at(text, @reach))
-  }
-
-  if has_tail { ends.tail_end(text, @reach) } else { @reach }
 }
 
 // Reads `https://example.com/a`, `tel:+15550100` or `magnet:?xt=a`, given the word before the

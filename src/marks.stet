@@ -2,28 +2,28 @@
 import unicode
 import ./chars
 import ./pieces { Kind, Piece }
+import ./prose { Prose }
 import ./settings { Settings }
 import ./terms/rules
 
-// Returns the marks that lie wholly between `start` and `limit`, in order. `start` is 0, or the end
-// of an address.
-pub fn find(text: Str, start: Size, limit: Size, settings: Settings) -> List<Piece> {
+// Returns the marks that lie wholly between the start of `prose` and `limit`, in order.
+pub fn find(text: Str, take prose: Prose, limit: Size, settings: Settings) -> List<Piece> {
   from text
-  require start <= limit, text.is_boundary(start), text.is_boundary(limit)
-  claim pieces.are_in_order(result, text, start, limit)
+  require text.is_boundary(prose.start), text.is_boundary(limit)
+  claim pieces.are_in_order(result, text, old prose.start, limit)
   claim every mark in result { rules.is_clean(text, mark.start, mark.end) }
   claim every mark in result {
     mark.kind is :mention | :hashtag | :marked(_) and not mark.has_label
   }
 
-  var marks = List<Piece>(), at = start, touches_address = start > 0
+  var marks = List<Piece>(), at = prose.start
   while at < limit {
-    invariant pieces.are_in_order(marks, text, start, at)
+    invariant pieces.are_in_order(marks, text, prose.start, at)
 
     marker = chars.at(text, at)
     name = at + marker.utf8_size()
-    if marker.is_space() { touches_address = false }
-    if kind_of(marker, settings) is some(kind) and can_begin(marker, text, at, touches_address) {
+    prose.pass_char(marker)
+    if kind_of(marker, settings) is some(kind) and can_begin(marker, text, at, prose) {
       proof rules.pass_char(text, at, at)
       end = name_end(text, name, limit, kind)
 
@@ -40,18 +40,12 @@ pub fn find(text: Str, start: Size, limit: Size, settings: Settings) -> List<Pie
 }
 
 // Whether a marker just before `start` begins a mark, whose name can't go past `limit`.
-pub fn is_name(
-  text: Str,
-  start: Size,
-  limit: Size,
-  touches_address: Bool,
-  settings: Settings,
-) -> Bool {
+pub fn has_name_at(text: Str, start: Size, limit: Size, prose: Prose, settings: Settings) -> Bool {
   require 0 < start <= limit, text.is_boundary(start), text.is_boundary(limit)
 
   marker = chars.before(text, start)
   kind = kind_of(marker, settings) else return false
-  can_begin(marker, text, start - marker.utf8_size(), touches_address)
+  can_begin(marker, text, start - marker.utf8_size(), prose)
     and has_letter(text[start..name_end(text, start, limit, kind)])
 }
 
@@ -64,13 +58,13 @@ fn kind_of(marker: Char, settings: Settings) -> Kind? {
 }
 
 // A marker has to begin a word. It doesn't in `C#m`, `##heading`, `&#x27;`, `color=#fff` or `\@a`.
-fn can_begin(marker: Char, text: Str, at: Size, touches_address: Bool) -> Bool {
+fn can_begin(marker: Char, text: Str, at: Size, prose: Prose) -> Bool {
   require text.is_boundary(at)
 
   previous = chars.before(text, at)
 
   // An address may go on even past a sentence's punctuation, as `https://a.jp/京（b）/#top` does.
-  if touches_address and previous == '/' { return false }
+  if prose.touches_address and previous == '/' { return false }
   if chars.is_word_or_underscore(previous) { return chars.follows_unspaced(text, at) }
   previous != marker and previous is not '&' | '=' | '\\'
 }

@@ -1,32 +1,23 @@
-// Tells a marked name from a host, since `$BRK.B/$SPY` has the shape of a web address.
+// Tells a mark from a web address where the two look alike, as in `$BRK.B/$SPY`.
 import ./addresses { Address }
 import ./chars
 import ./hosts
 import ./marks
+import ./prose { Prose }
 import ./settings { Settings }
 import ./terms/written
 
 const opening_signs = ascii_set("([\{'*~")
 const gaps = ascii_set_where(c => c <= ' ' or "\"<>`".has(c))
 
-// Follows the search for addresses, to know where marks will be looked for. None begins before
-// `start`, which allows for the tails of the first `tails_read` addresses.
-pub type Prose { start: Size = 0, tails_read: Size = 0, touches_address: Bool = false }
-
-pub fn Prose.new() -> Prose { Prose {} }
-
-pub fn Prose.pass_space(edit self) { @touches_address = false }
-
-pub fn Prose.pass_address(edit self) { @touches_address = true }
-
 // Whether the refused host from `start` to `end`, which has a path, is really the name of a mark.
 // `found` has the addresses before it.
-pub fn Prose.has_name(
-  edit self,
+pub fn is_mark(
   text: Str,
   start: Size,
   end: Size,
   found: [Address],
+  edit prose: Prose,
   settings: Settings,
 ) -> Bool {
   require start <= end, text.is_boundary(start), text.is_boundary(end)
@@ -34,25 +25,14 @@ pub fn Prose.has_name(
   claim if result { not is_written_site(text, start, end) }
 
   if chars.before(text, start) == '@' { return true }
-  if start == 0 or not marks.is_name(text, start, end, @touches_address, settings) { return false }
+  if start == 0 or not marks.has_name_at(text, start, end, prose, settings) { return false }
 
   // If `/` is a marker, a host with an accepted ending may have been refused as a file's name.
   if is_usual_site(text, start, end) or settings.accepts_host(text[start..end]) { return false }
 
   // No mark begins here if an earlier address would go on through it, as in `a.com:€b.xyz/c`.
-  @pass_tails(text, found)
-  @start < start
-}
-
-fn Prose.pass_tails(edit self, text: Str, found: [Address]) {
-  proved require addresses.are_in_order(found, text, text.size)
-
-  for index in @tails_read..found.size {
-    next = found.get(index + 1)?.start else text.size
-    if found[index].reach >= @start { @start = found[index].tail_end(text, next) }
-  }
-
-  @tails_read = found.size
+  while prose.tails_passed < found.size { prose.pass_tail(text, found) }
+  prose.start < start
 }
 
 // Whether a host and its path are in the usual form. A marker before that, such as the `*` in
