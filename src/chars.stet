@@ -132,6 +132,7 @@ fn is_voicing_mark(c: Char) -> Bool { c is '\u{3099}' | '\u{309a}' }
 pub fn prefix_size(name: Str) -> Size {
   claim name.is_boundary(result)
   claim result == 0 or (result < name.size and name[0] >= 128 and name[result].is_letter())
+  claim every i in 0..result { name[i] >= 128 or name[i] == '-' }
 
   var end = 0, has_letter = false
   while end < name.size and name[end] >= 128 {

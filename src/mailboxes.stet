@@ -7,7 +7,7 @@ import ./terms/written
 pub const word_signs = ascii_set("_.+-'%&")
 
 // Returns where a mailbox's name ends, given where its first word does.
-pub fn name_end(text: Str, word_end: Size) -> Size {
+pub inline fn name_end(text: Str, word_end: Size) -> Size {
   require text.is_boundary(word_end)
   claim word_end <= result and text.is_boundary(result)
   claim result == word_end or text[word_end] >= 128

@@ -6,19 +6,19 @@ import ./prose { Prose }
 import ./settings { Settings }
 import ./terms/rules
 
-// Returns the marks that lie wholly between the start of `prose` and `limit`, in order.
-pub fn find(text: Str, take prose: Prose, limit: Size, settings: Settings) -> List<Piece> {
+// Returns the marks that lie wholly between `before.start` and `limit`, in order.
+pub fn find(text: Str, before: Prose, limit: Size, settings: Settings) -> List<Piece> {
   from text
-  require text.is_boundary(prose.start), text.is_boundary(limit)
-  claim pieces.are_in_order(result, text, old prose.start, limit)
+  require text.is_boundary(before.start), text.is_boundary(limit)
+  claim pieces.are_in_order(result, text, before.start, limit)
   claim every mark in result { rules.is_clean(text, mark.start, mark.end) }
   claim every mark in result {
     mark.kind is :mention | :hashtag | :marked(_) and not mark.has_label
   }
 
-  var marks = List<Piece>(), at = prose.start
+  var marks = List<Piece>(), at = before.start, prose = before
   while at < limit {
-    invariant pieces.are_in_order(marks, text, prose.start, at)
+    invariant pieces.are_in_order(marks, text, before.start, at)
 
     marker = chars.at(text, at)
     name = at + marker.utf8_size()

@@ -17,7 +17,7 @@ pub type Prose {
 pub fn Prose.new() -> Prose { Prose {} }
 
 pub fn Prose.pass_char(edit self, c: Char) {
-  if c.is_space() { @touches_address = false }
+  if @touches_address and c.is_space() { @touches_address = false }
 }
 
 pub fn Prose.pass_address(edit self) { @touches_address = true }

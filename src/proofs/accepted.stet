@@ -2,19 +2,19 @@
 // end never cuts into that part.
 part of addresses
 
-// If the candidate is accepted, the text has what the settings ask for.
+// If the candidate is listed, the text has what the settings ask for.
 spec fn Candidate.is_allowed(self, text: Str, settings: Settings) -> Bool {
-  if not @is_accepted { return true }
+  if not @is_listed { return true }
   if not (0 <= @start <= @body <= text.size) { return false }
-  if @has_scheme {
+  if @form.has_scheme() {
     any scheme in settings.schemes {
       colon = @start + scheme.size
       colon < @body
         and text[colon] == ':'
         and text.bytes[@start..colon].equals_no_case_ascii(scheme)
-        and if urls.is_http(scheme) { @needs_host(text, colon) }
+        and if urls.is_http(scheme) { @is_http_at(text, colon) }
     }
-  } else if @kind == :web {
+  } else if @form == :site {
     any end in @start..=@limit { is_allowed_site(text, @start, end, @limit, settings) }
   } else {
     is_allowed_host(text, @body + 1, @limit, settings)
@@ -23,13 +23,14 @@ spec fn Candidate.is_allowed(self, text: Str, settings: Settings) -> Bool {
   }
 }
 
-// The body follows `://`, and begins with a host or with a user's name that will be refused.
-spec fn Candidate.needs_host(self, text: Str, colon: Int) -> Bool {
-  @refuses_user
-    and appears_at(text, "://", colon)
-    and @body == colon + 3
-    and text.get(@body) is some(first)
-    and first is not '/' | '\\' | '?' | '#'
+// The body follows `://`, and begins with a host or a user's name unless its form says otherwise.
+spec fn Candidate.is_http_at(self, text: Str, colon: Int) -> Bool {
+  @form == :without_host(:http)
+    or (@form == :with_host(:http)
+      and appears_at(text, "://", colon)
+      and @body == colon + 3
+      and text.get(@body) is some(first)
+      and first is not '/' | '\\' | '?' | '#')
 }
 
 spec fn is_allowed_host(text: Str, start: Int, end: Int, settings: Settings) -> Bool {
@@ -46,16 +47,32 @@ spec fn is_allowed_site(text: Str, start: Int, end: Int, limit: Int, settings: S
     and urls.ends_host(text, end, limit)
 }
 
+// The address begins where the candidate does, or else after a prefix.
+spec fn Candidate.may_begin_at(self, text: Str, start: Int) -> Bool {
+  start == @start
+    or (not @form.has_scheme()
+      and @start < start < @limit <= text.size
+      and text[@start] >= 128
+      and text.is_boundary(start)
+      and every i in @start..start { text[i] >= 128 or text[i] == '-' })
+}
+
 spec fn Candidate.settles_as(self, address: Address, text: Str) -> Bool {
   if address.link is some(link) {
-    @is_accepted
-      and link.kind == @kind
-      and link.has_scheme == @has_scheme
-      and link.start == @start
+    @is_listed
+      and @form != :without_host(:http)
+      and link.kind == @form.kind()
+      and link.has_scheme == @form.has_scheme()
+      and @may_begin_at(text, link.start)
       and @body < link.end <= address.reach <= @limit
       and not @has_refused_user(text, link.end)
-      and ends.Extent { end: link.end, reach: address.reach }.is_whole(text, @start, @limit)
+      and ends.Extent { end: link.end, reach: address.reach }.is_whole(text, link.start, @limit)
   }
+}
+
+// A user's name that the candidate's scheme refuses lies before `end`.
+spec fn Candidate.has_refused_user(self, text: Str, end: Int) -> Bool {
+  @form == :with_host(:http) and @body <= end <= text.size and urls.has_user(text.bytes[@body..end])
 }
 
 proof fn link_is_allowed(candidate: Candidate, address: Address, text: Str, settings: Settings) {
@@ -67,11 +84,12 @@ proof fn link_is_allowed(candidate: Candidate, address: Address, text: Str, sett
   if address.link is some(link) and not link.has_scheme {
     extent = ends.Extent { end: link.end, reach: address.reach }
     if link.kind == :web {
-      prove every end in link.start..=candidate.limit {
-        if is_allowed_site(text, link.start, end, candidate.limit, settings) {
+      prove every end in candidate.start..=candidate.limit {
+        if is_allowed_site(text, candidate.start, end, candidate.limit, settings) {
           settings.allows(link)
         }
       } by {
+        drops_prefix(text, candidate.start, link.start, end, settings)
         keeps_name(text, link.start, candidate.limit, extent, link.start, end)
         urls.read_host(text, link.start, end, link.end, candidate.limit)
       }
@@ -79,6 +97,13 @@ proof fn link_is_allowed(candidate: Candidate, address: Address, text: Str, sett
       keeps_name(text, link.start, candidate.limit, extent, candidate.body + 1, candidate.limit)
     }
   }
+}
+
+// A prefix has no period, so the host after it has the same ending.
+proof fn drops_prefix(text: Str, prefix: Size, start: Size, end: Size, settings: Settings) {
+  require prefix <= start <= text.size, every i in prefix..start { text[i] != '.' }
+  require is_allowed_host(text, prefix, end, settings)
+  claim is_allowed_host(text, start, end, settings)
 }
 
 // A link that reaches a host's name takes in all of it.

@@ -36,24 +36,28 @@ spec fn Candidate.has_room(self, text: Str, at: Size, settings: Settings) -> Boo
 
 // Nothing refuses the candidate, if it gets as far as `end`.
 spec fn Candidate.is_due_link(self, text: Str, end: Int) -> Bool {
-  @is_accepted
-    and not @has_refused_user(text, text.size)
-    and if @has_slashes {
-      @body <= text.size
-        and @body + urls.path_in(text.bytes[@body..]) < end
-        and not urls.has_percent_in_host(text.bytes[@body..])
-    }
+  @is_listed and match @form {
+    :site | :email | :without_slashes(_) => true
+    :without_host(_) => false
+    :with_host(_) => @body <= text.size
+      and not @has_refused_user(text, text.size)
+      and @body + urls.path_in(text.bytes[@body..]) < end
+      and not urls.has_percent_in_host(text.bytes[@body..])
+  }
 }
 
-// The address goes as far as it can, but crosses no gap, and its link goes as far as it can too.
+// The address crosses no gap. Unless a prefix is left out of it, it goes as far as it can, and its
+// link does too.
 spec fn Candidate.is_filled_by(self, address: Address, text: Str) -> Bool {
-  address.start == @start
-    and (address.reach == @limit or not rules.goes_on(text, @start, address.reach))
-    and (every i in @start..address.reach { not written.is_gap(text[i]) })
-    and every end in @body + 1..=address.reach {
-      if @is_due_link(text, end) and rules.can_end_at(text, @start, end) {
-        address.link is some(link) and end <= link.end
-      }
+  (every i in @start..address.reach { not written.is_gap(text[i]) })
+    and @may_begin_at(text, address.start)
+    and if address.start == @start {
+      (address.reach == @limit or not rules.goes_on(text, @start, address.reach))
+        and every end in @body + 1..=address.reach {
+          if @is_due_link(text, end) and rules.can_end_at(text, @start, end) {
+            address.link is some(link) and end <= link.end
+          }
+        }
     }
 }
 
@@ -65,9 +69,35 @@ spec fn is_first_word(text: Str, start: Size, end: Size) -> Bool {
     and if written.mailbox_end(text, start) is some(sign) { end == sign }
 }
 
+// The first word ends with an at sign, and any usual domain after that lies before `name_end`.
+spec fn is_mailbox(text: Str, start: Size, sign: Size, name_end: Size) -> Bool {
+  start <= sign
+    and is_first_word(text, start, sign)
+    and text.get(sign) == '@'
+    and (every i in start..sign { text[i] != '@' })
+    and every end in sign + 1..=text.size {
+      if written.is_host(text, sign + 1, end) { end <= name_end }
+    }
+}
+
 // No word begins after `start` and before `end`.
 spec fn is_one_word(text: Str, start: Int, end: Int) -> Bool {
   every at in start + 1..end { not written.begins_word(text, at) }
+}
+
+// No word that could be a usual address begins from `at` on in what the search has already read.
+spec fn Search.hides_no_word(self, text: Str, at: Int) -> Bool {
+  is_one_word(text, at - 1, @word_end) and is_one_word(text, at - 1, @mailbox_end)
+}
+
+// In the usual form, a browser finds the same path and user's name, and only that has a `%`.
+proof fn usual_authority(text: Str, start: Size) {
+  require start <= text.size
+  claim if written.path_after_user(text, start) is some(path) {
+    start + urls.path_in(text.bytes[start..]) == path
+      and urls.has_user(text.bytes[start..text.size]) == (any i in start..path { text[i] == '@' })
+      and not urls.has_percent_in_host(text.bytes[start..])
+  }
 }
 
 proof fn stays_in_word(text: Str, start: Size, end: Size) {
