@@ -71,7 +71,7 @@ type Search { word_end: Size = 0, mailbox_end: Size = 0, prose: Prose }
 
 // Tries the forms in order: a scheme, an at sign, and then the host from `at` to `name_end`.
 // `found` has the addresses so far.
-fn Search.read(
+inline fn Search.read(
   edit self,
   text: Str,
   at: Size,
@@ -95,7 +95,7 @@ fn Search.read(
   }
 
   if at >= @word_end {
-    @word_end = chars.word_end(text, at, mailboxes.word_signs)
+    @word_end = mailboxes.word_end(text, at)
     proof stays_in_word(text, at, @word_end)
     proof first_word(text, at, @word_end)
     if read_scheme(text, at, @word_end, settings) is some(candidate) { return candidate }

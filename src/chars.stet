@@ -222,13 +222,16 @@ pub inline fn past_joiners(
   text: Str,
   first_end: Size,
   is_joiner: fn(Str, Size) -> Bool,
-  part_end: fn(Size) -> Size,
+  part_end: fn(Str, Size) -> Size,
 ) -> Size {
+  require text.is_boundary(first_end)
+
   var end = first_end
   while is_joiner(text, end) {
+    invariant text.is_boundary(end)
     decreases text.size - end
 
-    end = part_end(end + at(text, end).utf8_size())
+    end = part_end(text, end + at(text, end).utf8_size())
   }
 
   end

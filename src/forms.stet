@@ -47,7 +47,7 @@ fn Scheme.of(name: Str) -> Scheme {
 }
 
 // Reads an address with a scheme, given the word that would come before its colon.
-fn read_scheme(text: Str, word_start: Size, colon: Size, settings: Settings) -> Candidate? {
+inline fn read_scheme(text: Str, word_start: Size, colon: Size, settings: Settings) -> Candidate? {
   require word_start <= colon, text.is_boundary(word_start), text.is_boundary(colon)
   proved require is_first_word(text, word_start, colon)
   claim if result is some(candidate) { candidate.fits(text, word_start) }
@@ -95,7 +95,7 @@ fn read_scheme(text: Str, word_start: Size, colon: Size, settings: Settings) -> 
 }
 
 // Reads an address with an at sign, given the name that would come before that.
-inline fn read_at_sign(text: Str, start: Size, sign: Size, settings: Settings) -> Candidate? {
+fn read_at_sign(text: Str, start: Size, sign: Size, settings: Settings) -> Candidate? {
   require start <= sign, text.is_boundary(start), text.is_boundary(sign)
   proved require every i in start..sign { text[i] != '@' }
   proved require is_first_word(text, start, sign)

@@ -24,7 +24,7 @@ pub fn Prose.pass_address(edit self) { @touches_address = true }
 
 // Moves `start` past the next of the addresses in `found`, and its tail. A later address can show
 // that a host has no tail. So one that's passed before the next is found may have a longer tail.
-pub fn Prose.pass_tail(edit self, text: Str, found: [Address]) {
+pub inline fn Prose.pass_tail(edit self, text: Str, found: [Address]) {
   proved require @tails_passed < found.size, addresses.are_in_order(found, text, text.size)
   claim @tails_passed == old @tails_passed + 1
   claim @start >= old @start and @start >= found[old @tails_passed].reach

@@ -21,8 +21,14 @@ pub fn limit(text: Str, start: Size) -> Size {
 
   // A mention may touch a host in a script without spaces, as in `https://例子.中国@张三`.
   has_user = text.get(sign) == '@' and not chars.follows_unspaced(text, name)
-  first_end = text.skip(if has_user { sign } else { start }, user_chars)
-  chars.past_joiners(text, first_end, chars.is_curly_apostrophe, at => text.skip(at, user_chars))
+  first_end = user_chars_end(text, if has_user { sign } else { start })
+  chars.past_joiners(text, first_end, chars.is_curly_apostrophe, user_chars_end)
+}
+
+fn user_chars_end(text: Str, start: Size) -> Size {
+  require text.is_boundary(start)
+
+  text.skip(start, user_chars)
 }
 
 // Reads a user's name that has the form of a host's, but for apostrophes and escapes.
@@ -31,7 +37,7 @@ fn user_name_end(text: Str, start: Size) -> Size {
   claim start <= result and text.is_boundary(result)
   claim every i in start..result { text[i] is not ':' | '@' | '/' | '\\' | '?' | '#' }
 
-  chars.past_joiners(text, hosts.name_end(text, start), joins_name, at => hosts.name_end(text, at))
+  chars.past_joiners(text, hosts.name_end(text, start), joins_name, hosts.name_end)
 }
 
 fn joins_name(text: Str, at: Size) -> Bool {
