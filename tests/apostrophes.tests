@@ -3,7 +3,7 @@ import linkify { Scanner }
 import unicode
 import ./helpers { has_no_spaces, scanner_with, show, usual_scanner }
 
-fn urls(text: Str, scanner: Scanner = usual_scanner()) -> List<Text> {
+fn urls(text: Str, scanner: Scanner = usual_scanner) -> List<Text> {
   scanner.scan(text).filter_map(piece => piece.url())
 }
 
@@ -14,7 +14,7 @@ test "mail goes to the same mailbox with either apostrophe, wherever it stands b
     + each("brien", "é", "я.1", "a'b")
   address = name + each("@a.com", "@a.xyz")
   (before, after) = each(("", "."), ("‘", "’"), ("(", "’s)"), ("请联系：", "了"), ("mailto:", ""))
-  scanner = scanner_with([])
+  scanner = scanner_with(schemes: ["https"])  // So `mailto:` is prose.
   curly = address.replace("'", "’")
   expected = if address.ends_with(".com") { "⟦email {curly}⟧" } else { curly }
   expect show(before + curly + after, scanner) == before + expected + after
@@ -22,13 +22,12 @@ test "mail goes to the same mailbox with either apostrophe, wherever it stands b
 }
 
 test "any letter keeps a curly apostrophe in a mailbox's name, unless its script has no spaces" {
-  scanner = scanner_with([])
   category = each("Lu", "Ll", "Lt", "Lm", "Lo")
   for code in u32(0)..0x20000 {
     c = Char.of(code) else continue
     if unicode.category(c).label != category or unicode.is_default_ignorable(c) { continue }
     for (left, right) in [("{c}", "é"), ("é", "{c}")] {
-      expect show("{left}’{right}@a.com", scanner)
+      expect show("{left}’{right}@a.com")
         == if has_no_spaces(c) {
           "{left}’⟦email {right}@a.com⟧"
         } else {

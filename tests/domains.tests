@@ -19,12 +19,12 @@ test "a host with an accepted ending is a link without a scheme" {
 
 test "a host with another ending is plain" {
   text =
-    each("example.net", "example.community", "example.uk", "co.uk", "com", ".com", "3.14", "e.g.")
+    each("example.xyz", "example.community", "example.uk", "co.uk", "com", ".com", "3.14", "e.g.")
   expect show(text) == text
 }
 
 test "no part of a longer host is a link, since it would lead somewhere else" {
-  text = each("example.com.au", "example.com.evil.net/a", "example.com-evil.net", "example.com-a/b")
+  text = each("example.com.au", "example.com.evil.xyz/a", "example.com-evil.xyz", "example.com-a/b")
   expect show(text) == text
 }
 
@@ -40,7 +40,7 @@ test "signs before a last word, or with no word after them, are prose" {
 }
 
 test "nothing is a link inside an address that isn't accepted" {
-  text = each("ftp://example.com", "example.net/?to=example.com", "localhost:80/?to=example.com")
+  text = each("ftp://example.com", "example.xyz/?to=example.com", "localhost:80/?to=example.com")
   expect show(text) == text
 }
 

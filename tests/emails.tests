@@ -1,5 +1,5 @@
 import linkify { Scanner }
-import ./helpers { scanner_with, show }
+import ./helpers { show, usual_scanner }
 
 test "an email address with an accepted ending is a link" {
   address = each(
@@ -19,7 +19,7 @@ test "an email address with an accepted ending is a link" {
 
 test "no part of an email address with another ending is a link" {
   text =
-    each("ann@example.net", "ann.de@example.net", "ann@example.com.au", "ann@localhost", "ann@")
+    each("ann@example.xyz", "ann.de@example.xyz", "ann@example.com.au", "ann@localhost", "ann@")
   expect show(text) == text
 }
 
@@ -42,7 +42,7 @@ test "where mailto isn't accepted, the address after it still is" {
 }
 
 test "a curly apostrophe between letters belongs to a mailbox's name" {
-  links = scanner_with(['$']).scan("Ask ‘sean.o’brien@example.com’.").filter(p => p.kind != :plain)
+  links = usual_scanner.scan("Ask ‘sean.o’brien@example.com’.").filter(p => p.kind != :plain)
   expect links.map(link => (link.kind, link.start, link.end)) == [(:email, 7, 33)]
   expect links[0].text == "sean.o’brien@example.com"
   expect links[0].url() == "mailto:sean.o'brien@example.com"

@@ -2,7 +2,7 @@
 // README.md and NOTES.md.
 import linkify { Kind, Piece, Scanner }
 import random
-import ./helpers { chat_scanner }
+import ./helpers { scanner_with, usual_scanner }
 
 // All that a viewer can learn of a piece that isn't plain.
 type Seen { start: Size, end: Size, kind: Kind, shown: Text, url: Text?, has_scheme: Bool }
@@ -69,7 +69,7 @@ fn model_shortens(label: Str, link: Piece) -> Bool {
     scheme => link.text.starts_with("{scheme}{kept}")
   ) else return false
 
-  has_link = chat_scanner(is_on: false).scan(label).any(piece => piece.kind is :web | :email)
+  has_link = usual_scanner.scan(label).any(piece => piece.kind is :web | :email)
   if scheme != "" and not model_reads_alike(link.text[scheme.size..], link, has_link) {
     return false
   }
@@ -106,7 +106,7 @@ fn model_allows(label: Str, link: Piece) -> Bool {
 }
 
 fn model(text: Str, markers: [Char]) -> List<Seen> {
-  bare = chat_scanner(is_on: false, markers).scan(text).filter(piece => piece.kind != :plain)
+  bare = scanner_with(markers: markers).scan(text).filter(piece => piece.kind != :plain)
   var found = model_code(text)
   for link in bare.filter(piece => piece.kind is :web | :email) {
     for start, byte in text.bytes[..link.start] {
@@ -126,7 +126,7 @@ fn model(text: Str, markers: [Char]) -> List<Seen> {
 }
 
 fn expect_model(text: Str, markers: [Char] = ['$']) {
-  pieces = chat_scanner(markers: markers).scan(text)
+  pieces = scanner_with(markers: markers, chat_formatting: true).scan(text)
   expect pieces.map(piece => piece.text).join("") == text
   expect pieces.filter(piece => piece.kind != :plain).map(piece => seen(piece))
     == model(text, markers)

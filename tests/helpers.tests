@@ -1,27 +1,33 @@
 import linkify { Scanner }
 import unicode
 
-pub fn usual_scanner() -> Scanner {
-  Scanner.new(schemes: ["http", "https", "mailto", "tel", "file", "git+ssh", "ssh"], endings: [
-    "com", "org", "de", "jp", "rs", "co.uk", "рф", "xn--p1ai",
-  ])
-}
+// For a scheme that's refused, the tests write `ftp`, and for such an ending, `xyz`.
+pub const usual_schemes: List<Text> = [
+  "http", "https", "mailto", "tel", "file", "ssh", "git+ssh", "sip", "blob", "magnet",
+]
 
-pub fn scanner_with(markers: [Char]) -> Scanner {
-  Scanner.new(schemes: ["http", "https", "ssh"], endings: ["com", "org", "net"], markers)
-}
+const usual_endings: List<Text> = [
+  "com", "org", "net", "de", "jp", "rs", "co.uk", "рф", "xn--p1ai", "4u",
+]
 
-pub fn chat_scanner(is_on: Bool = true, markers: [Char] = ['$']) -> Scanner {
-  Scanner.new(["http", "https", "mailto"], ["com", "org", "net"], markers, chat_formatting: is_on)
-}
+// Use this one unless the test is about a setting.
+pub const usual_scanner: Scanner = scanner_with()
 
-pub fn six_scheme_scanner(is_on: Bool = true) -> Scanner {
-  schemes: List<Text> = ["http", "https", "mailto", "ssh", "sip", "tel"]
-  Scanner.new(schemes, endings: ["com", "org", "net"], markers: ['$'], chat_formatting: is_on)
+// This is the same but for chat formatting, for the tests of code and labelled links.
+pub const chat_scanner: Scanner = scanner_with(chat_formatting: true)
+
+// Pass just the settings that have to differ from the usual ones.
+pub fn scanner_with(
+  schemes: [Text] = usual_schemes,
+  endings: [Text] = usual_endings,
+  markers: [Char] = ['$'],
+  chat_formatting: Bool = false,
+) -> Scanner {
+  Scanner.new(schemes, endings, markers, chat_formatting)
 }
 
 // Returns `text` with each link written as ⟦kind link⟧.
-pub fn show(text: Str, scanner: Scanner = usual_scanner()) -> Text {
+pub fn show(text: Str, scanner: Scanner = usual_scanner) -> Text {
   scanner.scan(text)
     .map(piece => {
       if piece.kind == :plain { "{piece.text}" } else { "⟦{piece.kind} {piece.text}⟧" }

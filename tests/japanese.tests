@@ -1,10 +1,10 @@
 // Japanese may be half-width or decomposed, and parts from an address just as it usually does.
 import unicode
-import ./helpers { show, six_scheme_scanner }
+import ./helpers { chat_scanner, show }
 
-expect show("ｻｰﾊﾞｰexample.com", six_scheme_scanner()) == "ｻｰﾊﾞｰ⟦web example.com⟧"
-expect show("ﾕｰｻﾞｰ@ann", six_scheme_scanner()) == "ﾕｰｻﾞｰ⟦mention @ann⟧"
-expect show("ｻｰﾊﾞｰ.com", six_scheme_scanner()) == "⟦web ｻｰﾊﾞｰ.com⟧"
+expect show("ｻｰﾊﾞｰexample.com") == "ｻｰﾊﾞｰ⟦web example.com⟧"
+expect show("ﾕｰｻﾞｰ@ann") == "ﾕｰｻﾞｰ⟦mention @ann⟧"
+expect show("ｻｰﾊﾞｰ.com") == "⟦web ｻｰﾊﾞｰ.com⟧"
 
 test "a word that ends with a voiced kana is prose, however that's encoded" {
   word = "あと" + each("\u{3067}", "\u{3066}\u{3099}")
@@ -13,7 +13,7 @@ test "a word that ends with a voiced kana is prose, however that's encoded" {
     ("email", "ann@example.com", "に送って"),
     ("mention", "@ann", ""),
   )
-  expect show(word + link + rest, six_scheme_scanner()) == "{word}⟦{kind} {link}⟧{rest}"
+  expect show(word + link + rest) == "{word}⟦{kind} {link}⟧{rest}"
 }
 
 // Each has `*` where the word goes.
@@ -26,10 +26,9 @@ const places: List<Text> = [
 // Unicode's own tables say what the usual form of each word is.
 fn expect_read_as_usual(word: Str) {
   usual = unicode.nfkc(word)
-  scanner = six_scheme_scanner()
   for place in places {
-    expect unicode.nfkc(show(place.replace("*", word), scanner))
-      == show(place.replace("*", usual), scanner)
+    expect unicode.nfkc(show(place.replace("*", word), chat_scanner))
+      == show(place.replace("*", usual), chat_scanner)
   }
 }
 

@@ -1,11 +1,11 @@
 // With chat formatting, `[label](address)` is one link.
 import linkify { Kind, Scanner }
-import ./helpers { chat_scanner, show }
+import ./helpers { chat_scanner, scanner_with, show, usual_scanner }
 
 type Labelled { kind: Kind, label: Text, url: Text?, has_scheme: Bool }
 
 fn labelled_in(text: Str) -> List<Labelled> {
-  chat_scanner().scan(text).filter(piece => piece.has_label).map(piece => Labelled {
+  chat_scanner.scan(text).filter(piece => piece.has_label).map(piece => Labelled {
     kind: piece.kind,
     label: piece.shown_text(),
     url: piece.url(),
@@ -18,13 +18,11 @@ fn expect_label(label: Str) {
     == [Labelled { kind: :web, label, url: "https://a.com", has_scheme: true }]
 }
 
-fn expect_unformatted(text: Str) {
-  expect chat_scanner().scan(text) == chat_scanner(is_on: false).scan(text)
-}
+fn expect_unformatted(text: Str) { expect chat_scanner.scan(text) == usual_scanner.scan(text) }
 
 test "a labelled link is one piece, with no mark inside it" {
   text = "See [the #news (v1.2)](https://example.org/wiki/A_(b)#top)."
-  expect chat_scanner().scan(text).map(piece => (piece.kind, piece.start, piece.end))
+  expect chat_scanner.scan(text).map(piece => (piece.kind, piece.start, piece.end))
     == [(:plain, 0, 4), (:web, 4, 58), (:plain, 58, 59)]
   url = "https://example.org/wiki/A_(b)#top"
   expect labelled_in(text)
@@ -36,7 +34,7 @@ test "it has its address's kind and scheme, and leads where that does" {
   site = "[東京](example.com/a)"
   same = "[https://a.com/b](https://a.com/b)"
   text = "{email}!{site} {same}"
-  expect show(text, chat_scanner()) == "⟦email {email}⟧!⟦web {site}⟧ ⟦web {same}⟧"
+  expect show(text, chat_scanner) == "⟦email {email}⟧!⟦web {site}⟧ ⟦web {same}⟧"
   mailbox = "mailto:sean.o'brien@example.com"
   expect labelled_in(text) == [
     Labelled { kind: :email, label: "Write: here...", url: mailbox, has_scheme: false },
@@ -47,7 +45,7 @@ test "it has its address's kind and scheme, and leads where that does" {
 
 test "its address may have brackets of its own" {
   address = each("https://[::1]/a[b]", "https://a.com/(b)", "mailto:a@b.com?subject=[c](d)")
-  [piece] = chat_scanner().scan("[a]({address})") else panic("it isn't one piece")
+  [piece] = chat_scanner.scan("[a]({address})") else panic("it isn't one piece")
   expect piece.shown_text() == "a" and piece.address() == address and piece.url() == address
   expect piece.name() is none
 }
@@ -58,14 +56,18 @@ test "a label that could pass for another address is read as it is without the s
       "[bank.com](https://evil.net)",
       "[Log in at bank.xyz](https://evil.net)",
       "[@ann](https://evil.net)",
-      "[tel:5550100](https://evil.net)",
       "[A.com](a.com)",
       "[a.com ](a.com)",
       "[o'b@a.com](o’b@a.com)",
     )
   )
-  expect show("[bank.com](https://evil.net) [@ann](https://evil.net)", chat_scanner())
+  expect show("[bank.com](https://evil.net) [@ann](https://evil.net)", chat_scanner)
     == "[⟦web bank.com⟧](⟦web https://evil.net⟧) [⟦mention @ann⟧](⟦web https://evil.net⟧)"
+}
+
+test "that holds even if its scheme isn't accepted" {
+  scanner = scanner_with(schemes: ["https"], chat_formatting: true)
+  expect show("[tel:5550100](https://evil.net)", scanner) == "[tel:5550100](⟦web https://evil.net⟧)"
 }
 
 test "what follows a period or a colon decides whether a label could pass for an address" {
@@ -91,7 +93,7 @@ test "a refused address is still refused" {
     "[Docs](example.xyz/a)",
   )
   expect_unformatted(text)
-  expect show(text, chat_scanner()) == text
+  expect show(text, chat_scanner) == text
 }
 
 test "one web or email link has to fill the round brackets" {
@@ -120,7 +122,7 @@ test "a label has no control of direction" {
   control =
     each("\u{202a}\u{202b}\u{202c}\u{202d}\u{202e}\u{2066}\u{2067}\u{2068}\u{2069}".char_list())
   for label in ["Do{control}cs", "{control}Docs", "Docs{control}"] {
-    expect show("[{label}](https://a.com)", chat_scanner()) == "[{label}](⟦web https://a.com⟧)"
+    expect show("[{label}](https://a.com)", chat_scanner) == "[{label}](⟦web https://a.com⟧)"
   }
 }
 
@@ -136,7 +138,7 @@ test "a label's round and curly brackets pair up, and it has no others" {
 
 test "the opening bracket can't be part of another link" {
   expect_unformatted(each("https://a.com/x[b](https://b.com/y)", "https://[1](a.com)"))
-  expect show("https://a.com/x[b c](b.com)a.com[d](e.com)", chat_scanner())
+  expect show("https://a.com/x[b c](b.com)a.com[d](e.com)", chat_scanner)
     == "⟦web https://a.com/x⟧⟦web [b c](b.com)⟧⟦web a.com⟧⟦web [d](e.com)⟧"
 }
 
@@ -147,11 +149,11 @@ test "code comes before a labelled link, and an inner link before an outer one" 
     ("`[a`b](a.com)", "⟦code `[a`⟧b](⟦web a.com⟧)"),
     ("[a [b](b.com)](c.com)", "[a ⟦web [b](b.com)⟧](⟦web c.com⟧)"),
   )
-  expect show(text, chat_scanner()) == shown
+  expect show(text, chat_scanner) == shown
 }
 
 test "the pieces beside code and an inner link show and lead to their own" {
-  expect chat_scanner().scan("[`ls`](https://a.com)").map(piece => piece.shown_text())
+  expect chat_scanner.scan("[`ls`](https://a.com)").map(piece => piece.shown_text())
     == ["[", "ls", "](", "https://a.com", ")"]
   expect labelled_in("[a [b](b.com)](c.com)")
     == [Labelled { kind: :web, label: "b", url: "https://b.com", has_scheme: false }]

@@ -1,5 +1,5 @@
 import linkify { Kind, Scanner }
-import ./helpers { scanner_with, show }
+import ./helpers { scanner_with, show, usual_scanner }
 
 expect show("@ann, see #news.") == "⟦mention @ann⟧, see ⟦hashtag #news⟧."
 expect show("(@ann's \"#a\")") == "(⟦mention @ann⟧'s \"⟦hashtag #a⟧\")"
@@ -60,10 +60,10 @@ test "nor inside an address that isn't accepted" {
     "https://\{host}/@ann",
     "https://\{host}/a-#top",
     "https://*.example.com/a,@ann",
-    "example.net/@ann",
+    "example.xyz/@ann",
     "10.0.0.1/#top",
     "localhost:3000/#top",
-    "ann-@example.net",
+    "ann-@example.xyz",
   )
   expect show(text) == text
 }
@@ -125,10 +125,10 @@ test "a marker has to be a sign, and not a bracket" {
 }
 
 test "names with periods keep their marks around a slash" {
-  pieces = scanner_with(['$']).scan("$BRK.B/$SPY #Node.js/#React")
+  pieces = usual_scanner.scan("$BRK.B/$SPY #Node.js/#React")
   expect pieces.filter(piece => piece.kind != :plain).map(piece => (piece.kind, piece.text))
     == [(:marked('$'), "$BRK.B"), (:marked('$'), "$SPY"), (:hashtag, "#Node"), (:hashtag, "#React")]
 }
 
-expect show("$example.com/#top", scanner_with(['$'])) == "$⟦web example.com/#top⟧"
-expect show("*a.xyz/#top*", scanner_with(['*'])) == "*a.xyz/#top*"
+expect show("$example.com/#top") == "$⟦web example.com/#top⟧"
+expect show("*a.xyz/#top*", scanner_with(markers: ['*'])) == "*a.xyz/#top*"

@@ -2,7 +2,7 @@ import linkify { Piece }
 import ./helpers { usual_scanner }
 
 test "the text around links is plain" {
-  expect usual_scanner().scan("é #a, #b!") == [
+  expect usual_scanner.scan("é #a, #b!") == [
     Piece { kind: :plain, start: 0, end: 3, text: "é " },
     Piece { kind: :hashtag, start: 3, end: 5, text: "#a" },
     Piece { kind: :plain, start: 5, end: 7, text: ", " },
@@ -12,8 +12,8 @@ test "the text around links is plain" {
 }
 
 test "no piece is empty" {
-  expect usual_scanner().scan("").is_empty()
-  expect usual_scanner().scan("#京@b") == [
+  expect usual_scanner.scan("").is_empty()
+  expect usual_scanner.scan("#京@b") == [
     Piece { kind: :hashtag, start: 0, end: 4, text: "#京" },
     Piece { kind: :mention, start: 4, end: 6, text: "@b" },
   ]

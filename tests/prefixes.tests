@@ -1,6 +1,6 @@
 // Hebrew and Arabic put words such as "to" and "and" right before the next one, even an address.
 import unicode
-import ./helpers { has_no_spaces, show, six_scheme_scanner }
+import ./helpers { chat_scanner, has_no_spaces, show, usual_scanner }
 
 test "a Hebrew or Arabic prefix is prose" {
   (text, shown) = each(
@@ -12,12 +12,12 @@ test "a Hebrew or Arabic prefix is prose" {
     ),
     ("\u{644}\u{640}example.org", "\u{644}\u{640}⟦web example.org⟧"),
   )
-  expect show(text, six_scheme_scanner()) == shown
+  expect show(text) == shown
 }
 
 test "a name in those scripts is still whole, and so is a prefix before a digit" {
   text = each("שלום-עולם.com", "שלום@example.com", "مثال.com", "\u{5dc}-24.com")
-  [piece] = six_scheme_scanner().scan(text) else panic("it isn't one piece")
+  [piece] = usual_scanner.scan(text) else panic("it isn't one piece")
   expect piece.kind == if text.has('@') { :email } else { :web }
 }
 
@@ -33,7 +33,7 @@ fn any_prefix() -> Text {
 }
 
 fn links(text: Str) -> List<Text> {
-  pieces = six_scheme_scanner().scan(text).filter(piece => piece.kind != :plain)
+  pieces = usual_scanner.scan(text).filter(piece => piece.kind != :plain)
   pieces.map(piece => "{piece.kind} {piece.text} {piece.url() else ""}")
 }
 
@@ -55,14 +55,13 @@ test "what follows a prefix is read as it would be without it" {
 }
 
 test "just the letters of those two scripts make a prefix, among scripts that have spaces" {
-  scanner = six_scheme_scanner()
   category = each("Lu", "Ll", "Lt", "Lm", "Lo", "Nd")
   for code in u32(0)..0x20000 {
     c = Char.of(code) else continue
     if unicode.category(c).label != category or unicode.is_default_ignorable(c) { continue }
     if has_no_spaces(c) { continue }
     is_prefix = category != "Nd" and unicode.script(c) is :hebrew | :arabic
-    expect show("{c}-a@b.com {c}a.com", scanner)
+    expect show("{c}-a@b.com {c}a.com")
       == if is_prefix {
         "{c}-⟦email a@b.com⟧ {c}⟦web a.com⟧"
       } else {
@@ -91,14 +90,12 @@ test "a quotation that opens before a prefix still ends the link" {
 expect show("@\u{5dc}-a.lee/@b") == "⟦mention @\u{5dc}-a.lee⟧/⟦mention @b⟧"
 
 test "the prefix of a refused address may be the name of a mark" {
-  expect show("#\u{5dc}-ann@localhost:3000/#top", six_scheme_scanner())
-    == "⟦hashtag #\u{5dc}⟧-ann@localhost:3000/#top"
+  expect show("#\u{5dc}-ann@localhost:3000/#top") == "⟦hashtag #\u{5dc}⟧-ann@localhost:3000/#top"
 }
 
 test "a prefix may come before a labelled link, but not inside its round brackets" {
   [prefix, link] =
-    six_scheme_scanner().scan("\u{5dc}-[Docs](example.com)") else panic("it isn't two pieces")
+    chat_scanner.scan("\u{5dc}-[Docs](example.com)") else panic("it isn't two pieces")
   expect prefix.kind == :plain and link.has_label and link.url() == "https://example.com"
-  expect show("[Docs](\u{5dc}-example.com)", six_scheme_scanner())
-    == "[Docs](\u{5dc}-⟦web example.com⟧)"
+  expect show("[Docs](\u{5dc}-example.com)", chat_scanner) == "[Docs](\u{5dc}-⟦web example.com⟧)"
 }

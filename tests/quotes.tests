@@ -1,6 +1,6 @@
 // A link that comes right after a single quote ends at the closing one.
 import unicode
-import ./helpers { has_no_spaces, show, six_scheme_scanner }
+import ./helpers { has_no_spaces, show }
 
 test "a quoted link ends at its closing quote, before Korean, Chinese or a Finnish suffix" {
   (before, after, shown_after) = each(
@@ -9,7 +9,7 @@ test "a quoted link ends at its closing quote, before Korean, Chinese or a Finni
     ("请打开‘", "’然后联系@ann", "’然后联系⟦mention @ann⟧"),
     ("Katso ’", "’-sivua", "’-sivua"),
   )
-  expect show("{before}https://example.com/docs{after}", six_scheme_scanner())
+  expect show("{before}https://example.com/docs{after}")
     == "{before}⟦web https://example.com/docs⟧{shown_after}"
 }
 
@@ -28,26 +28,23 @@ test "any link ends there, whichever single quotes it's in" {
   )
   open = each("'", "‘", "’")
   rest = each("", ".") + each("'", "’") + each("", " a", "-a", ",a", "/", "를", "を見て", "ก")
-  expect show(open + address + rest, six_scheme_scanner()) == "{open}⟦{kind} {address}⟧{rest}"
+  expect show(open + address + rest) == "{open}⟦{kind} {address}⟧{rest}"
 }
 
 test "a quote is an apostrophe before just the letters of scripts that have spaces" {
-  scanner = six_scheme_scanner()
   category = each("Lu", "Ll", "Lt", "Lm", "Lo")
   for code in u32(0)..0x20000 {
     c = Char.of(code) else continue
     if unicode.category(c).label != category or unicode.is_default_ignorable(c) { continue }
-    expect show("‘a.com/b’{c}", scanner)
+    expect show("‘a.com/b’{c}")
       == if has_no_spaces(c) { "‘⟦web a.com/b⟧’{c}" } else { "‘⟦web a.com/b’{c}⟧" }
   }
 }
 
 test "a quote before a digit is an apostrophe too" {
-  expect show("‘https://example.com/summer’24’", six_scheme_scanner())
-    == "‘⟦web https://example.com/summer’24⟧’"
+  expect show("‘https://example.com/summer’24’") == "‘⟦web https://example.com/summer’24⟧’"
 }
 
 test "a quotation may open in the word that a scheme ends" {
-  expect show("r'https://example.com/a'+path", six_scheme_scanner())
-    == "r'⟦web https://example.com/a⟧'+path"
+  expect show("r'https://example.com/a'+path") == "r'⟦web https://example.com/a⟧'+path"
 }

@@ -3,11 +3,9 @@ import linkify { Kind, Piece, Scanner }
 import random
 import unicode
 
-fn scanner() -> Scanner {
-  Scanner.new(schemes: ["https", "mailto", "tel", "ssh"], endings: ["com", "co.uk"], markers: [
-    '$', '€',
-  ])
-}
+// These are few, so that `expect_accepted` can tell just what may be a link.
+const scanner: Scanner =
+  Scanner.new(["https", "mailto", "tel", "ssh"], endings: ["com", "co.uk"], markers: ['$', '€'])
 
 // Random characters seldom make a link, so texts are made of these.
 const fragments: List<Text> = [
@@ -55,7 +53,7 @@ const fragments: List<Text> = [
 
 fn expect_rules(text: Str) {
   var joined = "", previous: Kind? = none
-  for piece in scanner().scan(text) {
+  for piece in scanner.scan(text) {
     expect piece.start == joined.size and piece.end == piece.start + piece.text.size
     expect not piece.text.is_empty()
     expect piece.kind != :plain or previous != :plain
@@ -171,6 +169,6 @@ test "every link in a message is found whole, and nothing else is" (items: List<
     text.add("{before}{body}{after} ")
   }
 
-  links = scanner().scan(text).filter(piece => piece.kind != :plain)
+  links = scanner.scan(text).filter(piece => piece.kind != :plain)
   expect links.map(link => (link.kind, link.start, link.end)) == expected
 }

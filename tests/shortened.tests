@@ -1,18 +1,13 @@
 // With chat formatting, a label may be its address, shortened.
 import linkify { Kind, Scanner }
 import random
-import ./helpers { chat_scanner, show, six_scheme_scanner }
-
-fn wide_scanner(is_on: Bool = true) -> Scanner {
-  schemes: List<Text> = ["http", "https", "mailto", "ssh", "file", "tel", "sip", "blob", "magnet"]
-  Scanner.new(schemes, endings: ["com", "org", "net", "jp", "4u"], chat_formatting: is_on)
-}
+import ./helpers { chat_scanner, scanner_with, show, usual_scanner }
 
 // The text is one piece, which shows the label and is otherwise the link that its address is.
 fn expect_accepted(label: Str, address: Str) {
-  [link] = wide_scanner().scan(address) else panic("the address isn't one piece")
+  [link] = chat_scanner.scan(address) else panic("the address isn't one piece")
   text = "[{label}]({address})"
-  [piece] = wide_scanner().scan(text) else panic("{text} isn't one piece")
+  [piece] = chat_scanner.scan(text) else panic("{text} isn't one piece")
   expect piece.has_label and piece.shown_text() == label and piece.address() == address
   expect (piece.kind, piece.url(), piece.has_scheme) == (link.kind, link.url(), link.has_scheme)
 }
@@ -21,23 +16,29 @@ fn expect_accepted(label: Str, address: Str) {
 fn expect_refused(label: Str, address: Str) {
   expect_accepted("Docs", address)
   text = "[{label}]({address})"
-  expect wide_scanner().scan(text) == wide_scanner(is_on: false).scan(text)
+  expect chat_scanner.scan(text) == usual_scanner.scan(text)
 }
 
-fn expect_link(text: Str, kind: Kind, label: Str, url: Str, has_scheme: Bool = true) {
-  [piece] = chat_scanner().scan(text) else panic("it isn't one piece")
+fn expect_link(
+  text: Str,
+  kind: Kind,
+  label: Str,
+  url: Str,
+  has_scheme: Bool = true,
+  scanner: Scanner = chat_scanner,
+) {
+  [piece] = scanner.scan(text) else panic("it isn't one piece")
   expect piece.has_label and piece.kind == kind and piece.has_scheme == has_scheme
   expect piece.shown_text() == label and piece.url() == "{url}"
 }
 
 test "a label may leave off its address's scheme" {
   text = "See [example.com/docs](https://example.com/docs)."
-  [before, link, after] = chat_scanner().scan(text) else panic("it isn't three pieces")
+  [before, link, after] = chat_scanner.scan(text) else panic("it isn't three pieces")
   expect before.kind == :plain and after.kind == :plain
   expect (link.kind, link.start, link.end) == (:web, 4, 48) and link.has_scheme
   expect link.shown_text() == "example.com/docs" and link.url() == "https://example.com/docs"
-  expect show(text, chat_scanner(is_on: false))
-    == "See [⟦web example.com/docs⟧](⟦web https://example.com/docs⟧)."
+  expect show(text) == "See [⟦web example.com/docs⟧](⟦web https://example.com/docs⟧)."
 
   mailbox = "security@example.org"
   expect_link("[{mailbox}](mailto:{mailbox})", :email, mailbox, "mailto:{mailbox}")
@@ -119,15 +120,16 @@ test "an unusual address may lose it, if it reads the same" {
 }
 
 test "an encoded ending's hyphens are part of it, in any case" {
-  expect show("https://example.XN--P1AI", chat_scanner()) == "⟦web https://example.XN--P1AI⟧"
+  scanner = scanner_with(endings: ["com"], chat_formatting: true)
+  expect show("https://example.XN--P1AI", scanner) == "⟦web https://example.XN--P1AI⟧"
   address = "https://example.XN--P1AI/a"
-  expect_link("[example.XN--P1AI]({address})", :web, "example.XN--P1AI", address)
+  expect_link("[example.XN--P1AI]({address})", :web, "example.XN--P1AI", address, true, scanner)
 }
 
 test "a second :// keeps the scheme on only if the label shows it" {
   address = "http://example.net://bank.com"
   expect_link("[example.net]({address})", :web, "example.net", address)
-  expect show("[example.net://bank.com]({address})", chat_scanner())
+  expect show("[example.net://bank.com]({address})", chat_scanner)
     == "[example.net://bank.com](⟦web {address}⟧)"
 }
 
@@ -169,9 +171,8 @@ test "what remains has to match byte for byte, and be a label" {
     "[…](example.com/a)",
     "[…ample.com/a](example.com/a)",
   )
-  expect chat_scanner().scan(text) == chat_scanner(is_on: false).scan(text)
-  expect chat_scanner().scan("[example.xyz/a](example.xyz/a/b)").map(piece => piece.kind)
-    == [:plain]
+  expect chat_scanner.scan(text) == usual_scanner.scan(text)
+  expect chat_scanner.scan("[example.xyz/a](example.xyz/a/b)").map(piece => piece.kind) == [:plain]
 }
 
 test "a label can't be cut to show another host" {
@@ -274,13 +275,13 @@ test "a label that shows a mailbox cuts off only a subject or a body, and none a
     "[ann@bank.com](mailto:ann@bank.com?subject=Hi&Resent-To=eve@evil.net)",
     "[ann@a.com](mailto:ann@a.com?subject=Ready?Go)",
   )
-  expect six_scheme_scanner().scan(text) == six_scheme_scanner(is_on: false).scan(text)
+  expect chat_scanner.scan(text) == usual_scanner.scan(text)
 }
 
 test "an empty field can't be cut off" {
   address = "mailto:ann@a.com?" + each("subject=Hi&", "&body=Hi")
   expect_refused("ann@a.com", address)
-  expect show("[ann@a.com]({address})", chat_scanner()) == "[⟦email ann@a.com⟧](⟦email {address}⟧)"
+  expect show("[ann@a.com]({address})", chat_scanner) == "[⟦email ann@a.com⟧](⟦email {address}⟧)"
 }
 
 test "those may be in any case, and a label may show any other field" {
@@ -300,7 +301,7 @@ test "with a scheme other than http, https or mailto, a label may cut off nothin
     "[sip:bank.com](sip:bank.com?@evil.net)",
     "[tel:555](tel:5550100)",
   )
-  expect six_scheme_scanner().scan(text) == six_scheme_scanner(is_on: false).scan(text)
+  expect chat_scanner.scan(text) == usual_scanner.scan(text)
 }
 
 test "that holds wherever it's cut, even before any host" {
@@ -325,7 +326,7 @@ test "it may still be the whole address, or look like none" {
     ("555", "tel:5550100", "tel:5550100"),
     ("example.com/a…", "example.com/a/b", "https://example.com/a/b"),
   )
-  [piece] = six_scheme_scanner().scan("[{label}]({address})") else panic("it isn't one piece")
+  [piece] = chat_scanner.scan("[{label}]({address})") else panic("it isn't one piece")
   expect piece.has_label and piece.shown_text() == label and piece.url() == url
 }
 

@@ -2,7 +2,9 @@
 import ./helpers { scanner_with, show }
 
 fn marks(text: Str, marker: Char) -> List<Text> {
-  scanner_with([marker]).scan(text).filter_map(piece => piece.name().map(_ => "{piece.text}"))
+  scanner_with(markers: [marker])
+    .scan(text)
+    .filter_map(piece => piece.name().map(_ => "{piece.text}"))
 }
 
 test "a slash between marks hides none that a space would show" {
@@ -23,33 +25,34 @@ test "a mark is found in the prose that touches a word or another address" {
 test "a host with an accepted ending is still a link after a marker" {
   marker = each('@', '#', '$', '€', '*')
   address = each("a.com", "a.com:80") + each("/#top", "?a,@b", "#top")
-  expect show("{marker}{address}", scanner_with([marker])) == "{marker}⟦web {address}⟧"
+  expect show("{marker}{address}", scanner_with(markers: [marker])) == "{marker}⟦web {address}⟧"
 }
 
-expect show("/a.com/#top", scanner_with(['/'])) == "/a.com/#top"
+expect show("/a.com/#top", scanner_with(markers: ['/'])) == "/a.com/#top"
 
 test "where a marker begins no mark, what follows is still an address" {
   marker = each("#", "$")
   start = each("C{marker}a", "{marker}{marker}a", "x={marker}a", "\\{marker}a", "{marker}1")
   text = "{start}.2/#top,@ann?to=b.com"
-  expect show(text, scanner_with(['$'])) == text
+  expect show(text) == text
 }
 
 test "nor does one begin a mark where another address goes on past its link" {
   (link, rest) =
     each(("https://a.com/", "€"), ("https://a.com", ":port/b,"), ("https://a.jp/京", "（b）/"))
   address = each("#", "$") + "b.xyz/c,@ann?to=d.com"
-  expect show(link + rest + address, scanner_with(['$'])) == "⟦web {link}⟧{rest}{address}"
+  expect show(link + rest + address) == "⟦web {link}⟧{rest}{address}"
 }
 
-expect show("a.com:€b.xyz/?to=d.com", scanner_with(['€'])) == "⟦web a.com⟧:€b.xyz/?to=d.com"
+expect show("a.com:€b.xyz/?to=d.com", scanner_with(markers: ['€']))
+  == "⟦web a.com⟧:€b.xyz/?to=d.com"
 
 test "an address in its usual form has no marks, though the sign before it is a marker" {
   marker = each('*', '~', '\'', '"', '`')
   before = each("", "See ", "(", "<[~")
   address = each("a.xyz", "A-1.b.xyz:80", "localhost:80") + each("/#top", "?a,@b", "#top")
   text = "{before}{marker}{address}{marker}"
-  expect show(text, scanner_with([marker])) == text
+  expect show(text, scanner_with(markers: [marker])) == text
 }
 
 test "in any other form, such a marker is like the rest" {

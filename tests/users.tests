@@ -1,8 +1,8 @@
 // An address with a user's name, such as `https://bank.com@evil.net`, can hide where it leads.
-import ./helpers { scanner_with, show }
+import ./helpers { show, usual_scanner }
 
 test "an http or https address with a user's name is plain, and the prose after it is still read" {
-  pieces = scanner_with(['$']).scan("Pay at https://bank.com@evil.net/login#top, @ann.")
+  pieces = usual_scanner.scan("Pay at https://bank.com@evil.net/login#top, @ann.")
   expect pieces.map(piece => (piece.kind, piece.start, piece.end))
     == [(:plain, 0, 44), (:mention, 44, 48), (:plain, 48, 49)]
 }
@@ -10,7 +10,7 @@ test "an http or https address with a user's name is plain, and the prose after 
 test "so is one with a password, or with a name that's empty or looks like prose" {
   text =
     each("https://example.com...@ann", "HTTP://ann:pw@example.com:80/a", "https://@example.com")
-  expect show(text, scanner_with(['$'])) == text
+  expect show(text) == text
 }
 
 test "another scheme may have a user's name, and a path, a query or a fragment an at sign" {
@@ -20,7 +20,7 @@ test "another scheme may have a user's name, and a path, a query or a fragment a
     "https://example.com?to=ann@example.org",
     "https://example.com#ann@example.org",
   )
-  expect show(address, scanner_with(['$'])) == "⟦web {address}⟧"
+  expect show(address) == "⟦web {address}⟧"
 }
 
 test "an at sign after the end of an address doesn't give it a user's name" {
@@ -30,8 +30,7 @@ test "an at sign after the end of an address doesn't give it a user's name" {
     ("'", "https://example.com:80", "'..."),
     ("(", "https://example.com:port", ")"),
   )
-  expect show("{before}{address}{after}@ann", scanner_with(['$']))
-    == "{before}⟦web {address}⟧{after}⟦mention @ann⟧"
+  expect show("{before}{address}{after}@ann") == "{before}⟦web {address}⟧{after}⟦mention @ann⟧"
 }
 
 test "an http or https address with any user's name is as plain as one with a refused scheme" {
@@ -52,5 +51,5 @@ test "an http or https address with any user's name is as plain as one with a re
   )
   rest = each("evil.net", "[::1]:80") + each("", "/#top", "?to=a.com,@ann", "/€#top")
   address = "{scheme}://{user}@{rest}"
-  expect show("@a {address} #b", scanner_with(['$'])) == "⟦mention @a⟧ {address} ⟦hashtag #b⟧"
+  expect show("@a {address} #b") == "⟦mention @a⟧ {address} ⟦hashtag #b⟧"
 }
