@@ -35,6 +35,27 @@ pub fn show(text: Str, scanner: Scanner = usual_scanner) -> Text {
     .join("")
 }
 
+// `[label](address)` is one piece, which shows the label and is otherwise the link that its address
+// is alone.
+pub fn expect_labelled(label: Str, address: Str, scanner: Scanner = chat_scanner) {
+  text = "[{label}]({address})"
+  [piece] = scanner.scan(text) else panic("{text} isn't one piece")
+  expect piece.has_label and piece.shown_text() == label and piece.address() == address
+
+  [link] = scanner.scan(address) else panic("{address} isn't one piece")
+  expect (piece.kind, piece.url(), piece.has_scheme) == (link.kind, link.url(), link.has_scheme)
+
+  // The two could be wrong together, so the address's own text has to agree.
+  has_scheme = usual_schemes.any(scheme => address.lower_ascii().starts_with("{scheme}:"))
+  added = if has_scheme { "" } else if address.cut('/').0.has('@') { "mailto:" } else { "https://" }
+  url = "{added}{address}"
+  expect piece.has_scheme == has_scheme and piece.url() == url
+  expect piece.kind == if url.lower_ascii().starts_with("mailto:") { :email } else { :web }
+}
+
+// The text is read just as it is with chat formatting off.
+pub fn expect_unformatted(text: Str) { expect chat_scanner.scan(text) == usual_scanner.scan(text) }
+
 // Whether `c` is a character of a script that's written without spaces.
 pub fn has_no_spaces(c: Char) -> Bool {
   c is 'ー' | 'ｰ' | '\u{ff9e}' | '\u{ff9f}'

@@ -1,6 +1,6 @@
 // With chat formatting, `[label](address)` is one link.
 import linkify { Kind, Scanner }
-import ./helpers { chat_scanner, scanner_with, show, usual_scanner }
+import ./helpers { chat_scanner, expect_labelled, expect_unformatted, scanner_with, show }
 
 type Labelled { kind: Kind, label: Text, url: Text?, has_scheme: Bool }
 
@@ -12,13 +12,6 @@ fn labelled_in(text: Str) -> List<Labelled> {
     has_scheme: piece.has_scheme,
   })
 }
-
-fn expect_label(label: Str) {
-  expect labelled_in("[{label}](https://a.com)")
-    == [Labelled { kind: :web, label, url: "https://a.com", has_scheme: true }]
-}
-
-fn expect_unformatted(text: Str) { expect chat_scanner.scan(text) == usual_scanner.scan(text) }
 
 test "a labelled link is one piece, with no mark inside it" {
   text = "See [the #news (v1.2)](https://example.org/wiki/A_(b)#top)."
@@ -72,7 +65,7 @@ test "that holds even if its scheme isn't accepted" {
 
 test "what follows a period or a colon decides whether a label could pass for an address" {
   for label in ["a.", "a:", "a. b", "a: b", "v1.2", "a...", "a.. b", "10.0.0.1", "a。com"] {
-    expect_label(label)
+    expect_labelled(label, "https://a.com")
   }
 
   label =
@@ -113,7 +106,10 @@ test "one web or email link has to fill the round brackets" {
 }
 
 test "a label needs a letter or a digit, and one line" {
-  for label in ["1", "٣", "é", " a\t", "\\a\\", "*a* \"b\" “c”"] { expect_label(label) }
+  for label in ["1", "٣", "é", " a\t", "\\a\\", "*a* \"b\" “c”"] {
+    expect_labelled(label, "https://a.com")
+  }
+
   label = each("", " ", "_-*", "😀", "\u{301}", "\u{3164}", "a\nb", "a\rb", "a`b")
   expect_unformatted("[{label}](https://a.com)")
 }
@@ -127,11 +123,13 @@ test "a label has no control of direction" {
 }
 
 test "it may have other invisible characters" {
-  for c in "\u{200d}\u{200f}\u{2029}\u{202f}\u{2065}\u{206a}".chars { expect_label("Do{c}cs") }
+  for c in "\u{200d}\u{200f}\u{2029}\u{202f}\u{2065}\u{206a}".chars {
+    expect_labelled("Do{c}cs", "https://a.com")
+  }
 }
 
 test "a label's round and curly brackets pair up, and it has no others" {
-  for label in ["(a)", "\{a}", "((a)\{})", "(a\{)}"] { expect_label(label) }
+  for label in ["(a)", "\{a}", "((a)\{})", "(a\{)}"] { expect_labelled(label, "https://a.com") }
   label = each("a) Docs", "(a", ")a(", "a}", "\{a", "(a}", "a]", "[a]", "<a", "a>", "«a»", "（a）")
   expect_unformatted("[{label}](https://a.com)")
 }

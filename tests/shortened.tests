@@ -1,35 +1,12 @@
 // With chat formatting, a label may be its address, shortened.
-import linkify { Kind, Scanner }
+import linkify { Scanner }
 import random
-import ./helpers { chat_scanner, scanner_with, show, usual_scanner }
-
-// The text is one piece, which shows the label and is otherwise the link that its address is.
-fn expect_accepted(label: Str, address: Str) {
-  [link] = chat_scanner.scan(address) else panic("the address isn't one piece")
-  text = "[{label}]({address})"
-  [piece] = chat_scanner.scan(text) else panic("{text} isn't one piece")
-  expect piece.has_label and piece.shown_text() == label and piece.address() == address
-  expect (piece.kind, piece.url(), piece.has_scheme) == (link.kind, link.url(), link.has_scheme)
-}
+import ./helpers { chat_scanner, expect_labelled, expect_unformatted, scanner_with, show }
 
 // The label alone is at fault, since the address could have another.
-fn expect_refused(label: Str, address: Str) {
-  expect_accepted("Docs", address)
-  text = "[{label}]({address})"
-  expect chat_scanner.scan(text) == usual_scanner.scan(text)
-}
-
-fn expect_link(
-  text: Str,
-  kind: Kind,
-  label: Str,
-  url: Str,
-  has_scheme: Bool = true,
-  scanner: Scanner = chat_scanner,
-) {
-  [piece] = scanner.scan(text) else panic("it isn't one piece")
-  expect piece.has_label and piece.kind == kind and piece.has_scheme == has_scheme
-  expect piece.shown_text() == label and piece.url() == "{url}"
+fn expect_label_refused(label: Str, address: Str) {
+  expect_labelled("Docs", address)
+  expect_unformatted("[{label}]({address})")
 }
 
 test "a label may leave off its address's scheme" {
@@ -41,7 +18,7 @@ test "a label may leave off its address's scheme" {
   expect show(text) == "See [⟦web example.com/docs⟧](⟦web https://example.com/docs⟧)."
 
   mailbox = "security@example.org"
-  expect_link("[{mailbox}](mailto:{mailbox})", :email, mailbox, "mailto:{mailbox}")
+  expect_labelled(mailbox, "mailto:{mailbox}")
 }
 
 test "it may do that and cut off the end too" {
@@ -50,12 +27,12 @@ test "it may do that and cut off the end too" {
     ("v8.dev", "http://v8.dev/features?a=1"),
     ("example.org/東京…", "https://example.org/東京都"),
   )
-  expect_link("[{label}]({address})", :web, label, address)
+  expect_labelled(label, address)
 }
 
 test "only the whole of those three schemes can be left off, in any case" {
-  for scheme in ["http://", "https://", "HTTPS://"] { expect_accepted("a.com", scheme + "a.com") }
-  expect_accepted("b@a.com", "MailTo:b@a.com")
+  for scheme in ["http://", "https://", "HTTPS://"] { expect_labelled("a.com", scheme + "a.com") }
+  expect_labelled("b@a.com", "MailTo:b@a.com")
 
   (label, address) = each(
     ("a.com", "ssh://a.com"),
@@ -67,7 +44,7 @@ test "only the whole of those three schemes can be left off, in any case" {
     ("a.com", "https://www.a.com"),
     ("a.com", "mailto:b@a.com"),
   )
-  expect_refused(label, address)
+  expect_label_refused(label, address)
 }
 
 test "the scheme stays on if the rest would read as another address" {
@@ -99,8 +76,8 @@ test "the scheme stays on if the rest would read as another address" {
     ("mailto:", "ann@bank.com,\u{648}bob@bank.com"),
     ("mailto:", "eve%40evil.net%2Cann@bank.com"),
   )
-  expect_refused(rest, scheme + rest)
-  expect_accepted(scheme + rest, scheme + rest)
+  expect_label_refused(rest, scheme + rest)
+  expect_labelled(scheme + rest, scheme + rest)
 }
 
 test "an unusual address may lose it, if it reads the same" {
@@ -116,44 +93,32 @@ test "an unusual address may lose it, if it reads the same" {
     ("mailto:", "ann@\u{5dc}-a.com"),
     ("mailto:", "ann@a.com,bob@b.com?cc=cy@c.com"),
   )
-  expect_accepted(rest, scheme + rest)
+  expect_labelled(rest, scheme + rest)
 }
 
 test "an encoded ending's hyphens are part of it, in any case" {
   scanner = scanner_with(endings: ["com"], chat_formatting: true)
   expect show("https://example.XN--P1AI", scanner) == "⟦web https://example.XN--P1AI⟧"
-  address = "https://example.XN--P1AI/a"
-  expect_link("[example.XN--P1AI]({address})", :web, "example.XN--P1AI", address, true, scanner)
+  expect_labelled("example.XN--P1AI", "https://example.XN--P1AI/a", scanner)
 }
 
 test "a second :// keeps the scheme on only if the label shows it" {
   address = "http://example.net://bank.com"
-  expect_link("[example.net]({address})", :web, "example.net", address)
+  expect_labelled("example.net", address)
   expect show("[example.net://bank.com]({address})", chat_scanner)
     == "[example.net://bank.com](⟦web {address}⟧)"
 }
 
 test "a label may cut off the end of its address, and shows its dots" {
-  expect_link(
-    "[https://example.com/2027/lo…](https://example.com/2027/long-title#top)",
-    :web,
-    "https://example.com/2027/lo…",
-    "https://example.com/2027/long-title#top",
-  )
-  expect_link(
-    "[example.com/a/#b...](example.com/a/#b/c)",
-    :web,
-    "example.com/a/#b...",
-    "https://example.com/a/#b/c",
-    has_scheme: false,
-  )
+  expect_labelled("https://example.com/2027/lo…", "https://example.com/2027/long-title#top")
+  expect_labelled("example.com/a/#b...", "example.com/a/#b/c")
 }
 
 test "one ellipsis may follow it, even if nothing was cut off" {
   kept = each("a.com", "a.com/b", "a.com/b.", "a.com/b...", "a.com/b...c")
-  for dots in ["", "…", "..."] { expect_accepted(kept + dots, "a.com/b...c") }
+  for dots in ["", "…", "..."] { expect_labelled(kept + dots, "a.com/b...c") }
   for dots in ["……", "…...", "...…", "..", "....", " …", "… "] {
-    expect_refused("a.com/b{dots}", "a.com/bc")
+    expect_label_refused("a.com/b{dots}", "a.com/bc")
   }
 }
 
@@ -171,7 +136,7 @@ test "what remains has to match byte for byte, and be a label" {
     "[…](example.com/a)",
     "[…ample.com/a](example.com/a)",
   )
-  expect chat_scanner.scan(text) == usual_scanner.scan(text)
+  expect_unformatted(text)
   expect chat_scanner.scan("[example.xyz/a](example.xyz/a/b)").map(piece => piece.kind) == [:plain]
 }
 
@@ -199,7 +164,7 @@ test "a label can't be cut to show another host" {
     ("sip:bank.com", ".evil.net"),
     ("blob:https://bank.com", ".evil.net/a"),
   )
-  expect_refused(kept + each("", "…", "..."), kept + rest)
+  expect_label_refused(kept + each("", "…", "..."), kept + rest)
 }
 
 test "nor can it once its scheme is left off" {
@@ -215,7 +180,7 @@ test "nor can it once its scheme is left off" {
     ("mailto:", "ann@bank.com", ",eve@evil.net"),
     ("mailto:", "ann@bank.com", "?subject=a&cc=eve@evil.net"),
   )
-  expect_refused(kept + each("", "…", "..."), scheme + kept + rest)
+  expect_label_refused(kept + each("", "…", "..."), scheme + kept + rest)
 }
 
 test "it may lose whatever follows the host" {
@@ -232,7 +197,7 @@ test "it may lose whatever follows the host" {
     ("https://10.0.0.1", ":80"),
     ("HTTP://a.com", "/b"),
   )
-  expect_accepted(kept + each("", "…", "..."), kept + rest)
+  expect_labelled(kept + each("", "…", "..."), kept + rest)
 }
 
 test "a label can't be cut to show another mailbox, or to hide one" {
@@ -255,7 +220,7 @@ test "a label can't be cut to show another mailbox, or to hide one" {
     ("mailto:ann@a.com?subject", "s=b"),
     ("mailto://ann@bank.com", "?cc=eve@evil.net"),
   )
-  expect_refused(kept + each("", "…", "..."), kept + rest)
+  expect_label_refused(kept + each("", "…", "..."), kept + rest)
 }
 
 test "it may lose a subject and a body" {
@@ -265,7 +230,7 @@ test "it may lose a subject and a body" {
     ("mailto:ann@a.com,bob@b.com", "?subject=c"),
     ("mailto:ann@a.com?cc=bob@b.com", "&subject=c"),
   )
-  expect_accepted(kept + each("", "…", "..."), kept + rest)
+  expect_labelled(kept + each("", "…", "..."), kept + rest)
 }
 
 test "a label that shows a mailbox cuts off only a subject or a body, and none after a second ?" {
@@ -275,12 +240,12 @@ test "a label that shows a mailbox cuts off only a subject or a body, and none a
     "[ann@bank.com](mailto:ann@bank.com?subject=Hi&Resent-To=eve@evil.net)",
     "[ann@a.com](mailto:ann@a.com?subject=Ready?Go)",
   )
-  expect chat_scanner.scan(text) == usual_scanner.scan(text)
+  expect_unformatted(text)
 }
 
 test "an empty field can't be cut off" {
   address = "mailto:ann@a.com?" + each("subject=Hi&", "&body=Hi")
-  expect_refused("ann@a.com", address)
+  expect_label_refused("ann@a.com", address)
   expect show("[ann@a.com]({address})", chat_scanner) == "[⟦email ann@a.com⟧](⟦email {address}⟧)"
 }
 
@@ -291,7 +256,7 @@ test "those may be in any case, and a label may show any other field" {
     ("ann@a.com?subject=Ready?Go", "mailto:ann@a.com?subject=Ready?Go"),
     ("ann@a.com?subject=Ready?Go…", "mailto:ann@a.com?subject=Ready?Go"),
   )
-  expect_link("[{label}]({address})", :email, label, address)
+  expect_labelled(label, address)
 }
 
 test "with a scheme other than http, https or mailto, a label may cut off nothing" {
@@ -301,7 +266,7 @@ test "with a scheme other than http, https or mailto, a label may cut off nothin
     "[sip:bank.com](sip:bank.com?@evil.net)",
     "[tel:555](tel:5550100)",
   )
-  expect chat_scanner.scan(text) == usual_scanner.scan(text)
+  expect_unformatted(text)
 }
 
 test "that holds wherever it's cut, even before any host" {
@@ -314,26 +279,20 @@ test "that holds wherever it's cut, even before any host" {
     "tel:+1.555.0100",
   )
   for size in address.find_or_end(':') + 2..address.size {
-    for dots in ["", "…", "..."] { expect_refused(address[..size] + dots, address) }
+    for dots in ["", "…", "..."] { expect_label_refused(address[..size] + dots, address) }
   }
 }
 
 test "it may still be the whole address, or look like none" {
-  (label, address, url) = each(
-    ("ssh://bank.com/a", "ssh://bank.com/a", "ssh://bank.com/a"),
-    ("ssh://bank.com/a…", "ssh://bank.com/a", "ssh://bank.com/a"),
-    ("the server", "ssh://bank.com/a", "ssh://bank.com/a"),
-    ("555", "tel:5550100", "tel:5550100"),
-    ("example.com/a…", "example.com/a/b", "https://example.com/a/b"),
-  )
-  [piece] = chat_scanner.scan("[{label}]({address})") else panic("it isn't one piece")
-  expect piece.has_label and piece.shown_text() == label and piece.url() == url
+  expect_labelled(each("ssh://bank.com/a", "ssh://bank.com/a…", "the server"), "ssh://bank.com/a")
+  expect_labelled("555", "tel:5550100")
+  expect_labelled("example.com/a…", "example.com/a/b")
 }
 
 test "a label that shows no host or mailbox may stop anywhere" {
   (kept, rest) =
     each(("https://", "a.com"), ("www.", "a.com"), ("ann@", "a.com"), ("mailto:", "ann@a.com"))
-  expect_accepted(kept + each("", "…", "..."), kept + rest)
+  expect_labelled(kept + each("", "…", "..."), kept + rest)
 }
 
 const address_parts: List<Text> = [
