@@ -1,7 +1,6 @@
 // Phones turn `'` into `’` as one types, and that mustn't change who gets the mail.
 import linkify { Scanner }
-import unicode
-import ./helpers { has_no_spaces, scanner_with, show, usual_scanner }
+import ./helpers { chars_in, has_no_spaces, scanner_with, show, usual_scanner }
 
 fn urls(text: Str, scanner: Scanner = usual_scanner) -> List<Text> {
   scanner.scan(text).filter_map(piece => piece.url())
@@ -23,9 +22,7 @@ test "mail goes to the same mailbox with either apostrophe, wherever it stands b
 
 test "any letter keeps a curly apostrophe in a mailbox's name, unless its script has no spaces" {
   category = each("Lu", "Ll", "Lt", "Lm", "Lo")
-  for code in u32(0)..0x20000 {
-    c = Char.of(code) else continue
-    if unicode.category(c).label != category or unicode.is_default_ignorable(c) { continue }
+  for c in chars_in(category) {
     for (left, right) in [("{c}", "é"), ("é", "{c}")] {
       expect show("{left}’{right}@a.com")
         == if has_no_spaces(c) {

@@ -1,7 +1,6 @@
 // Builds addresses from the grammar of a URL (RFC 3986 and 3987), and not from the scanner's rules.
 import linkify { Scanner }
-import unicode
-import ./helpers { show }
+import ./helpers { chars_in, show }
 
 test "an address without slashes is linked whole, whichever of its parts it has" {
   scheme = each("magnet", "SMS", "web+app")
@@ -23,9 +22,7 @@ fn expect_no_marks(scanner: Scanner, address: Str) {
 test "no symbol of any script lets a mark into an address" {
   scanner = Scanner.new(schemes: ["https"], endings: ["com"])
   category = each("Sm", "Sc", "Sk", "So", "No", "Me", "Pc")
-  for code in u32(128)..0x20000 {
-    c = Char.of(code) else continue
-    if unicode.category(c).label != category { continue }
+  for c in chars_in(category).filter(c => Int(c) >= 128) {
     expect_no_marks(scanner, "https://a.com/{c}#top")
     expect_no_marks(scanner, "https://a{c}.com/b,@ann")
   }

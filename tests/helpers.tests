@@ -56,6 +56,20 @@ pub fn expect_labelled(label: Str, address: Str, scanner: Scanner = chat_scanner
 // The text is read just as it is with chat formatting off.
 pub fn expect_unformatted(text: Str) { expect chat_scanner.scan(text) == usual_scanner.scan(text) }
 
+// Returns the visible characters of a general category of Unicode, such as "Lu", in the first two
+// planes.
+pub fn chars_in(category: Str) -> List<Char> {
+  var found = List<Char>()
+  for code in u32(0)..0x20000 {
+    c = Char.of(code) else continue
+    if unicode.category(c).label == category and not unicode.is_default_ignorable(c) {
+      found.push(c)
+    }
+  }
+
+  found
+}
+
 // Whether `c` is a character of a script that's written without spaces.
 pub fn has_no_spaces(c: Char) -> Bool {
   c is 'ー' | 'ｰ' | '\u{ff9e}' | '\u{ff9f}'

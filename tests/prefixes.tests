@@ -1,6 +1,6 @@
 // Hebrew and Arabic put words such as "to" and "and" right before the next one, even an address.
 import unicode
-import ./helpers { chat_scanner, has_no_spaces, show, usual_scanner }
+import ./helpers { chars_in, chat_scanner, has_no_spaces, show, usual_scanner }
 
 test "a Hebrew or Arabic prefix is prose" {
   (text, shown) = each(
@@ -56,9 +56,7 @@ test "what follows a prefix is read as it would be without it" {
 
 test "just the letters of those two scripts make a prefix, among scripts that have spaces" {
   category = each("Lu", "Ll", "Lt", "Lm", "Lo", "Nd")
-  for code in u32(0)..0x20000 {
-    c = Char.of(code) else continue
-    if unicode.category(c).label != category or unicode.is_default_ignorable(c) { continue }
+  for c in chars_in(category) {
     if has_no_spaces(c) { continue }
     is_prefix = category != "Nd" and unicode.script(c) is :hebrew | :arabic
     expect show("{c}-a@b.com {c}a.com")

@@ -1,6 +1,5 @@
 // A link that comes right after a single quote ends at the closing one.
-import unicode
-import ./helpers { has_no_spaces, show }
+import ./helpers { chars_in, has_no_spaces, show }
 
 test "a quoted link ends at its closing quote, before Korean, Chinese or a Finnish suffix" {
   (before, after, shown_after) = each(
@@ -33,9 +32,7 @@ test "any link ends there, whichever single quotes it's in" {
 
 test "a quote is an apostrophe before just the letters of scripts that have spaces" {
   category = each("Lu", "Ll", "Lt", "Lm", "Lo")
-  for code in u32(0)..0x20000 {
-    c = Char.of(code) else continue
-    if unicode.category(c).label != category or unicode.is_default_ignorable(c) { continue }
+  for c in chars_in(category) {
     expect show("‘a.com/b’{c}")
       == if has_no_spaces(c) { "‘⟦web a.com/b⟧’{c}" } else { "‘⟦web a.com/b’{c}⟧" }
   }
