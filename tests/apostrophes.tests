@@ -6,6 +6,19 @@ fn urls(text: Str, scanner: Scanner = usual_scanner) -> List<Text> {
   scanner.scan(text).filter_map(piece => piece.url())
 }
 
+test "a curly apostrophe between letters belongs to a mailbox's name" {
+  links = usual_scanner.scan("Ask ‘sean.o’brien@example.com’.").filter(p => p.kind != :plain)
+  expect links.map(link => (link.kind, link.start, link.end)) == [(:email, 7, 33)]
+  expect links[0].text == "sean.o’brien@example.com"
+  expect links[0].url() == "mailto:sean.o'brien@example.com"
+}
+
+expect show("d’ann@a.com") == "⟦email d’ann@a.com⟧"
+expect show("o’brien@example.xyz") == "o’brien@example.xyz"
+expect show("d’example.com") == "d’⟦web example.com⟧"
+expect show("ann@example.com’s") == "⟦email ann@example.com⟧’s"
+expect show("‘京’ann@example.com") == "‘京’⟦email ann@example.com⟧"
+
 test "mail goes to the same mailbox with either apostrophe, wherever it stands between letters" {
   name = each("", "sean.", "_1+", "d'", "r&d-")
     + each("o", "É", "e\u{301}", "कि")

@@ -1,3 +1,4 @@
+// Web addresses without a scheme, which need an accepted ending.
 import linkify { Scanner }
 import ./helpers { show }
 

@@ -1,5 +1,6 @@
+// Email addresses without a scheme.
 import linkify { Scanner }
-import ./helpers { show, usual_scanner }
+import ./helpers { show }
 
 test "an email address with an accepted ending is a link" {
   address = each(
@@ -40,16 +41,3 @@ test "where mailto isn't accepted, the address after it still is" {
   scanner = Scanner.new(schemes: [], endings: ["com"])
   expect show("mailto:ann@example.com", scanner) == "mailto:⟦email ann@example.com⟧"
 }
-
-test "a curly apostrophe between letters belongs to a mailbox's name" {
-  links = usual_scanner.scan("Ask ‘sean.o’brien@example.com’.").filter(p => p.kind != :plain)
-  expect links.map(link => (link.kind, link.start, link.end)) == [(:email, 7, 33)]
-  expect links[0].text == "sean.o’brien@example.com"
-  expect links[0].url() == "mailto:sean.o'brien@example.com"
-}
-
-expect show("d’ann@a.com") == "⟦email d’ann@a.com⟧"
-expect show("o’brien@example.xyz") == "o’brien@example.xyz"
-expect show("d’example.com") == "d’⟦web example.com⟧"
-expect show("ann@example.com’s") == "⟦email ann@example.com⟧’s"
-expect show("‘京’ann@example.com") == "‘京’⟦email ann@example.com⟧"

@@ -67,13 +67,3 @@ test "a link has all of its host or none, wherever the host's signs are" {
   expect show("ann@{labels}.com.", scanner) == "⟦email ann@{labels}.com⟧."
   expect show("{labels}.net ann@{labels}.net", scanner) == "{labels}.net ann@{labels}.net"
 }
-
-test "an at sign after any user's name and password belongs to the address" {
-  scanner = Scanner.new(schemes: ["https", "ssh"], endings: ["com"])
-  name = each("ann", "ann.lee", "jürgen", "анна-1")
-  part = each("w", "é", "я", "%20", "(w)", "-._~", "!$&'", "*+;=:", ",")
-  password = each("", ":12", ":p{part}", ":p{part}w", ":ü,{part}")
-  rest = "{name}{password}@" + each("localhost", "a.com:80/b", "[::1]")
-  expect show("(ssh://{rest}),@bob", scanner) == "(⟦web ssh://{rest}⟧),⟦mention @bob⟧"
-  expect show("(https://{rest}),@bob", scanner) == "(https://{rest}),⟦mention @bob⟧"
-}

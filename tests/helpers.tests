@@ -1,3 +1,5 @@
+// What the tests share. None of it calls the scanner's own helpers, so a slip there can't hide
+// here.
 import linkify { Scanner }
 import unicode
 
@@ -33,6 +35,11 @@ pub fn show(text: Str, scanner: Scanner = usual_scanner) -> Text {
       if piece.kind == :plain { "{piece.text}" } else { "⟦{piece.kind} {piece.text}⟧" }
     })
     .join("")
+}
+
+// All of the address is plain, and the prose on either side of it is still read.
+pub fn expect_plain(address: Str) {
+  expect show("#a ({address}),@b") == "⟦hashtag #a⟧ ({address}),⟦mention @b⟧"
 }
 
 // `[label](address)` is one piece, which shows the label and is otherwise the link that its address

@@ -1,9 +1,9 @@
+// Mentions, hashtags and the names after a caller's own markers.
 import linkify { Kind, Scanner }
-import ./helpers { scanner_with, show, usual_scanner }
+import ./helpers { show }
 
 expect show("@ann, see #news.") == "⟦mention @ann⟧, see ⟦hashtag #news⟧."
 expect show("(@ann's \"#a\")") == "(⟦mention @ann⟧'s \"⟦hashtag #a⟧\")"
-expect show("@a.lee/@b.lee") == "⟦mention @a.lee⟧/⟦mention @b.lee⟧"
 expect show("你好@张三，#日本#東京") == "你好⟦mention @张三⟧，⟦hashtag #日本⟧⟦hashtag #東京⟧"
 
 test "a name can be in any script" {
@@ -123,12 +123,3 @@ test "a marker has to be a sign, and not a bracket" {
     expect Scanner.new(schemes: [], endings: [], markers: [marker]) fails :bad_marker(_)
   }
 }
-
-test "names with periods keep their marks around a slash" {
-  pieces = usual_scanner.scan("$BRK.B/$SPY #Node.js/#React")
-  expect pieces.filter(piece => piece.kind != :plain).map(piece => (piece.kind, piece.text))
-    == [(:marked('$'), "$BRK.B"), (:marked('$'), "$SPY"), (:hashtag, "#Node"), (:hashtag, "#React")]
-}
-
-expect show("$example.com/#top") == "$⟦web example.com/#top⟧"
-expect show("*a.xyz/#top*", scanner_with(markers: ['*'])) == "*a.xyz/#top*"

@@ -1,3 +1,4 @@
+// How a text is cut into pieces.
 import linkify { Piece }
 import ./helpers { usual_scanner }
 

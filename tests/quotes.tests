@@ -1,6 +1,20 @@
 // A link that comes right after a single quote ends at the closing one.
 import ./helpers { chars_in, has_no_spaces, show }
 
+test "a link in single quotes ends at the closing one" {
+  (open, close) = each(("'", "'"), ("‘", "’"))
+  address = each(
+    "https://a.b/c",
+    "https://a.b/Moore's_law",
+    "https://a.b/Teachers’_Day",
+    "https://a.b/c('d')",
+  )
+  rest = each("", ",she", "--she", "/")
+  expect show(open + address + close + rest) == "{open}⟦web {address}⟧{close}{rest}"
+}
+
+expect show("https://a.b?c='d'&e") == "⟦web https://a.b?c='d'&e⟧"
+
 test "a quoted link ends at its closing quote, before Korean, Chinese or a Finnish suffix" {
   (before, after, shown_after) = each(
     ("자세한 내용은 ‘", "’를 참고하세요.", "’를 참고하세요."),

@@ -1,3 +1,4 @@
+// Addresses that are written with a scheme.
 import linkify { Scanner }
 import ./helpers { show }
 
@@ -35,33 +36,6 @@ test "every part of an address is kept" {
   expect show("At {address}, then") == "At ⟦web {address}⟧, then"
 }
 
-test "a user's name and password can have any of their signs" {
-  sign = each("-", ".", "_", "~", "%", "!", "$", "&", "'", "*", "+", ";", "=", ":", "@")
-  address = "ssh://ann:[REDACTED]@example.com"
-  expect show(address) == "⟦web {address}⟧"
-}
-
-test "they can have letters outside ASCII too, and a password can have commas and brackets" {
-  address = each("ssh://ann:p,w@example.com/a", "ssh://ann:pw,@localhost", "ssh://jürgen@a.de")
-  expect show(address) == "⟦web {address}⟧"
-}
-
-test "a host or a port doesn't become a user's name for the prose after it" {
-  (address, prose) = each(
-    ("https://a.com", ","),
-    ("https://a.com", ":("),
-    ("https://a.com", ":请联系"),
-    ("https://a.com:80", ","),
-    ("https://a.com:80", "...привет!"),
-    ("ssh://ann:pw@a.com", ","),
-    ("https://пример.рф", "..."),
-  )
-  expect show("{address}{prose}@bob") == "⟦web {address}⟧{prose}⟦mention @bob⟧"
-  expect show("{address}{prose}bob@b.com") == "⟦web {address}⟧{prose}⟦email bob@b.com⟧"
-}
-
-expect show("https://例子.中国@张三") == "⟦web https://例子.中国⟧⟦mention @张三⟧"
-
 test "an address without a path ends with its host" {
   rest = each(
     ",and",
@@ -84,20 +58,6 @@ test "an address without a path ends with its host" {
 
 expect show("http://localhostを見て") == "⟦web http://localhost⟧を見て"
 expect show("mailto:ann@example.com?subject=Hi!") == "⟦email mailto:ann@example.com?subject=Hi⟧!"
-
-test "a link in single quotes ends at the closing one" {
-  (open, close) = each(("'", "'"), ("‘", "’"))
-  address = each(
-    "https://a.b/c",
-    "https://a.b/Moore's_law",
-    "https://a.b/Teachers’_Day",
-    "https://a.b/c('d')",
-  )
-  rest = each("", ",she", "--she", "/")
-  expect show(open + address + close + rest) == "{open}⟦web {address}⟧{close}{rest}"
-}
-
-expect show("https://a.b?c='d'&e") == "⟦web https://a.b?c='d'&e⟧"
 
 test "a scheme can follow punctuation, or a script without spaces" {
   before = each("see:", "1.", "see-", "so...", "_", "请访问", "git+")

@@ -1,3 +1,4 @@
+// What a piece says of where it leads.
 import linkify { Scanner }
 import ./helpers { usual_scanner }
 

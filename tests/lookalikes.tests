@@ -1,11 +1,21 @@
 // `$BRK.B/$SPY` has the shape of a host and a path, but is two marks.
-import ./helpers { scanner_with, show }
+import ./helpers { scanner_with, show, usual_scanner }
 
 fn marks(text: Str, marker: Char) -> List<Text> {
   scanner_with(markers: [marker])
     .scan(text)
     .filter_map(piece => piece.name().map(_ => "{piece.text}"))
 }
+
+test "names with periods keep their marks around a slash" {
+  pieces = usual_scanner.scan("$BRK.B/$SPY #Node.js/#React")
+  expect pieces.filter(piece => piece.kind != :plain).map(piece => (piece.kind, piece.text))
+    == [(:marked('$'), "$BRK.B"), (:marked('$'), "$SPY"), (:hashtag, "#Node"), (:hashtag, "#React")]
+}
+
+expect show("@a.lee/@b.lee") == "⟦mention @a.lee⟧/⟦mention @b.lee⟧"
+expect show("$example.com/#top") == "$⟦web example.com/#top⟧"
+expect show("*a.xyz/#top*", scanner_with(markers: ['*'])) == "*a.xyz/#top*"
 
 test "a slash between marks hides none that a space would show" {
   marker = each('@', '#', '$', '€', '＃', '+', '!')
