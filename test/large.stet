@@ -81,34 +81,41 @@ const chat_units: List<(Text, Int)> = [
   ("[b@a.com](mailto:b@a.com?c=d)", 2),
 ]
 
-// Each is a scheme that a label leaves off, then the label's start, a unit to repeat and its end,
-// and then what it cuts off.
-const long_addresses: List<(Text, Text, Text, Text, Text)> = [
+// Each is one long address or label: its start, a unit to repeat, its end, and how many links it
+// has.
+const long_texts: List<(Text, Text, Text, Int)> = [
+  ("https://", "%41あ", "/#a", 0),
+  ("https://", "あ%41.", "/#a", 0),
+  ("https://", "%41", "/#a", 0),
+  ("https://", "e\u{301}’", "a@a.com", 0),
+  ("[", "#a ", "](a.com)", 1),
+]
+
+// Each is one long shortened label: a scheme that it leaves off, then its start, a unit to repeat
+// and its end, and then what it cuts off.
+const long_labels: List<(Text, Text, Text, Text, Text)> = [
   ("https://", "", "a.", "com", "?a"),
   ("https://", "a.com", "/b", "", "?a"),
   ("", "a.", "1.", "com", "?a"),
+  ("", "tel:", "1.", "1", ""),
   ("mailto:", "", "b@a.com,", "b@a.com", "?body"),
   ("mailto:", "", "o’", "b@a.com", "?body"),
   ("mailto:", "b@a.com?", "&", "c", "&body"),
   ("mailto:", "b@a.com?", "cc=d&", "c", "&body"),
 ]
 
-fn scanner(chat_formatting: Bool) -> Scanner {
-  Scanner.new(
-    schemes: ["https", "mailto", "tel"],
-    endings: ["com", "co.uk"],
-    markers: ['-'],
-    chat_formatting,
-  )
-}
+type Problem = wrong_links | too_slow
 
-fn passes(scanner: Scanner, name: Str, text: Str, expected_links: Int) -> Bool {
+// Prints how long the scan took, and fails if that's too long or the links are wrong.
+fn check(name: Str, text: Str, expected_links: Int, chat_formatting: Bool = true) {
+  scanner = Scanner.new(["https", "mailto", "tel"], ["com", "co.uk"], ['-'], chat_formatting)
   began = Clock.monotonic()
   links = scanner.scan(text).count(piece => piece.kind != :plain)
   elapsed = Clock.monotonic() - began
 
   Console.print("{elapsed.ms()} ms, {links} links: {name.replace("\n", "\\n")}")
-  links == expected_links and elapsed <= time_limit
+  if links != expected_links { fail Problem.wrong_links }
+  if elapsed > time_limit { fail Problem.too_slow }
 }
 
 // No run closes, and each is of a new size. Searching on from every one would take time that grows
@@ -117,36 +124,22 @@ fn unclosed_runs() -> Text {
   List.filled_by(4000, i => "`".repeat(i + 3) + " ").join("") + "`\n".repeat(text_size)
 }
 
-fn main() -> u8 {
+fn main() {
   for (chat_formatting, its_units) in [(false, units), (true, units + chat_units)] {
     for (unit, links_in_unit) in its_units {
       repeats = text_size / unit.size
-      if not passes(scanner(chat_formatting), unit, unit.repeat(repeats), repeats * links_in_unit) {
-        return 1
-      }
+      check(unit, unit.repeat(repeats), repeats * links_in_unit, chat_formatting)
     }
   }
 
-  chat = scanner(chat_formatting: true)
-  for (unit, end) in [
-    ("%41あ", "/#a"),
-    ("あ%41.", "/#a"),
-    ("%41", "/#a"),
-    ("e\u{301}’", "a@a.com"),
-  ] {
-    text = "https://{unit.repeat(text_size / unit.size)}{end}"
-    if not passes(chat, "one long host or user of {unit}", text, 0) { return 1 }
+  for (start, unit, end, links) in long_texts {
+    check("one long {start}{unit}{end}", start + unit.repeat(text_size / unit.size) + end, links)
   }
 
-  if not passes(chat, "runs of every size", unclosed_runs(), 0) { return 1 }
-  if not passes(chat, "one long label", "[{"#a ".repeat(text_size / 3)}](a.com)", 1) { return 1 }
-  phone = "tel:{"1.".repeat(text_size / 4)}1"
-  if not passes(chat, "one long phone number", "[{phone}…]({phone})", 1) { return 1 }
-  for (scheme, start, unit, end, cut) in long_addresses {
+  for (scheme, start, unit, end, cut) in long_labels {
     kept = start + unit.repeat(text_size / 2 / unit.size) + end
-    text = "[{kept}…]({scheme}{kept}{cut})"
-    if not passes(chat, "one long label of {unit}", text, 1) { return 1 }
+    check("one long label of {start}{unit}{end}", "[{kept}…]({scheme}{kept}{cut})", 1)
   }
 
-  0
+  check("runs of every size", unclosed_runs(), 0)
 }
