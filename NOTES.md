@@ -9,66 +9,60 @@ None.
 2. A closing bracket is part of a link only if it opened inside that link.
 3. A link never swallows the period, comma or quote that follows it.
 4. No mention, hashtag or marked name is reported inside a web or email address, even a refused one.
-5. Nothing becomes a web or email link unless I accepted its scheme or its ending.
+5. Nothing becomes a web or email link unless I gave its scheme, or it has none and I gave its host's
+   ending, apart from case and how its accents are encoded.
 6. No message can crash or hang my viewer, however it's written.
 7. An `http` or `https` link never has a user's name, so a click goes to the host that's written right
    after its `://`.
-8. Without a scheme, a host is a link only if it has an ending that I gave, apart from case and how
-   its accents are encoded.
-9. A link whose label shows a web or email address never goes to any other host or mailbox.
-10. With chat formatting on, nothing inside code is a link or a mark.
-11. A link with a shortened label leads to the whole address in its round brackets.
+8. A labelled link leads to the whole address in its round brackets. If its label shows a web or email
+   address, it never goes to any other host or mailbox.
+9. With chat formatting on, nothing inside code is a link or a mark.
 
 ## Other rules
+README.md explains the words *mark*, *marker* and *refused*, and gives the main rules.
+
 What counts as an address:
-- The accepted endings limit `example.com` and `ann@example.com`, but not an address that has a scheme,
-  so `http://localhost:3000` is a link.
-- `example.com` is a link even if `https` isn't an accepted scheme, and `ann@example.com` even if
-  `mailto` isn't. `url()` adds that scheme.
-- An address whose scheme or ending isn't accepted is still an address. It stays plain, and nothing is
-  reported inside it, so `ftp://example.com/#top` has no hashtag. But without `//`, only an accepted
-  scheme shows an address, so otherwise `sms:+1555?body=a,@ann` has a mention.
+- Without `//`, only an accepted scheme shows an address, so otherwise `sms:+1555?body=a,@ann` has a
+  mention.
 - `"ann"@a.net`, `ann!@a.net`, `ann-@localhost`, `localhost/#top`, `[::1]/#top` and `i❤.ws/#top` are
   prose, like `Thanks!@ann.lee`, so each has a mark. But with a port and a path it's a refused address,
   as in `ann@localhost:3000/#top`, unless the at sign follows a script without spaces.
-- Part of a name that might be longer is still a link, so `col·legi.cat` leads to `legi.cat`, and
-  `www.日本語abc.jp` leads to `abc.jp`. Reading on would spoil `a.com·b.com` and `a.com和b.com`.
-- A Hebrew or Arabic prefix (README.md) is prose even if the address is refused, so it may be the name of
-  a mark. It needs a letter, and not just U+0640. A quote or a slash before it counts for the address
-  as if the prefix weren't there.
+
+Hebrew and Arabic prefixes:
+- Letters of those scripts that begin an address without a scheme are a prefix if an ASCII letter
+  follows them, directly or after one hyphen. Their accents and U+0640 go with them, but U+0640 alone
+  isn't a prefix. So `ל-ann@example.com` writes to `ann@example.com`, and all of `ל-24.com` is one link.
+- A prefix is prose even if the address is refused, so it may be the name of a mark. A quote or a slash
+  before it counts for the address as if the prefix weren't there.
 
 Where a link ends:
 - It stops at a space, `"`, `<`, `>`, a backtick, a backslash, an emoji, and at brackets, quotes and
   most other signs outside ASCII. It also stops at an invisible character, unless that joins letters.
 - Punctuation outside ASCII ends the address too, or prose without spaces would lose its marks. So
   `a.jp/東京（都）#概要` and `a.jp/娘。#概要` have a hashtag.
-- A symbol ends only the link. So a click on `https://i❤.ws/a` goes to `https://i`, and `#tag` is plain
-  in `a.com/b😀#tag`.
 - An address goes on past its link at a symbol or a backslash in its path, and where an odd host, port
-  or query leads on, as in `a.com:port/b` and `a.com?~b`. That part has no marks, up to a space, `"`,
-  `<`, `>`, a backtick or punctuation outside ASCII. Another address in it is still a link.
+  or query leads on, as in `a.com/b😀#tag`, `a.com:port/b` and `a.com?~b`. That part has no marks, up to
+  a space, `"`, `<`, `>`, a backtick or punctuation outside ASCII. Another address in it is still a link.
 - `. , : ; ! ? ' ’ * ~ | ^ –` may be inside it, but are left out at its end. `/ - _ = + #` are kept.
 - If it comes right after `'`, `‘` or `’`, it ends at the closing quote. That's the first `'` or `’`
-  outside its brackets that no letter, digit or `_` follows, other than one of a script without spaces.
+  outside its brackets that no letter, digit or `_` follows, other than one of a script without spaces,
+  such as Korean. So all of the address in `‘https://example.com/L’été’` is a link.
 - It ends before a bracket that never closes. The rest of the address is plain, and has no marks. A
   second address that touches the bracket is lost, as in `a.com/b(c.com is better)`.
 - A path takes in letters of any script, so Chinese or Japanese prose that touches it becomes part of
-  it. A host or a mailbox's name ends where such a script meets ASCII.
-- Half-width and decomposed Japanese parts from a host, a mailbox's name or a marker just where its
-  full-width, composed form does. U+3099 or U+309A on a letter of a script with spaces is only an accent.
+  it. A host or a mailbox's name ends where such a script meets ASCII, apart from README.md's limits.
+- U+3099 or U+309A on a letter of a script with spaces is only an accent, and doesn't make it Japanese.
 
 Web addresses:
 - `http`, `https`, `ws`, `wss` and `ftp` need `//` and a host, and `file` needs `//`. Any other
   accepted scheme also works without slashes, as in `tel:+15550100` and `magnet:?xt=a`. What follows
   its `:` or `:?` can't be punctuation, so `*Tel:*555` is plain, and so is `tel:*67`.
-- An `http` or `https` address with a user's name is plain even if the name looks like prose, as in
-  `https://example.com...@ann`. An at sign after the address's end isn't part of it, so
-  `https://example.com,@ann` and `'https://example.com'@ann` each have a link and a mention.
+- A user's name counts even if it looks like prose, so `https://example.com...@ann` is refused. An at
+  sign after the address's end isn't part of it, so `https://example.com,@ann` and
+  `'https://example.com'@ann` each have a link and a mention.
 - A user's name and password may have letters outside ASCII, except in scripts without spaces. After
   its first character a password may have commas and round brackets too. One that begins like a port
   may have none of these.
-- A `’` that a mailbox's name could have counts in a user's name or a password as `'` does, and `url()`
-  keeps it.
 - An escape that touches a host after `://` is part of it, so `https://example.com%20` is refused. So is
   an IPv6 address with a zone, as in `ssh://[fe80::1%25eth0]`.
 - An address without a path ends with its host or port, as in `example.com,and` and `example.com's`.
@@ -78,19 +72,19 @@ Web addresses:
   `example.com.#news` is a link, a period and a hashtag. The same goes for `https://example.com.#news`,
   a colon there, and `?!`.
 - Without a scheme, a host's last labels have to be an accepted ending. So `com` doesn't link any part
-  of `example.com.au`, though it does link `example.com` in `example.com-style`.
+  of `example.com.au`, though it does link `example.com` in `example.com-style`. `рф` and `xn--p1ai`
+  are different endings, and so are `straße.de` and `strasse.de`.
 - Without a scheme, an IP address isn't a link, and nor is a name after a slash, as in `src/main.rs`.
-- Endings ignore case, but `рф` and `xn--p1ai` are different endings, and so are `straße.de` and
-  `strasse.de`.
 
 Email addresses:
 - A mailbox's name has letters, digits and `_ . + - ' % &`. Quoted names and IP addresses aren't read.
 - It also has each `’` that has a letter on each side, unless either letter is of a script without
-  spaces. A letter's accents count as part of it. So `d’ann@a.com` is one address.
-- A `mailto:` link has the kind `email`, and its `url()` keeps any `’`. If that scheme isn't accepted,
-  the address after it is still a link, and is read like any other without a scheme.
+  spaces. A letter's accents count as part of it. So `d’ann@a.com` is one address. Such a `’` counts in
+  a web address's user's name or password too, as `'` does.
+- A `mailto:` link has the kind `email`. If that scheme isn't accepted, the address after it is read
+  like any other without a scheme.
 
-Mentions, hashtags and marked names:
+Marks:
 - A name has letters of any script, digits and `_`, and needs a letter, so `#1` and `$5` are plain.
 - A mention or a marked name may have single periods and hyphens inside it. A hashtag may not.
 - A marker doesn't count after a letter, a digit, `_`, `&`, `=`, a backslash or itself, though it may
@@ -104,46 +98,40 @@ Mentions, hashtags and marked names:
 - A caller's marker has to be a punctuation mark or a symbol, and not a bracket or `_`.
 
 Code, with chat formatting on:
-- From left to right, a run of backticks opens code, and the next run of exactly the same length closes
-  it. Code is one piece, with its backticks.
-- A run of one or two has to close on its own line, which ends at a line feed or a carriage return. A
-  longer run may close on any later line too.
-- A run that doesn't close is plain, and the search goes on after it.
-- If the backtick is one of a caller's markers, it still marks a name wherever it isn't part of code.
+- Runs of backticks are paired from left to right. One that doesn't close opens no code, and the search
+  goes on after it.
+- A line ends only at a line feed or a carriage return.
 
 Labelled links, with chat formatting on:
 - Outside code, `[label](address)` is one link if, with the setting off, one web or email link fills the
-  round brackets exactly, and the `[` isn't part of another link. No mark is reported inside it.
+  round brackets exactly, and the `[` isn't part of another link.
 - The label needs a letter or a digit, of any script. An accent or an invisible letter isn't enough.
 - It has no line feed, carriage return or backtick. Its round and curly brackets pair up, each kind by
   itself, and it has no other bracket. Those are the ones that can't be markers: `[ ] < > « » ‹ ›`, and
   all that Unicode calls opening or closing punctuation, such as `（`, `「` and `„`.
 - It has no control of direction, which is U+202A to U+202E or U+2066 to U+2069.
-- A label that could pass for an address has to be the address, whole or shortened. Each label is judged
-  alone. It could pass for one if it has any of these signs, whatever schemes and endings are accepted:
+- Each label is judged alone. It could pass for an address if it has a web or email link in it with the
+  setting off, or any of these signs, whatever schemes and endings are accepted:
   - an at sign;
   - a colon that's followed, in the label, by anything but an ASCII space;
   - a period that's followed, in the label, by anything but an ASCII space, an ASCII digit or a period.
-- So could a label that has a web or email link in it with the setting off.
-- Where a condition fails, the brackets are read as they are with the setting off.
 
-Shortened labels:
-- A label may leave off its address's `http://`, `https://` or `mailto:`, in any case, and may cut off
-  its end. The rest matches byte for byte. One `…` or `...` may follow, even if nothing was cut off.
-- If the address has any other scheme, a label that could pass for an address cuts off nothing.
-- By rule 9, a web link's label keeps the whole host. It may lose a port, or a period that ends the host.
-  One that's cut in its host or mailboxes is refused even if it's innocent, as `www.exam…` may be.
-- An email link's label keeps all that comes before the first `?`. After that it may cut off only fields
-  named `subject` or `body`, in any case and with no escape in the name. An empty field is neither. If
-  the address has a second `?`, the label cuts off nothing.
-- But a web or email link's label may stop sooner if it shows no host or mailbox at all, as in
-  `https://…`, `www.…` and `ann@…`, unless the address has another scheme. It shows one if, before its
-  dots, anything follows an at sign or `://`, or anything but a digit follows a period. It also does if
-  it has a link in it.
+How a label that could pass for an address may be shortened:
+- It may leave off its address's `http://`, `https://` or `mailto:`, in any case, and may cut off its
+  end. The rest matches byte for byte, so it can't leave out its middle. One `…` or `...` may follow,
+  even if nothing was cut off, and even with another scheme.
+- README.md's proofs say what it has to keep of a host, of an email's fields and of an address with
+  another scheme. A label that's cut in its host or mailboxes isn't allowed even if it's innocent, as
+  `www.exam…` may be. It may lose a port, or a period that ends the host.
+- A field's name is `subject` or `body` in any case, but not with an escape. An empty field is neither.
+- A label may stop sooner if it shows no host or mailbox at all, as in `https://…`, `www.…` and `ann@…`,
+  unless the address has another scheme. It shows one if, before its dots, anything follows an at sign
+  or `://`, or anything but a digit follows a period. It also does if it has a link in it.
 - The scheme stays on if the rest would read as another address:
   - if prose wouldn't read the host as one name, as with `_bank.com`, `请访问bank.com` and `bank.com-x`,
     or with a Hebrew or Arabic prefix;
-  - if the label shows `://` after the host, as in `http://evil.net://bank.com`;
+  - if `://` and another host follow the host, and the label shows that `://`. So
+    `http://evil.net://bank.com` may have the label `evil.net`, but not `evil.net://bank.com`;
   - if a host or a domain has no period and the label has a link in it, as with `mailto:bank.com@evil`;
   - if anything but a port and a path follows a host that has no period, as in `http://see#bank.xyz`;
   - if anything before the first `?` of a `mailto:` address isn't a mailbox that prose would read whole,
