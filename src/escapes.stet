@@ -16,6 +16,7 @@ pub fn is_at(text: [u8], at: Int) -> Bool {
     and text[at + 2].to_digit(16) is not none
 }
 
+// Whether `name` has an escape anywhere.
 pub fn are_in(name: [u8]) -> Bool {
   claim if result { name.has('%') }
 

@@ -1,5 +1,6 @@
-// Reads each form of address, as far as its host. What it finds is a candidate, whose end and
-// whose right to be a link are still to be settled.
+// Reads each form of address, as far as its host. What it finds is a candidate: `settle` decides
+// where that ends, and whether it's a link. The readers that run for every word are inline, since
+// calling them slows a scan by several percent.
 part of addresses
 
 // An address that can't go past `limit`. Its scheme or its mailbox's name ends at `body`. Without

@@ -62,7 +62,7 @@ fn is_alphanumeric(text: Str, at: Int) -> Bool {
   text.get(at) is some(byte) and (byte.is_letter() or byte.is_digit())
 }
 
-pub spec fn is_written_site(text: Str, start: Size, end: Size) -> Bool {
+spec fn is_written_site(text: Str, start: Size, end: Size) -> Bool {
   written.host_end(text, start) == end
     and written.has_host_and_path(text, start)
     and written.stands_apart(text, start)

@@ -6,6 +6,7 @@ import ./terms/written
 // such as `=` and `/`, but in prose those come before an address.
 pub const word_signs = ascii_set("_.+-'%&")
 
+// Returns the end of a word that could be a scheme, or the first part of a mailbox's name.
 pub fn word_end(text: Str, start: Size) -> Size {
   require text.is_boundary(start)
 

@@ -85,12 +85,12 @@ spec fn is_one_word(text: Str, start: Int, end: Int) -> Bool {
   every at in start + 1..end { not written.begins_word(text, at) }
 }
 
-// No word that could be a usual address begins from `at` on in what the search has already read.
+// From `at` on, no word begins in the stretches that the search won't read again.
 spec fn Search.hides_no_word(self, text: Str, at: Int) -> Bool {
   is_one_word(text, at - 1, @word_end) and is_one_word(text, at - 1, @mailbox_end)
 }
 
-// In the usual form, a browser finds the same path and user's name, and only that has a `%`.
+// In the usual form, a browser finds the same path and user's name, and no `%` in the host.
 proof fn usual_authority(text: Str, start: Size) {
   require start <= text.size
   claim if written.path_after_user(text, start) is some(path) {
