@@ -144,6 +144,7 @@ fn find_links(text: Str, settings: Settings) -> List<Piece> {
   found = addresses.find(text, settings)
   var links = List<Piece>(), prose = Prose.new()
   for index, address in found {
+    // The prose has passed just the addresses before this one.
     invariant prose.tails_passed == index and text.is_boundary(prose.start)
     invariant every i in 0..index { found[i].reach <= prose.start }
     invariant pieces.are_in_order(

@@ -102,7 +102,6 @@ inline fn Search.read(
 
     if at >= @mailbox_end {
       @mailbox_end = mailboxes.name_end(text, @word_end)
-      proof stays_in_word(text, at, @mailbox_end)
       if read_at_sign(text, at, @mailbox_end, settings) is some(candidate) { return candidate }
     }
   }

@@ -228,6 +228,7 @@ pub inline fn past_joiners(
 
   var end = first_end
   while is_joiner(text, end) {
+    // Each `part_end` has to stop between two characters.
     invariant text.is_boundary(end)
     decreases text.size - end
 
