@@ -38,26 +38,23 @@ spec fn Candidate.has_room(self, text: Str, at: Size, settings: Settings) -> Boo
 spec fn Candidate.is_due_link(self, text: Str, end: Int) -> Bool {
   @is_listed and match @form {
     :site | :email | :without_slashes(_) => true
-    :without_host(_) => false
-    :with_host(_) => @body <= text.size
+    :without_host(scheme) if scheme.needs_host => false
+    :with_host(_) | :without_host(_) => @body <= text.size
       and not @has_refused_user(text, text.size)
       and @body + urls.path_in(text.bytes[@body..]) < end
       and not urls.has_percent_in_host(text.bytes[@body..])
   }
 }
 
-// The address crosses no gap. Unless a prefix is left out of it, it goes as far as it can, and its
-// link does too.
+// The address goes as far as it can, but crosses no gap, and its link goes as far as it can too.
 spec fn Candidate.is_filled_by(self, address: Address, text: Str) -> Bool {
-  (every i in @start..address.reach { not written.is_gap(text[i]) })
-    and @may_begin_at(text, address.start)
-    and if address.start == @start {
-      (address.reach == @limit or not rules.goes_on(text, @start, address.reach))
-        and every end in @body + 1..=address.reach {
-          if @is_due_link(text, end) and rules.can_end_at(text, @start, end) {
-            address.link is some(link) and end <= link.end
-          }
-        }
+  @may_begin_at(text, address.start)
+    and (address.reach == @limit or not rules.goes_on(text, address.start, address.reach))
+    and (every i in @start..address.reach { not written.is_gap(text[i]) })
+    and every end in max(address.start, @body) + 1..=address.reach {
+      if @is_due_link(text, end) and rules.can_end_at(text, address.start, end) {
+        address.link is some(link) and end <= link.end
+      }
     }
 }
 
